@@ -1,0 +1,64 @@
+// The options that a test may read. Inside the package, an option is known by its position among
+// the options, and a value by its position among that option's values.
+
+pub data Option { name: Text, values: List<Text> }
+
+// An option whose values are "off" and "on".
+pub fn Option.switch(name: Str) -> Option { Option { name, values: ["off", "on"] } }
+
+// An option with any values. Earlier values are tried first, so put the default at the front.
+pub fn Option.choice(name: Str, values: [Str]) -> Option {
+  Option { name, values: values.map(value => copy value) }
+}
+
+// A mistake in the options or the constraints, or in a name that a test asked for.
+pub type OptionError =
+  | repeated_option(Text)
+  | no_values(Text)
+  | repeated_value(Text, Text)
+  | unknown_option(Text)
+  | unknown_value(Text, Text)
+
+OptionError is Shown {
+  fn text(self) -> Text {
+    match self {
+      :repeated_option(name) => "there are two options named {name}"
+      :no_values(name) => "the option {name} has no values"
+      :repeated_value(name, value) => "the option {name} has the value {value} twice"
+      :unknown_option(name) => "there's no option named {name}"
+      :unknown_value(name, value) => "the option {name} has no value {value}"
+    }
+  }
+}
+
+// Options that have been checked, and can be found by name.
+internal type Catalog { internal options: List<Option>, positions: Map<Text, Size> }
+
+internal fn Catalog.new(options: [Option]) -> Catalog fails OptionError {
+  var positions = Map<Text, Size>()
+  for position, option in options {
+    if positions.has(option.name) { fail :repeated_option(option.name) }
+    if option.values.is_empty() { fail :no_values(option.name) }
+    positions[option.name] = position
+
+    var seen = Set<Text>()
+    for value in option.values {
+      if seen.has(value) { fail :repeated_value(option.name, value) }
+      seen.add(value)
+    }
+  }
+
+  Catalog { options: copy options, positions }
+}
+
+internal fn Catalog.find_option(self, name: Str) -> Size fails OptionError {
+  @positions.get(name) else fail :unknown_option(name)
+}
+
+internal fn Catalog.find_value(self, option: Size, value: Str) -> Size fails OptionError {
+  @options[option].values.find_where(each => each == value)
+    else fail :unknown_value(@options[option].name, value)
+}
+
+// How many values each option has.
+internal fn Catalog.sizes(self) -> List<Size> { @options.map(option => option.values.size) }

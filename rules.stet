@@ -1,0 +1,59 @@
+// Constraints on which combinations of values are valid.
+import ./options { Catalog, OptionError }
+
+// A statement about options. `Rule.equals("db", "postgres")` names an option and a value, and the
+// other cases say how many of a list of rules hold.
+pub type Rule =
+  | equals(Text, Text)
+  | all_of(List<Rule>)
+  | any_of(List<Rule>)
+  | at_most(Size, List<Rule>)
+
+pub fn Rule.on(name: Str) -> Rule { :equals(name, "on") }
+
+pub fn Rule.off(name: Str) -> Rule { :equals(name, "off") }
+
+pub fn Rule.one_of(name: Str, values: [Str]) -> Rule {
+  :any_of(values.map(value => Rule.equals(name, value)))
+}
+
+pub fn Rule.exactly_one(take rules: List<Rule>) -> Rule {
+  :all_of([:any_of(rules), :at_most(1, rules)])
+}
+
+pub fn Rule.negated(take self) -> Rule { :at_most(0, [self]) }
+
+// Wherever this rule holds, so does the other.
+pub fn Rule.requires(take self, take other: Rule) -> Rule { :any_of([@negated(), other]) }
+
+// This rule and the other never hold together.
+pub fn Rule.excludes(take self, take other: Rule) -> Rule { :at_most(1, [self, other]) }
+
+// A rule whose names have been replaced by positions.
+internal type Formula =
+  | equals(Size, Size)
+  | all_of(List<Formula>)
+  | any_of(List<Formula>)
+  | at_most(Size, List<Formula>)
+
+internal fn resolve(rule: Rule, catalog: Catalog) -> Formula fails OptionError {
+  match rule {
+    :equals(name, value) => {
+      option = catalog.find_option(name)
+      :equals(option, catalog.find_value(option, value))
+    }
+    :all_of(parts) => :all_of(parts.map(part => resolve(part, catalog)))
+    :any_of(parts) => :any_of(parts.map(part => resolve(part, catalog)))
+    :at_most(limit, parts) => :at_most(limit, parts.map(part => resolve(part, catalog)))
+  }
+}
+
+// This defines what a constraint means. A configuration has a value for each option.
+internal fn Formula.holds(self, configuration: [Size]) -> Bool {
+  match self {
+    :equals(option, value) => configuration.get(option) == value
+    :all_of(parts) => parts.all(part => part.holds(configuration))
+    :any_of(parts) => parts.any(part => part.holds(configuration))
+    :at_most(limit, parts) => parts.count(part => part.holds(configuration)) <= limit
+  }
+}
