@@ -3,9 +3,19 @@
 
 pub module
 
+import big
 import ./options
 import ./rules
+import ./space
 
+// What you declare.
 pub type Option = options.Option
-pub type OptionError = options.OptionError
 pub type Rule = rules.Rule
+pub type Space = space.Space
+
+// A number of configurations. It has no limit, since 64 switches would overflow an Int.
+pub type Count = big.Nat
+
+// What can go wrong.
+pub type OptionError = options.OptionError
+pub type Contradiction = space.Contradiction

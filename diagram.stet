@@ -1,0 +1,162 @@
+// The valid configurations as a decision diagram: a decision tree that asks about options in a
+// fixed order, and shares its equal subtrees. It counts and searches them without listing them.
+import big { Nat }
+import ./region { Region }
+import ./rules { Formula }
+
+// The first two nodes are where every path ends, and ask nothing.
+const rejected: Size = 0
+const accepted: Size = 1
+
+// Asks for an option's value, and has a child for each. Children come before their parents.
+type Node { option: Size, children: List<Size> }
+
+internal type Diagram {
+  // How many values each option has.
+  sizes: List<Size>,
+  // The options that paths may ask about, in the order that they do.
+  order: List<Size>,
+  // Each option's position in that order, or none if no constraint mentions it.
+  levels: List<Size?>,
+  nodes: List<Node>,
+  root: Size,
+}
+
+// `order` has to have every option that the formula mentions, once.
+internal fn Diagram.new(
+  formula: Formula,
+  take sizes: List<Size>,
+  take order: List<Size>,
+) -> Diagram {
+  var levels = List<Size?>.filled(sizes.size, none)
+  for level, option in order { levels[option] = level }
+
+  var builder = Builder { sizes, levels, nodes: List.filled(2, Node { option: 0, children: [] }) }
+  root = builder.compile(formula)
+  Diagram { sizes, order, levels, nodes: builder.nodes, root }
+}
+
+// How many valid configurations the region has.
+internal fn Diagram.count(self, region: Region) -> Nat {
+  // For each node, the number of ways to reach it with the options so far.
+  var ways = Map.of_pairs([(@root, Nat.from_u64(1))])
+  for option in @order {
+    var next = Map<Size, Nat>()
+    for id, paths in ways {
+      for value in 0..@sizes[option] {
+        child = follow(@nodes, id, option, value)
+        if child == rejected or not region.allowed[option].has(value) { continue }
+        edit sum = next.get_or_insert(child, Nat.zero())
+        sum = sum.add(paths)
+      }
+    }
+
+    ways = next
+  }
+
+  var total = ways.swap_remove(accepted) else Nat.zero()
+  for option, level in @levels {
+    choices = region.allowed[option].count(@sizes[option])
+    if level is none and choices != 1 { total = total.mul(Nat.from_u64(u64(choices))) }
+  }
+
+  total
+}
+
+// Where a node leads once an option has a value. That's the node itself if it asks about another.
+fn follow(nodes: [Node], id: Size, option: Size, value: Size) -> Size {
+  if id > accepted and nodes[id].option == option { nodes[id].children[value] } else { id }
+}
+
+type Builder {
+  sizes: List<Size>,
+  levels: List<Size?>,
+  nodes: List<Node>,
+  ids: Map<Node, Size> = Map(),
+  // The earlier results of `choose`. Without them it would walk every path.
+  choices: Map<(Size, Size, Size), Size> = Map(),
+}
+
+// Returns a node that accepts just the configurations in which the formula holds.
+fn Builder.compile(edit self, formula: Formula) -> Size {
+  match formula {
+    :equals(option, value) => {
+      children =
+        List.filled_by(@sizes[option], each => if each == value { accepted } else { rejected })
+      @add(Node { option, children })
+    }
+    :all_of(parts) => {
+      var all = accepted
+      for part in @compile_each(parts) { all = @choose(part, all, rejected) }
+      all
+    }
+    :any_of(parts) => {
+      var any = rejected
+      for part in @compile_each(parts) { any = @choose(part, accepted, any) }
+      any
+    }
+    :at_most(limit, parts) => {
+      if limit >= parts.size { return accepted }
+
+      // within[n] accepts where at most n of the parts so far hold.
+      var within = List.filled(limit + 1, accepted)
+      for part in @compile_each(parts) {
+        for n in reverse 1..limit + 1 { within[n] = @choose(part, within[n - 1], within[n]) }
+        within[0] = @choose(part, rejected, within[0])
+      }
+
+      within[limit]
+    }
+  }
+}
+
+// The lowest nodes are put first. Joining a node on above is cheap, while joining it on below
+// rebuilds all that's there.
+fn Builder.compile_each(edit self, formulas: [Formula]) -> List<Size> {
+  var ids = List<Size>()
+  for formula in formulas { ids.push(@compile(formula)) }
+  ids.sort_by(id => -@level(id))
+  ids
+}
+
+// Returns a node that acts as `yes` where `condition` accepts, and elsewhere as `no`.
+fn Builder.choose(edit self, condition: Size, yes: Size, no: Size) -> Size {
+  if condition == accepted or yes == no { return yes }
+  if condition == rejected { return no }
+  if yes == accepted and no == rejected { return condition }
+  if @choices.get((condition, yes, no)) is some(known) { return known }
+
+  option = @nodes[@higher(@higher(condition, yes), no)].option
+  var children = List<Size>()
+  for value in 0..@sizes[option] {
+    children.push(
+      @choose(
+        follow(@nodes, condition, option, value),
+        follow(@nodes, yes, option, value),
+        follow(@nodes, no, option, value),
+      )
+    )
+  }
+
+  id = @add(Node { option, children })
+  @choices[(condition, yes, no)] = id
+  id
+}
+
+fn Builder.higher(self, a: Size, b: Size) -> Size {
+  if @level(b) < @level(a) { b } else { a }
+}
+
+fn Builder.level(self, id: Size) -> Size {
+  if id <= accepted { return @levels.size }
+  @levels[@nodes[id].option] else panic("the order has every option that the formula mentions")
+}
+
+// Adds a node, unless it's already there or its answer makes no difference.
+fn Builder.add(edit self, take node: Node) -> Size {
+  if node.children.all(child => child == node.children[0]) { return node.children[0] }
+  if @ids.get(node) is some(id) { return id }
+  @ids[node] = @nodes.size
+  @nodes.push(node)
+  @nodes.size - 1
+}

@@ -1,0 +1,36 @@
+// Sets of configurations that are described one option at a time.
+
+// The values that an option may have. `among` has a flag for each value.
+internal type Allowed = anything | only(Size) | among(List<Bool>)
+
+internal fn Allowed.has(self, value: Size) -> Bool {
+  match self {
+    :anything => true
+    :only(one) => value == one
+    :among(flags) => flags.get(value) == true
+  }
+}
+
+// How many of an option's `size` values are allowed.
+internal fn Allowed.count(self, size: Size) -> Size {
+  match self {
+    :anything => size
+    :only(_) => 1
+    :among(flags) => flags.count(flag => flag)
+  }
+}
+
+internal fn Allowed.first(self) -> Size {
+  match self {
+    :anything => 0
+    :only(one) => one
+    :among(flags) => flags.find(true) else panic("some value is always allowed")
+  }
+}
+
+// The configurations in which every option has an allowed value. They needn't be valid.
+internal data Region { allowed: List<Allowed> }
+
+internal fn Region.everything(option_count: Size) -> Region {
+  Region { allowed: List.filled(option_count, Allowed.anything) }
+}

@@ -1,0 +1,46 @@
+import optiontrace { Contradiction, Option, Rule, Space }
+import random
+import ./model { count, random_problem, switches }
+
+test "the total is the number of valid configurations" (seed: u64) {
+  var rng = random.new(seed)
+  for _ in 0..10 {
+    problem = random_problem(edit rng)
+    valid = problem.valid_configurations()
+    if valid.is_empty() {
+      expect Space.new(problem.options, problem.constraints) fails Contradiction {}
+    } else {
+      expect Space.new(problem.options, problem.constraints).total == count(valid.size)
+    }
+  }
+}
+
+test "with no options there's one configuration" { expect Space.new([]).total == count(1) }
+
+test "a total can be larger than an Int" {
+  expect "{Space.new(switches(100)).total}" == "1267650600228229401496703205376"
+}
+
+test "at most three of a hundred switches" {
+  rule = Rule.at_most(3, List.filled_by(100, at => Rule.on("s{at}")))
+  expect Space.new(switches(100), [rule]).total == count(1 + 100 + 4950 + 161_700)
+}
+
+test "a limit far above the number of rules allows everything" {
+  expect Space.new(switches(1), [Rule.at_most(1 << 50, [Rule.on("s0")])]).total == count(2)
+}
+
+test "mistakes are refused, with a message" {
+  expect refusal([Option.switch("a")], [Rule.on("b")]) == "there's no option named b"
+  expect refusal([Option.switch("a")], [Rule.equals("a", "1")]) == "the option a has no value 1"
+  expect refusal([Option.choice("a", [])], []) == "the option a has no values"
+  expect refusal([Option.choice("a", ["x", "x"])], []) == "the option a has the value x twice"
+  expect refusal(switches(1) + switches(1), []) == "there are two options named s0"
+  expect refusal(switches(1), [Rule.on("s0"), Rule.off("s0")])
+    == "no configuration meets every constraint"
+}
+
+fn refusal(options: [Option], constraints: [Rule]) -> Text? {
+  _ = Space.new(options, constraints) catch e { return "{e}" }
+  none
+}

@@ -1,0 +1,69 @@
+// A slow, plain model that lists every configuration, and random small problems to compare on.
+import optiontrace { Count, Option, Rule }
+import random { Rng }
+
+pub type Configuration = Map<Text, Text>
+
+pub data Problem { options: List<Option>, constraints: List<Rule> }
+
+pub fn count(n: Int) -> Count { Count.from_u64(u64(n)) }
+
+// Switches named s0, s1 and so on.
+pub fn switches(size: Size) -> List<Option> { List.filled_by(size, at => Option.switch("s{at}")) }
+
+pub fn Problem.valid_configurations(self) -> List<Configuration> {
+  var all: List<Configuration> = [Map()]
+  for option in @options {
+    all = all.flat_map(start => option.values.map(value => with_value(start, option.name, value)))
+  }
+
+  all.filter(configuration => @constraints.all(rule => holds(rule, configuration)))
+}
+
+pub fn with_value(take configuration: Configuration, name: Str, value: Str) -> Configuration {
+  var changed = configuration
+  changed[name] = value
+  changed
+}
+
+fn holds(rule: Rule, configuration: Configuration) -> Bool {
+  match rule {
+    :equals(name, value) => configuration.get(name) == value
+    :all_of(parts) => parts.count(part => holds(part, configuration)) == parts.size
+    :any_of(parts) => parts.count(part => holds(part, configuration)) > 0
+    :at_most(limit, parts) => parts.count(part => holds(part, configuration)) <= limit
+  }
+}
+
+// Up to six options with up to four values each. The constraints may contradict each other.
+pub fn random_problem(edit rng: Rng) -> Problem {
+  var problem = Problem { options: [], constraints: [] }
+  for at in 0..rng.between(1, 6) {
+    size = [1, 2, 2, 2, 3, 4][rng.below(6)]
+    problem.options.push(Option {
+      name: "o{at}",
+      values: List.filled_by(size, value => "v{value}"),
+    })
+  }
+
+  for _ in 0..rng.below(4) {
+    problem.constraints.push(random_rule(edit rng, problem.options, depth: 3))
+  }
+
+  problem
+}
+
+fn random_rule(edit rng: Rng, options: [Option], depth: Int) -> Rule {
+  if depth == 0 or rng.below(8) < 3 - depth {
+    option = options[rng.below(options.size)]
+    return :equals(option.name, option.values[rng.below(option.values.size)])
+  }
+
+  var parts = List<Rule>()
+  for _ in 0..rng.below(5) { parts.push(random_rule(edit rng, options, rng.below(depth))) }
+  match rng.below(5) {
+    0 => :all_of(parts)
+    1 | 2 => :any_of(parts)
+    else => :at_most(rng.below(3), parts)
+  }
+}
