@@ -1,6 +1,7 @@
 // The valid configurations as a decision diagram: a decision tree that asks about options in a
 // fixed order, and shares its equal subtrees. It counts and searches them without listing them.
 import big { Nat }
+import ./order { candidate_orders }
 import ./region { Region }
 import ./rules { Formula }
 
@@ -22,16 +23,28 @@ internal type Diagram {
   root: Size,
 }
 
-// `order` has to have every option that the formula mentions, once.
-internal fn Diagram.new(
-  formula: Formula,
-  take sizes: List<Size>,
-  take order: List<Size>,
-) -> Diagram {
+// Nothing cheap tells which order will keep the diagram small, so they take turns with a growing
+// budget, and the first to finish wins.
+internal fn Diagram.new(formula: Formula, sizes: [Size]) -> Diagram {
+  orders = candidate_orders(formula, sizes.size)
+  var budget = 1024
+  loop {
+    for order in orders {
+      return build(formula, sizes, order, budget) catch OverBudget {} { continue }
+    }
+
+    budget *= 4
+  }
+}
+
+type OverBudget {}
+
+fn build(formula: Formula, sizes: [Size], order: [Size], budget: Int) -> Diagram fails OverBudget {
   var levels = List<Size?>.filled(sizes.size, none)
   for level, option in order { levels[option] = level }
 
-  var builder = Builder { sizes, levels, nodes: List.filled(2, Node { option: 0, children: [] }) }
+  ends = List.filled(2, Node { option: 0, children: [] })
+  var builder = Builder { sizes, levels, budget, nodes: ends }
   root = builder.compile(formula)
   Diagram { sizes, order, levels, nodes: builder.nodes, root }
 }
@@ -71,6 +84,8 @@ fn follow(nodes: [Node], id: Size, option: Size, value: Size) -> Size {
 type Builder {
   sizes: List<Size>,
   levels: List<Size?>,
+  // How many results of `choose` may be worked out.
+  budget: Int,
   nodes: List<Node>,
   ids: Map<Node, Size> = Map(),
   // The earlier results of `choose`. Without them it would walk every path.
@@ -125,6 +140,7 @@ fn Builder.choose(edit self, condition: Size, yes: Size, no: Size) -> Size {
   if condition == rejected { return no }
   if yes == accepted and no == rejected { return condition }
   if @choices.get((condition, yes, no)) is some(known) { return known }
+  if @choices.size >= @budget { fail OverBudget {} }
 
   option = @nodes[@higher(@higher(condition, yes), no)].option
   var children = List<Size>()

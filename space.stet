@@ -26,7 +26,7 @@ pub fn Space.new(options: [Option], constraints: [Rule] = []) -> Space
     fails OptionError | Contradiction {
   catalog = Catalog.new(options)
   formula = Formula.all_of(constraints.map(rule => resolve(rule, catalog)))
-  diagram = Diagram.new(formula, catalog.sizes(), List.filled_by(options.size, option => option))
+  diagram = Diagram.new(formula, catalog.sizes())
   total = diagram.count(Region.everything(options.size))
   if total.is_zero() { fail Contradiction {} }
   Space { catalog, constraints: formula, diagram, total }

@@ -44,3 +44,32 @@ fn refusal(options: [Option], constraints: [Rule]) -> Text? {
   _ = Space.new(options, constraints) catch e { return "{e}" }
   none
 }
+
+// In each of the next tests, the diagram would have billions of nodes in the declared order.
+
+fn requires(a: Int, b: Int) -> Rule { Rule.on("s{a}").requires(Rule.on("s{b}")) }
+
+test "options that are declared far from their partners" {
+  some_are_on = Rule.any_of(List.filled_by(35, at => Rule.on("s{at}")))
+  space = Space.new(switches(70), [some_are_on] + List.filled_by(35, at => requires(at, 35 + at)))
+  expect space.total == count(3.pow(35) - 2.pow(35))
+}
+
+test "a tree of features, each of which requires its parent" {
+  space = Space.new(switches(127), List.filled_by(126, at => requires(at + 1, at / 2)))
+
+  // A subtree is all off, or else its top is on and its halves are free.
+  var expected = count(2)
+  for _ in 0..6 { expected = expected.mul(expected).add(count(1)) }
+  expect space.total == expected
+}
+
+test "a row of switches that exclude their neighbors, and each require another" {
+  apart = List.filled_by(39, at => Rule.on("s{at}").excludes(Rule.on("s{at + 1}")))
+  space = Space.new(switches(80), apart + List.filled_by(40, at => requires(at, 40 + at)))
+
+  // These count the ways for a row to end in a switch that's off, and in one that's on.
+  var off = 2, on = 1
+  for _ in 0..39 { (off, on) = (2 * (off + on), off) }
+  expect space.total == count(off + on)
+}
