@@ -2,7 +2,7 @@
 // fixed order, and shares its equal subtrees. It counts and searches them without listing them.
 import big { Nat }
 import ./order { candidate_orders }
-import ./region { Region }
+import ./region { Region, Setting }
 import ./rules { Formula }
 
 // The first two nodes are where every path ends, and ask nothing.
@@ -74,6 +74,45 @@ internal fn Diagram.count(self, region: Region) -> Nat {
   }
 
   total
+}
+
+// Whether the region has a valid configuration.
+internal fn Diagram.overlaps(self, region: Region) -> Bool {
+  var dead_ends = Set<Size>(), path = List<Setting>()
+  @search(@root, region, edit dead_ends, edit path)
+}
+
+// A valid configuration in the region, if there is one. Earlier values are preferred.
+internal fn Diagram.find(self, region: Region) -> List<Size>? {
+  var dead_ends = Set<Size>(), path = List<Setting>()
+  if not @search(@root, region, edit dead_ends, edit path) { return none }
+
+  var configuration = region.allowed.map(allowed => allowed.first())
+  for setting in path { configuration[setting.option] = setting.value }
+  configuration
+}
+
+// Looks for a way from a node to `accepted` within the region, and adds its settings to `path`.
+fn Diagram.search(
+  self,
+  id: Size,
+  region: Region,
+  edit dead_ends: Set<Size>,
+  edit path: List<Setting>,
+) -> Bool {
+  if id <= accepted { return id == accepted }
+  if dead_ends.has(id) { return false }
+
+  option = @nodes[id].option
+  for value, child in @nodes[id].children {
+    if region.allowed[option].has(value) and @search(child, region, edit dead_ends, edit path) {
+      path.push(Setting { option, value })
+      return true
+    }
+  }
+
+  dead_ends.add(id)
+  false
 }
 
 // Where a node leads once an option has a value. That's the node itself if it asks about another.

@@ -7,11 +7,15 @@ import big
 import ./options
 import ./rules
 import ./space
+import ./tracker
 
 // What you declare.
 pub type Option = options.Option
 pub type Rule = rules.Rule
 pub type Space = space.Space
+
+// What a test is given.
+pub type Tracker = tracker.Tracker
 
 // A number of configurations. It has no limit, since 64 switches would overflow an Int.
 pub type Count = big.Nat

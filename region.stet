@@ -34,3 +34,13 @@ internal data Region { allowed: List<Allowed> }
 internal fn Region.everything(option_count: Size) -> Region {
   Region { allowed: List.filled(option_count, Allowed.anything) }
 }
+
+// An option with one of its values.
+internal data Setting { option: Size, value: Size }
+
+// The configurations that have all of these settings.
+internal fn Region.of_settings(settings: [Setting], option_count: Size) -> Region {
+  var region = Region.everything(option_count)
+  for setting in settings { region.allowed[setting.option] = :only(setting.value) }
+  region
+}

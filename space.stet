@@ -31,3 +31,6 @@ pub fn Space.new(options: [Option], constraints: [Rule] = []) -> Space
   if total.is_zero() { fail Contradiction {} }
   Space { catalog, constraints: formula, diagram, total }
 }
+
+// Whether a configuration is valid. This reads the constraints themselves, and not the diagram.
+internal fn Space.allows(self, configuration: [Size]) -> Bool { @constraints.holds(configuration) }
