@@ -14,7 +14,7 @@ type Node { option: Size, children: List<Size> }
 
 internal type Diagram {
   // How many values each option has.
-  sizes: List<Size>,
+  internal readonly sizes: List<Size>,
   // The options that paths may ask about, in the order that they do.
   order: List<Size>,
   // Each option's position in that order, or none if no constraint mentions it.
@@ -48,6 +48,9 @@ fn build(formula: Formula, sizes: [Size], order: [Size], budget: Int) -> Diagram
   root = builder.compile(formula)
   Diagram { sizes, order, levels, nodes: builder.nodes, root }
 }
+
+// Whether any constraint mentions an option.
+internal fn Diagram.constrains(self, option: Size) -> Bool { @levels[option] is not none }
 
 // How many valid configurations the region has.
 internal fn Diagram.count(self, region: Region) -> Nat {

@@ -32,7 +32,7 @@ OptionError is Shown {
 }
 
 // Options that have been checked, and can be found by name.
-internal type Catalog { internal options: List<Option>, positions: Map<Text, Size> }
+internal type Catalog { internal readonly options: List<Option>, positions: Map<Text, Size> }
 
 internal fn Catalog.new(options: [Option]) -> Catalog fails OptionError {
   var positions = Map<Text, Size>()

@@ -6,9 +6,9 @@ import ./region { Region }
 import ./rules { Formula, Rule, resolve }
 
 pub type Space {
-  internal catalog: Catalog,
+  internal readonly catalog: Catalog,
   constraints: Formula,
-  internal diagram: Diagram,
+  internal readonly diagram: Diagram,
   // How many configurations are valid.
   pub readonly total: Nat,
 }

@@ -1,5 +1,5 @@
 // A slow, plain model that lists every configuration, and random small problems to compare on.
-import optiontrace { Count, Option, Rule }
+import optiontrace { Count, Option, Outcome, Rule }
 import random { Rng }
 
 pub type Configuration = Map<Text, Text>
@@ -65,5 +65,64 @@ fn random_rule(edit rng: Rng, options: [Option], depth: Int) -> Rule {
     0 => :all_of(parts)
     1 | 2 => :any_of(parts)
     else => :at_most(rng.below(3), parts)
+  }
+}
+
+// A problem that has a valid configuration.
+pub fn random_solvable_problem(edit rng: Rng) -> Problem {
+  loop {
+    problem = random_problem(edit rng)
+    if not problem.valid_configurations().is_empty() { return problem }
+  }
+}
+
+// A made-up test. It reads some options, which may depend on the values that it has seen and may
+// repeat, and then fails if any of its triggers holds.
+pub data Subject { seed: u64, options: List<Option>, triggers: List<Rule> }
+
+pub data Run { reads: Configuration, outcome: Outcome }
+
+pub fn random_subject(edit rng: Rng, options: [Option]) -> Subject {
+  var subject = Subject { seed: rng.next(), options, triggers: [] }
+  for _ in 0..rng.between(1, 3) {
+    var parts = List<Rule>()
+    for _ in 0..rng.between(1, 3) { parts.push(random_rule(edit rng, options, rng.below(2))) }
+    subject.triggers.push(:all_of(parts))
+  }
+
+  subject
+}
+
+pub fn Subject.run<E>(self, get: fn(Str) -> Text fails E) -> Run fails E {
+  var rng = random.new(@seed), reads: Configuration = Map()
+  while rng.below(3) > 0 {
+    name = @options[rng.below(@options.size)].name
+    value = get(name)
+    expect reads.get_or_insert(name, value) == value
+    rng = random.new(rng.next() +% u64(value[1]))
+  }
+
+  for at, trigger in @triggers {
+    for name in names_in(trigger) {
+      value = get(name)
+      expect reads.get_or_insert(name, value) == value
+      if trigger is :all_of([:equals(first, wanted), ..]) and reads.get(first) != wanted { break }
+    }
+
+    if holds(trigger, reads) { return Run { reads, outcome: :failed("trigger {at}") } }
+  }
+
+  Run { reads, outcome: :passed }
+}
+
+// What the test does when it's simply given a whole configuration.
+pub fn Subject.run_under(self, configuration: Configuration) -> Run {
+  @run(name => configuration.get(name) else panic("every option has a value"))
+}
+
+fn names_in(rule: Rule) -> List<Text> {
+  match rule {
+    :equals(name, _) => [name]
+    :all_of(parts) | :any_of(parts) | :at_most(_, parts) => parts.flat_map(names_in)
   }
 }

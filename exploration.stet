@@ -1,0 +1,90 @@
+// Runs a test once for each combination of values that it can read.
+import big { Nat }
+import ./region { Region, Setting }
+import ./space { Space }
+import ./tracker { Tracker }
+import ./tree { Outcome, Tree }
+
+pub type Exploration {
+  internal readonly space: Space,
+  internal readonly tree: Tree,
+  pub readonly runs: Int,
+  pub readonly counts: Counts,
+}
+  claim @counts.total == @space.total
+
+// How many valid configurations are known to pass, known to fail, and neither.
+pub type Counts {
+  pub readonly passing: Nat,
+  pub readonly failing: Nat,
+  pub readonly unexplored: Nat,
+  pub readonly total: Nat,
+}
+  claim @passing.value() + @failing.value() + @unexplored.value() == @total.value()
+
+// A rerun had seen the same values as an earlier run, and yet didn't go on to read the same
+// option. So the test depends on something besides its options, such as a value that it cached,
+// and no run can stand for the configurations that weren't tried.
+pub data Inconsistent { expected: Text, actual: Text? }
+
+Inconsistent is Shown {
+  fn text(self) -> Text {
+    instead = if @actual is some(name) { "read {name}" } else { "ended" }
+    "the test isn't repeatable: it {instead} where an earlier run read {@expected}"
+  }
+}
+
+pub fn Exploration.new(take space: Space) -> Exploration {
+  counts = Counts {
+    passing: Nat.zero(),
+    failing: Nat.zero(),
+    unexplored: space.total,
+    total: space.total,
+  }
+
+  Exploration { space, tree: Tree.new(), runs: 0, counts }
+}
+
+// Whether every valid configuration's outcome is known.
+pub fn Exploration.is_complete(self) -> Bool { @tree.next_unexplored() is none }
+
+// Runs the test under one more combination, or returns none if there are none left. If `test`
+// itself fails, that's passed on and nothing is recorded, so the same combination is tried next.
+pub fn Exploration.run_next<E>(edit self, test: fn(edit Tracker) -> Outcome fails E) -> Outcome?
+    fails E | Inconsistent {
+  claim if fails { identical(self, old self) }
+
+  leaf = try @tree.next_unexplored()
+  path = @tree.path_to(leaf)
+  var region = Region.of_settings(path, @space.catalog.options.size)
+  var tracker = Tracker.start(@space, region)
+  outcome = test(edit tracker)
+  reads = tracker.reads()
+  check_repeated(@space, path, reads)
+
+  @tree.record(leaf, reads[path.size..], outcome, @space.diagram, edit region)
+  @counts.settle(@space.diagram.count(region), outcome)
+  @runs += 1
+  if @is_complete() != @counts.unexplored.is_zero() { panic("the counts agree with the tree") }
+  outcome
+}
+
+fn check_repeated(space: Space, path: [Setting], reads: [Setting]) fails Inconsistent {
+  options = space.catalog.options[..]
+  for at, earlier in path {
+    if reads.get(at) == earlier { continue }
+    fail Inconsistent {
+      expected: options[earlier.option].name,
+      actual: reads.get(at).map(setting => options[setting.option].name),
+    }
+  }
+}
+
+// Moves some configurations out of those that are unexplored.
+fn Counts.settle(edit self, size: Nat, outcome: Outcome) {
+  @unexplored = @unexplored.checked_sub(size) else panic("no configuration is settled twice")
+  match outcome {
+    :passed => @passing = @passing.add(size)
+    :failed(_) => @failing = @failing.add(size)
+  }
+}

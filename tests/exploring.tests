@@ -1,0 +1,114 @@
+import optiontrace { Exploration, Inconsistent, Option, Outcome, Rule, Space, Tracker }
+import random
+import ./model { Run, count, random_solvable_problem, random_subject, switches }
+
+test "each run is one that a valid configuration gives, and is counted for all that do" (
+  seed: u64,
+) {
+  var rng = random.new(seed)
+  for _ in 0..5 {
+    problem = random_solvable_problem(edit rng)
+    subject = random_subject(edit rng, problem.options)
+    var unexplored = problem.valid_configurations().map(each => subject.run_under(each))
+    var exploration = Exploration(Space(problem.options, problem.constraints))
+    var passing = 0, failing = 0, runs = 0
+    total = unexplored.size
+
+    while not unexplored.is_empty() {
+      expect not exploration.is_complete()
+      var seen = List<Run>()
+      outcome = exploration.run_next((edit tracker) => {
+        seen.push(subject.run(name => tracker.get(name)))
+        seen[0].outcome
+      })
+
+      expect seen.size == 1 and outcome == seen[0].outcome
+
+      // There are none if the run was forbidden, or was a repeat.
+      alike = unexplored.count(run => run == seen[0])
+      expect alike > 0
+      unexplored.retain(run => run != seen[0])
+      if outcome == :passed { passing += alike } else { failing += alike }
+      runs += 1
+
+      counts = exploration.counts
+      expect counts.passing == count(passing) and counts.failing == count(failing)
+      expect counts.unexplored == count(unexplored.size) and counts.total == count(total)
+      expect exploration.runs == runs
+    }
+
+    expect exploration.is_complete()
+    expect exploration.run_next(_ => panic("nothing is left to run")) is none
+  }
+}
+
+fn first_of_three(edit tracker: Tracker) -> Outcome {
+  if tracker.is_on("s3") and tracker.is_on("s7") and tracker.is_on("s19") { return :failed("all") }
+  :passed
+}
+
+test "four runs settle a million configurations" {
+  var exploration = Exploration(Space(switches(20)))
+  while exploration.run_next(first_of_three) is not none {}
+  expect exploration.runs == 4
+  expect exploration.counts.failing == count(1 << 17)
+    and exploration.counts.passing == count(7 << 17)
+}
+
+test "a value that only a chain of unread options rules out is skipped" {
+  var exploration = Exploration(Space(switches(20), [
+    Rule.on("s7").requires(Rule.on("s0")),
+    Rule.on("s0").requires(Rule.on("s1")),
+    Rule.on("s1").excludes(Rule.on("s19")),
+  ]))
+
+  while exploration.run_next(first_of_three) is not none {}
+  expect exploration.runs == 3 and exploration.counts.failing.is_zero()
+}
+
+test "single changes are tried before pairs" {
+  var exploration = Exploration(Space(switches(3))), seen = List<Text>()
+  while not exploration.is_complete() {
+    _ = exploration.run_next((edit tracker) => {
+      seen.push(["s0", "s1", "s2"].map(name => "{Int(tracker.is_on(name))}").join(""))
+      :passed
+    })
+  }
+
+  expect seen == ["000", "100", "010", "001", "110", "101", "011", "111"]
+}
+
+data NoDatabase {}
+
+test "a run that breaks off records nothing, and can be tried again" {
+  var exploration = Exploration(Space(switches(20)))
+  _ = exploration.run_next(first_of_three)
+  expect exploration.run_next((edit tracker) => {
+    if tracker.is_on("s3") { fail NoDatabase {} }
+    :passed
+  }) fails NoDatabase {}
+
+  expect exploration.run_next((edit tracker) => :failed(tracker.get("s20"))) fails :unknown_option(
+    "s20"
+  )
+  expect exploration.runs == 1 and exploration.counts.unexplored == count(1 << 19)
+  while exploration.run_next(first_of_three) is not none {}
+  expect exploration.runs == 4 and exploration.counts.failing == count(1 << 17)
+}
+
+test "a test that doesn't repeat its reads is refused" {
+  var exploration = Exploration(Space(switches(20)))
+  _ = exploration.run_next(first_of_three)
+  expect exploration.run_next(_ => :passed) fails Inconsistent { expected: "s3", actual: none }
+  expect exploration.run_next(
+    (edit tracker) => :failed(tracker.get("s4") + tracker.get("s3"))
+  ) fails Inconsistent { expected: "s3", actual: "s4" }
+
+  expect exploration.runs == 1
+}
+
+expect "{Inconsistent { expected: "a", actual: "b" }}"
+  == "the test isn't repeatable: it read b where an earlier run read a"
+
+expect "{Inconsistent { expected: "a", actual: none }}"
+  == "the test isn't repeatable: it ended where an earlier run read a"

@@ -1,0 +1,77 @@
+// The decision tree of what a test read and how it ended. Every configuration leads to one leaf.
+import ./diagram { Diagram }
+import ./region { Region, Setting }
+
+// How a run ended. A failure has a message for the report.
+pub type Outcome = passed | failed(Text)
+
+internal const root: Size = 0
+
+// A branch has a child for each of its option's values, in a row that starts at `first_child`.
+internal data Branch { option: Size, first_child: Size }
+
+// A leaf is impossible if no valid configuration leads to it.
+internal type State = unexplored | impossible | finished(Outcome) | branch(Branch)
+
+internal data Node { parent: Size, state: State }
+
+internal type Tree {
+  internal readonly nodes: List<Node>,
+  // No node before this one is unexplored.
+  frontier: Size,
+}
+
+internal fn Tree.new() -> Tree {
+  Tree { nodes: [Node { parent: root, state: :unexplored }], frontier: root }
+}
+
+// The oldest leaf that's unexplored. So the runs start with the first values, then change one
+// option from those, and then two, which finds simple failures early.
+internal fn Tree.next_unexplored(self) -> Size? {
+  if @frontier < @nodes.size { @frontier } else { none }
+}
+
+// The reads that lead from the root to a node.
+internal fn Tree.path_to(self, id: Size) -> List<Setting> {
+  var path = List<Setting>(), at = id
+  while at != root {
+    decreases at
+
+    parent = @nodes[at].parent
+    :branch(branch) = @nodes[parent].state else panic("a parent is a branch")
+    path.push(Setting { option: branch.option, value: at - branch.first_child })
+    at = parent
+  }
+
+  path.reverse()
+  path
+}
+
+// Records a run that reached an unexplored leaf, and then made some more reads. Each of those
+// becomes a branch. `region` comes in as the leaf's, and is narrowed to the run's.
+internal fn Tree.record(
+  edit self,
+  leaf: Size,
+  reads: [Setting],
+  take outcome: Outcome,
+  diagram: Diagram,
+  edit region: Region,
+) {
+  var at = leaf
+  for setting in reads {
+    first_child = @nodes.size
+    @nodes[at].state = :branch(Branch { option: setting.option, first_child })
+    for value in 0..diagram.sizes[setting.option] {
+      region.allowed[setting.option] = :only(value)
+      is_possible =
+        value == setting.value or not diagram.constrains(setting.option) or diagram.overlaps(region)
+      @nodes.push(Node { parent: at, state: if is_possible { :unexplored } else { :impossible } })
+    }
+
+    region.allowed[setting.option] = :only(setting.value)
+    at = first_child + setting.value
+  }
+
+  @nodes[at].state = :finished(outcome)
+  while @frontier < @nodes.size and @nodes[@frontier].state is not :unexplored { @frontier += 1 }
+}
