@@ -44,3 +44,14 @@ internal fn Region.of_settings(settings: [Setting], option_count: Size) -> Regio
   for setting in settings { region.allowed[setting.option] = :only(setting.value) }
   region
 }
+
+// The values for which `keep` is true, out of an option's `size`, or none if there aren't any.
+internal fn Allowed.select(size: Size, keep: fn(Size) -> Bool) -> Allowed? {
+  flags = List.filled_by(size, value => keep(value))
+  first = try flags.find(true)
+  count = flags.count(flag => flag)
+  if count == size { :anything } else if count == 1 { :only(first) } else { :among(flags) }
+}
+
+// How many options the region restricts.
+internal fn Region.term_count(self) -> Size { @allowed.count(allowed => allowed is not :anything) }

@@ -5,6 +5,13 @@ import ./region { Region, Setting }
 // How a run ended. A failure has a message for the report.
 pub type Outcome = passed | failed(Text)
 
+// An outcome without its message.
+internal type Verdict = passing | failing
+
+internal fn Outcome.verdict(self) -> Verdict {
+  if self is :passed { :passing } else { :failing }
+}
+
 internal const root: Size = 0
 
 // A branch has a child for each of its option's values, in a row that starts at `first_child`.
@@ -74,4 +81,37 @@ internal fn Tree.record(
 
   @nodes[at].state = :finished(outcome)
   while @frontier < @nodes.size and @nodes[@frontier].state is not :unexplored { @frontier += 1 }
+}
+
+// Whether every valid configuration in a region is known to have this verdict, when it's looked
+// up from a node. The region is narrowed on the way down, and is put back afterward.
+internal fn Tree.agrees(
+  self,
+  id: Size,
+  edit region: Region,
+  verdict: Verdict,
+  diagram: Diagram,
+) -> Bool {
+  match @nodes[id].state {
+    :impossible => true
+    :unexplored => not diagram.overlaps(region)
+    :finished(outcome) => outcome.verdict() == verdict or not diagram.overlaps(region)
+    :branch(Branch { option, first_child }) => {
+      if region.allowed[option] is :only(value) {
+        return @agrees(first_child + value, edit region, verdict, diagram)
+      }
+
+      allowed = replace(edit region.allowed[option], :anything)
+      var all_agree = true
+      for value in 0..diagram.sizes[option] {
+        if not allowed.has(value) { continue }
+        region.allowed[option] = :only(value)
+        all_agree = @agrees(first_child + value, edit region, verdict, diagram)
+        if not all_agree { break }
+      }
+
+      region.allowed[option] = allowed
+      all_agree
+    }
+  }
 }

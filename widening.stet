@@ -1,0 +1,83 @@
+// Grows the region of one run into a short condition, without taking in any other verdict.
+import ./diagram { Diagram }
+import ./region { Allowed, Region, Setting }
+import ./tree { Tree, Verdict, root }
+
+// What's known, and the verdict that a region has to keep.
+internal data Goal { tree: read Tree, diagram: read Diagram, verdict: Verdict }
+
+// `path` leads to a run that had the goal's verdict. No term of the result can be dropped, and no
+// value can be added to one, unless that value would add no valid configuration.
+internal fn Goal.widen(self, path: [Setting]) -> Region {
+  start = Region.of_settings(path, @diagram.sizes.size)
+  options = path.map(setting => setting.option)
+  var best = @without_needless_terms(start, options)
+
+  // Dropping one term can make another necessary, so it's worth starting from the other end too.
+  if best.term_count() < options.size {
+    other = @without_needless_terms(start, options.reversed())
+    if other != best and @is_better(other, than: best) { best = other }
+  }
+
+  // A value that adds nothing now may add something once another option has gained one.
+  while @add_values(edit best, options) {}
+  best
+}
+
+fn Goal.is_better(self, region: Region, than: Region) -> Bool {
+  if region.term_count() != than.term_count() { return region.term_count() < than.term_count() }
+  @diagram.count(region).compare(@diagram.count(than)) > 0
+}
+
+fn Goal.without_needless_terms(self, start: Region, options: [Size]) -> Region {
+  var region = copy start
+  for option in options {
+    if @can_drop(edit region, option) { region.allowed[option] = :anything }
+  }
+
+  region
+}
+
+fn Goal.can_drop(self, edit region: Region, option: Size) -> Bool {
+  for value in 0..@diagram.sizes[option] {
+    if not region.allowed[option].has(value) and not @can_add(edit region, option, value) {
+      return false
+    }
+  }
+
+  true
+}
+
+// Whether the region would keep its verdict with one more value. It's left as it was.
+fn Goal.can_add(self, edit region: Region, option: Size, value: Size) -> Bool {
+  allowed = replace(edit region.allowed[option], :only(value))
+  agrees = @tree.agrees(root, edit region, @verdict, @diagram)
+  region.allowed[option] = allowed
+  agrees
+}
+
+// Adds values to the terms that remain, and returns whether it added any.
+fn Goal.add_values(self, edit region: Region, options: [Size]) -> Bool {
+  var has_grown = false
+  for option in options {
+    // To add a switch's other value is to drop its term, and that has been tried.
+    size = @diagram.sizes[option]
+    if size <= 2 or region.allowed[option] is :anything { continue }
+
+    var flags = List.filled_by(size, value => region.allowed[option].has(value))
+    for value in 0..size {
+      if flags[value] or not @can_add(edit region, option, value) { continue }
+
+      // A condition shouldn't list a value that the constraints rule out.
+      var added = copy region
+      added.allowed[option] = :only(value)
+      flags[value] = @diagram.overlaps(added)
+      has_grown = has_grown or flags[value]
+    }
+
+    region.allowed[option] =
+      Allowed.select(size, value => flags[value]) else panic("no value is removed")
+  }
+
+  has_grown
+}
