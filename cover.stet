@@ -1,0 +1,93 @@
+// A set of regions, which can say whether they cover another between them.
+import ./diagram { Diagram }
+import ./region { Allowed, Region }
+
+// A node of a trie of the regions' terms, in the order of their options. A test can have a
+// condition for each of a million runs, which is too many to search one by one.
+type Step { option: Size, allowed: Allowed, next: List<Size> = [], ends: List<Size> = [] }
+
+internal type Cover {
+  // A region that has been removed leaves none.
+  regions: List<Region?> = [],
+  // The first step is the trie's root, and has no term.
+  steps: List<Step> = [Step { option: 0, allowed: :anything }],
+}
+
+internal fn Cover.new() -> Cover { Cover {} }
+
+internal fn Cover.add(edit self, take region: Region) {
+  var at = 0
+  for option, allowed in region.allowed {
+    if allowed is :anything { continue }
+    if @steps[at].next.first_where(
+      id => @steps[id].option == option and @steps[id].allowed == allowed
+    ) is some(id) {
+      at = id
+    } else {
+      id = @steps.size
+      @steps.push(Step { option, allowed })
+      @steps[at].next.push(id)
+      at = id
+    }
+  }
+
+  @steps[at].ends.push(@regions.size)
+  @regions.push(region)
+}
+
+// Whether every valid configuration in a region is in one of these. It takes one configuration,
+// finds a region that holds it, and then asks again about each piece that's outside that region.
+internal fn Cover.covers(self, region: Region, diagram: Diagram) -> Bool {
+  configuration = diagram.find(region) else return true
+  holder = @find_holder(0, configuration) else return false
+
+  var rest = copy region
+  for option, held in holder.allowed {
+    allowed = region.allowed[option]
+    if held is :anything or allowed is :only(_) { continue }
+
+    size = diagram.sizes[option]
+    outside =
+      Allowed.select(size, value => allowed.has(value) and not held.has(value)) else continue
+    rest.allowed[option] = outside
+    if not @covers(rest, diagram) { return false }
+    rest.allowed[option] = Allowed.select(size, value => allowed.has(value) and held.has(value))
+      else panic("both regions hold the configuration")
+  }
+
+  true
+}
+
+fn Cover.find_holder(self, at: Size, configuration: [Size]) -> read Region? {
+  from self
+
+  for id in @steps[at].ends {
+    if @regions[id] is some(region) { return region }
+  }
+
+  for next in @steps[at].next {
+    if not @steps[next].allowed.has(configuration[@steps[next].option]) { continue }
+    if @find_holder(next, configuration) is some(region) { return region }
+  }
+
+  none
+}
+
+// Returns enough of the regions to cover as much as all of them do, with none to spare. Those with
+// the most terms are the first to go.
+internal fn Cover.into_needed(take self, diagram: Diagram) -> List<Region> {
+  var cover = take self
+  var ids = List<Size>.filled_by(cover.regions.size, id => id)
+  ids.sort_by_int(id => -(cover.regions[id]?.term_count() else panic("nothing is removed yet")))
+  for id in ids {
+    region = cover.regions[id].take() else panic("each region is tried once")
+    if not cover.covers(region, diagram) { cover.regions[id] = region }
+  }
+
+  var needed = List<Region>()
+  for region in take cover.regions {
+    if take region is some(kept) { needed.push(kept) }
+  }
+
+  needed
+}

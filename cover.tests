@@ -1,0 +1,37 @@
+import ./rules { Formula }
+
+// Three switches, written as in "1-0", where a dash allows either value.
+fn region(pattern: Str) -> Region {
+  Region {
+    allowed: pattern.bytes.map(c => if c == '-' { Allowed.anything } else { :only(c - '0') }),
+  }
+}
+
+fn cover_of(patterns: [Str]) -> Cover {
+  var cover = Cover()
+  for pattern in patterns { cover.add(region(pattern)) }
+  cover
+}
+
+fn unconstrained() -> Diagram { Diagram(:all_of([]), [2, 2, 2]) }
+
+test "regions can cover one that neither covers alone" {
+  cover = cover_of(["11-", "0-1"])
+  expect cover.covers(region("-11"), unconstrained())
+  expect not cover.covers(region("-1-"), unconstrained())
+}
+
+test "only valid configurations have to be covered" {
+  first_requires_second = Formula.any_of([:equals(0, 0), :equals(1, 1)])
+  expect cover_of(["-1-"]).covers(region("1--"), Diagram(first_requires_second, [2, 2, 2]))
+  expect not cover_of(["-1-"]).covers(region("1--"), unconstrained())
+}
+
+test "a region that the others cover is dropped" {
+  expect cover_of(["-11", "11-", "0-1"]).into_needed(unconstrained())
+    == [region("11-"), region("0-1")]
+}
+
+test "one of two equal regions is kept" {
+  expect cover_of(["1--", "1--"]).into_needed(unconstrained()) == [region("1--")]
+}
