@@ -1,6 +1,7 @@
 // Runs a test once for each combination of values that it can read.
 import big { Nat }
 import ./region { Region, Setting }
+import ./report { Report, report_on }
 import ./space { Space }
 import ./tracker { Tracker }
 import ./tree { Outcome, Tree }
@@ -68,6 +69,9 @@ pub fn Exploration.run_next<E>(edit self, test: fn(edit Tracker) -> Outcome fail
   if @is_complete() != @counts.unexplored.is_zero() { panic("the counts agree with the tree") }
   outcome
 }
+
+// Condenses the runs so far. The exploration can go on afterward.
+pub fn Exploration.report(self) -> Report { report_on(self) }
 
 fn check_repeated(space: Space, path: [Setting], reads: [Setting]) fails Inconsistent {
   options = space.catalog.options[..]

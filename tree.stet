@@ -115,3 +115,13 @@ internal fn Tree.agrees(
     }
   }
 }
+
+// The outcome that's known for a configuration, if any.
+internal fn Tree.outcome_of(self, configuration: [Size]) -> Outcome? {
+  var at = root
+  while @nodes[at].state is :branch(branch) {
+    at = branch.first_child + configuration[branch.option]
+  }
+
+  if @nodes[at].state is :finished(outcome) { outcome } else { none }
+}
