@@ -1,4 +1,5 @@
 // What an exploration has found so far.
+import big { Nat }
 import ./conditions { Condition, conditions_for }
 import ./exploration { Counts, Exploration }
 
@@ -9,13 +10,86 @@ pub data Report {
   fails_when: List<Condition>,
   // A valid configuration is known to pass if and only if one of these holds in it.
   passes_when: List<Condition>,
+  // The options that no condition names. Changing any number of them never changes a known outcome,
+  // as long as the configuration stays valid. They may yet matter in what's unexplored.
+  never_mattered: List<Text>,
+  // Those of them that no run even read.
+  never_read: List<Text>,
 }
 
+// Whether the test is known to pass in every valid configuration. An empty `fails_when` doesn't
+// show that, since a failure may be unexplored.
+pub fn Report.always_passes(self) -> Bool { @counts.passing == @counts.total }
+
 internal fn report_on(exploration: Exploration) -> Report {
+  fails_when = conditions_for(:failing, exploration.tree, exploration.space)
+  passes_when = conditions_for(:passing, exploration.tree, exploration.space)
+  names = exploration.space.catalog.options.map(option => option.name)
+
+  var consulted = Set<Text>()
+  for node in exploration.tree.nodes {
+    if node.state is :branch(branch) { consulted.add(names[branch.option]) }
+  }
+
+  named = options_in(fails_when).union(options_in(passes_when))
   Report {
     runs: exploration.runs,
     counts: exploration.counts,
-    fails_when: conditions_for(:failing, exploration.tree, exploration.space),
-    passes_when: conditions_for(:passing, exploration.tree, exploration.space),
+    fails_when,
+    passes_when,
+    never_mattered: names.filter(name => not named.has(name)),
+    never_read: names.filter(name => not consulted.has(name)),
   }
+}
+
+fn options_in(conditions: [Condition]) -> Set<Text> {
+  var names = Set<Text>()
+  for condition in conditions {
+    for term in condition.terms { names.add(term.option) }
+  }
+
+  names
+}
+
+Report is Shown {
+  fn text(self) -> Text {
+    Counts { passing, failing, unexplored, total } = @counts
+    var lines: List<Text> = [
+      "{@runs.with_noun("run", "runs")} for {configurations(total)}: {passing} passing, {failing} failing, {unexplored} unexplored",
+    ]
+
+    add_conditions(edit lines, "Fails", @fails_when)
+    add_conditions(edit lines, "Passes", @passes_when)
+
+    so_far = if unexplored.is_zero() { "" } else { " so far" }
+    unread = Set.of(@never_read)
+    add_names(
+      edit lines,
+      "Read but never mattered{so_far}",
+      @never_mattered.filter(name => not unread.has(name)),
+    )
+    add_names(edit lines, "Never read{so_far}", @never_read)
+    lines.join("\n")
+  }
+}
+
+fn add_conditions(edit lines: List<Text>, title: Str, conditions: [Condition]) {
+  if not conditions.is_empty() { lines.push("{title}:") }
+  for condition in conditions {
+    example = if condition.sample is :failed(message) and not message.is_empty() {
+      ", e.g. {message}"
+    } else {
+      ""
+    }
+
+    lines.push("  {condition} ({configurations(condition.count)}){example}")
+  }
+}
+
+fn add_names(edit lines: List<Text>, title: Str, names: [Text]) {
+  if not names.is_empty() { lines.push("{title}: {names.join(", ")}") }
+}
+
+fn configurations(count: Nat) -> Text {
+  if count.to_u64() == 1 { "1 configuration" } else { "{count} configurations" }
 }

@@ -11,11 +11,14 @@ internal data Goal { tree: read Tree, diagram: read Diagram, verdict: Verdict }
 internal fn Goal.widen(self, path: [Setting]) -> Region {
   start = Region.of_settings(path, @diagram.sizes.size)
   options = path.map(setting => setting.option)
-  var best = @without_needless_terms(start, options)
+
+  // The latest reads are dropped first. Other runs share the early ones, so where two options are
+  // tied together, all of the conditions then tend to name the same one.
+  var best = @without_needless_terms(start, options.reversed())
 
   // Dropping one term can make another necessary, so it's worth starting from the other end too.
   if best.term_count() < options.size {
-    other = @without_needless_terms(start, options.reversed())
+    other = @without_needless_terms(start, options)
     if other != best and @is_better(other, than: best) { best = other }
   }
 

@@ -1,11 +1,11 @@
-import optiontrace { Condition, Option, Outcome, Report, Rule, Space, Term, explore }
+import optiontrace { Condition, Option, Outcome, Report, Rule, Space, Term, Tracker, explore }
 import random
 import ./model { Configuration, Problem, count, random_solvable_problem, random_subject, switches }
 
 // A valid configuration, with its outcome if some run read only values that it has.
 data Case { configuration: Configuration, known: Outcome? }
 
-data Trial { problem: Problem, cases: List<Case>, report: Report }
+data Trial { problem: Problem, runs: List<model.Run>, cases: List<Case>, report: Report }
 
 // Explores a random problem, and sometimes stops early.
 fn random_trial(edit rng: random.Rng) -> Trial {
@@ -25,7 +25,7 @@ fn random_trial(edit rng: random.Rng) -> Trial {
     Case { configuration, known: if runs.has(run) { run.outcome } else { none } }
   })
 
-  Trial { problem, cases, report }
+  Trial { problem, runs, cases, report }
 }
 
 fn terms_of(condition: Condition) -> List<Term> { condition.terms.map(term => term.value) }
@@ -86,6 +86,32 @@ test "no condition or term can be dropped, and no useful value added" (seed: u64
   }
 }
 
+test "options that never mattered can all change without changing an outcome" (seed: u64) {
+  var rng = random.new(seed)
+  for _ in 0..5 {
+    Trial { problem, runs, cases, report } = random_trial(edit rng)
+    names = problem.options.map(option => option.name)
+    expect report.never_read == names.filter(name => runs.all(run => not run.reads.has(name)))
+    expect report.never_read.all(name => report.never_mattered.has(name))
+    expect report.always_passes() == cases.all(case => case.is_known_to(pass: true))
+    expect decide_the_outcome(names.filter(name => not report.never_mattered.has(name)), cases)
+
+    // Without constraints no option can stand in for another, so the list has to be complete.
+    if problem.constraints.is_empty() {
+      expect report.never_mattered
+        == names.filter(name => decide_the_outcome(names.filter(other => other != name), cases))
+    }
+  }
+}
+
+// Whether cases that agree on these options always agree on passing, failing or being unexplored.
+fn decide_the_outcome(names: [Text], cases: [Case]) -> Bool {
+  groups = cases.group_by(case => names.map(name => copy (case.configuration.get(name) else "")))
+  groups.all((_, alike) => alike.all(case => {
+    [false, true].all(pass => case.is_known_to(pass) == alike[0].is_known_to(pass))
+  }))
+}
+
 fn lines(conditions: [Condition]) -> List<Text> {
   conditions.map(condition => "{condition} ({condition.count})")
 }
@@ -123,4 +149,48 @@ test "a limit on runs leaves the rest unexplored" {
   expect report.counts.unexplored == count([8, 4, 0, 0][limit])
   expect lines(report.fails_when).join(", ")
     == ["", "s1=off (4)", "always (8)", "always (8)"][limit]
+}
+
+test "of two options that always change together, one is said to matter" {
+  space = Space(switches(2), [
+    Rule.on("s0").requires(Rule.on("s1")),
+    Rule.on("s1").requires(Rule.on("s0")),
+  ])
+  report = explore(space, test: (edit tracker) => {
+    if tracker.is_on("s0") and tracker.is_on("s1") { :failed("") } else { :passed }
+  })
+
+  expect report.runs == 2 and report.never_mattered.size == 1
+}
+
+fn needs_a_server(edit tracker: Tracker) -> Outcome {
+  _ = tracker.get("s1")
+  if tracker.equals("db", "sqlite") { :passed } else { :failed("no server") }
+}
+
+test "a report reads as text" {
+  space = Space(switches(3) + [Option.choice("db", ["sqlite", "pg", "mysql"])])
+  expect "{explore(space, test: needs_a_server)}" == """
+    6 runs for 24 configurations: 8 passing, 16 failing, 0 unexplored
+    Fails:
+      db=pg|mysql (16 configurations), e.g. no server
+    Passes:
+      db=sqlite (8 configurations)
+    Read but never mattered: s1
+    Never read: s0, s2
+    """
+
+  expect "{explore(space, max_runs: 2, test: needs_a_server)}" == """
+    2 runs for 24 configurations: 8 passing, 0 failing, 16 unexplored
+    Passes:
+      db=sqlite (8 configurations)
+    Read but never mattered so far: s1
+    Never read so far: s0, s2
+    """
+
+  expect "{explore(Space([]), test: _ => :failed(""))}" == """
+    1 run for 1 configuration: 0 passing, 1 failing, 0 unexplored
+    Fails:
+      always (1 configuration)
+    """
 }
