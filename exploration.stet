@@ -1,10 +1,11 @@
 // Runs a test once for each combination of values that it can read.
 import big { Nat }
+import ./decisions { Decision, decision_at }
 import ./region { Region, Setting }
 import ./report { Report, report_on }
 import ./space { Space }
 import ./tracker { Tracker }
-import ./tree { Outcome, Tree }
+import ./tree { Outcome, Tree, root }
 
 pub type Exploration {
   internal readonly space: Space,
@@ -72,6 +73,9 @@ pub fn Exploration.run_next<E>(edit self, test: fn(edit Tracker) -> Outcome fail
 
 // Condenses the runs so far. The exploration can go on afterward.
 pub fn Exploration.report(self) -> Report { report_on(self) }
+
+// The decision tree of the runs so far.
+pub fn Exploration.decisions(self) -> Decision { decision_at(@tree, root, @space.catalog.options) }
 
 fn check_repeated(space: Space, path: [Setting], reads: [Setting]) fails Inconsistent {
   options = space.catalog.options[..]

@@ -5,6 +5,7 @@ pub module
 
 import big
 import ./conditions
+import ./decisions
 import ./exploration
 import ./options
 import ./report
@@ -30,6 +31,8 @@ pub type Counts = exploration.Counts
 pub type Report = report.Report
 pub type Condition = conditions.Condition
 pub type Term = conditions.Term
+pub type Decision = decisions.Decision
+pub type Arm = decisions.Arm
 
 // A number of configurations. It has no limit, since 64 switches would overflow an Int.
 pub type Count = big.Nat

@@ -1,0 +1,49 @@
+// The decision tree as callers see it, with names in place of positions.
+import ./options { Option }
+import ./tree { Outcome, Tree }
+
+// What happens next, given the values that have been read on the way here.
+pub type Decision = read_option(Text, List<Arm>) | finished(Outcome) | unexplored
+
+// An option has an arm for each value that the constraints still allow, in their declared order.
+pub data Arm { value: Text, then: Decision }
+
+internal fn decision_at(tree: Tree, id: Size, options: [Option]) -> Decision {
+  match tree.nodes[id].state {
+    :impossible => panic("the root is possible, and impossible children are left out")
+    :unexplored => :unexplored
+    :finished(outcome) => :finished(outcome)
+    :branch(branch) => {
+      var arms = List<Arm>()
+      for at, value in options[branch.option].values {
+        child = branch.first_child + at
+        if tree.nodes[child].state is :impossible { continue }
+        arms.push(Arm { value, then: decision_at(tree, child, options) })
+      }
+
+      :read_option(options[branch.option].name, arms)
+    }
+  }
+}
+
+// Has a line for each arm, indented by its depth.
+Decision is Shown {
+  fn text(self) -> Text {
+    var out = ""
+    write(self, 0, edit out)
+    out.trim_start()
+  }
+}
+
+fn write(decision: Decision, depth: Size, edit out: Text) {
+  match decision {
+    :unexplored => out.add(" unexplored")
+    :finished(:passed) => out.add(" passed")
+    :finished(:failed(message)) =>
+      out.add(if message.is_empty() { " failed" } else { " failed ({message})" })
+    :read_option(name, arms) => for arm in arms {
+      out.add("\n{"  ".repeat(depth)}{name}={arm.value}:")
+      write(arm.then, depth + 1, edit out)
+    }
+  }
+}
