@@ -9,16 +9,19 @@ internal data Goal { tree: read Tree, diagram: read Diagram, verdict: Verdict }
 // `path` leads to a run that had the goal's verdict. No term of the result can be dropped, and no
 // value can be added to one, unless that value would add no valid configuration.
 internal fn Goal.widen(self, path: [Setting]) -> Region {
-  start = Region.of_settings(path, @diagram.sizes.size)
+  var start = Region.of_settings(path, @diagram.sizes.size)
   options = path.map(setting => setting.option)
+
+  // A term that can't be dropped by itself never can be, and that's quickest to find out now.
+  droppable = options.filter(option => @can_drop(edit start, option))
 
   // The latest reads are dropped first. Other runs share the early ones, so where two options are
   // tied together, all of the conditions then tend to name the same one.
-  var best = @without_needless_terms(start, options.reversed())
+  var best = @without_needless_terms(start, droppable.reversed())
 
-  // Dropping one term can make another necessary, so it's worth starting from the other end too.
-  if best.term_count() < options.size {
-    other = @without_needless_terms(start, options)
+  // If dropping one term made another necessary, it's worth starting from the other end too.
+  if best.term_count() > options.size - droppable.size {
+    other = @without_needless_terms(start, droppable)
     if other != best and @is_better(other, than: best) { best = other }
   }
 
