@@ -8,7 +8,7 @@ import ./tracker { Tracker }
 import ./tree { Outcome, Tree, root }
 
 pub type Exploration {
-  internal readonly space: Space,
+  internal readonly space: Frozen<Space>,
   internal readonly tree: Tree,
   pub readonly runs: Int,
   pub readonly counts: Counts,
@@ -44,7 +44,7 @@ pub fn Exploration.new(take space: Space) -> Exploration {
     total: space.total,
   }
 
-  Exploration { space, tree: Tree.new(), runs: 0, counts }
+  Exploration { space: Frozen.of(space), tree: Tree.new(), runs: 0, counts }
 }
 
 // Whether every valid configuration's outcome is known.

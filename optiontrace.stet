@@ -11,7 +11,7 @@ import ./options
 import ./report
 import ./rules
 import ./space
-import ./tracker
+import ./tracker as tracking
 import ./tree
 
 // What you declare.
@@ -20,7 +20,7 @@ pub type Rule = rules.Rule
 pub type Space = space.Space
 
 // What a test is given, and what it returns.
-pub type Tracker = tracker.Tracker
+pub type Tracker = tracking.Tracker
 pub type Outcome = tree.Outcome
 
 // The runs so far.
@@ -55,4 +55,37 @@ pub fn explore<E>(
   var search = Exploration(configurations)
   while not search.is_complete() and search.runs != max_runs { _ = search.run_next(test) }
   search.report()
+}
+
+// Lets code read options without being passed the tracker.
+pub port Tracked {
+  get(name: Str) -> Text fails OptionError
+  equals(name: Str, value: Str) -> Bool fails OptionError
+  is_on(name: Str) -> Bool fails OptionError
+}
+
+pub shared type SharedTracker { fork: Tracker }
+
+pub SharedTracker is Tracked {
+  fn get(edit self, name: Str) -> Text fails OptionError { @fork.get(name) }
+
+  fn equals(edit self, name: Str, value: Str) -> Bool fails OptionError {
+    @fork.equals(name, value)
+  }
+
+  fn is_on(edit self, name: Str) -> Bool fails OptionError { @fork.is_on(name) }
+}
+
+// Lends `body` a provider of Tracked, as in `share(edit tracker, (edit lent) => with Tracked = edit
+// lent { … })`. Other tasks can use it, and their reads count even if they then panic.
+pub fn share<R: Owned, E>(edit tracker: Tracker, body: fn(edit SharedTracker) -> R fails E) -> R
+    fails E {
+  var lent = SharedTracker { fork: tracker.fork() }
+  answer = body(edit lent) catch e {
+    tracker.merge(lent.fork)
+    fail e
+  }
+
+  tracker.merge(lent.fork)
+  answer
 }

@@ -6,7 +6,7 @@ import ./space { Space }
 // A whole valid configuration is chosen before the test starts, so no series of reads can lead to
 // a dead end. A tracker can't be copied, since reads through the copy would be lost.
 pub unique type Tracker {
-  space: read Space,
+  space: Frozen<Space>,
   configuration: List<Size>,
   // The options that have been read, in the order of their first reads.
   consulted: Set<Size> = Set(),
@@ -15,7 +15,7 @@ pub unique type Tracker {
   claim every pub method { @configuration == old @configuration }
 
 // The region has to have a valid configuration.
-internal fn Tracker.start(space: Space, region: Region) -> Tracker {
+internal fn Tracker.start(space: Frozen<Space>, region: Region) -> Tracker {
   configuration = space.diagram.find(region) else panic("a run starts in a region that's possible")
   if not space.allows(configuration) { panic("the diagram agrees with the constraints") }
   Tracker { space, configuration }
@@ -42,3 +42,10 @@ pub fn Tracker.is_on(edit self, name: Str) -> Bool fails OptionError { @equals(n
 internal fn Tracker.reads(self) -> List<Setting> {
   @consulted.map(option => Setting { option, value: @configuration[option] })
 }
+
+// Another tracker for the same run. What's read through it only counts once it has been merged.
+internal fn Tracker.fork(self) -> Tracker {
+  Tracker { space: @space, configuration: @configuration }
+}
+
+internal fn Tracker.merge(edit self, fork: Tracker) { @consulted.add_all(fork.consulted) }

@@ -9,29 +9,26 @@ fn space() -> Space {
 }
 
 test "each option gets its first value if nothing rules that out" {
-  options = space()
-  var tracker = Tracker.start(options, Region.everything(3))
+  var tracker = Tracker.start(Frozen.of(space()), Region.everything(3))
   expect not tracker.is_on("tls")
     and tracker.get("cache") == "off"
     and tracker.get("db") == "sqlite"
 }
 
 test "an option that's read first leaves room for one that's read later" {
-  options = space()
-  var tracker = Tracker.start(options, Region.of_settings([Setting { option: 0, value: 1 }], 3))
+  var tracker =
+    Tracker.start(Frozen.of(space()), Region.of_settings([Setting { option: 0, value: 1 }], 3))
   expect tracker.equals("db", "pg") and tracker.is_on("tls")
 }
 
 test "only the first read of an option is noted" {
-  options = space()
-  var tracker = Tracker.start(options, Region.everything(3))
+  var tracker = Tracker.start(Frozen.of(space()), Region.everything(3))
   for name in ["db", "tls", "db", "tls"] { _ = tracker.get(name) }
   expect tracker.reads() == [Setting { option: 2, value: 0 }, Setting { option: 0, value: 0 }]
 }
 
 test "a misspelled read fails, and isn't noted" {
-  options = space()
-  var tracker = Tracker.start(options, Region.everything(3))
+  var tracker = Tracker.start(Frozen.of(space()), Region.everything(3))
   expect tracker.get("ssl") fails :unknown_option("ssl")
   expect tracker.equals("db", "postgres") fails :unknown_value("db", "postgres")
   expect tracker.is_on("db") fails :unknown_value("db", "on")

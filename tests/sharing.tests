@@ -1,0 +1,56 @@
+import optiontrace { Outcome, Space, Tracked, explore, share }
+import sim
+import tasks
+import ./model { count, switches }
+
+fn crash_with_both() -> Outcome {
+  if Tracked.is_on("s1") and Tracked.equals("s2", "on") { panic("boom") }
+  :passed
+}
+
+test "a panic can be reported as a failure, with the reads that led to it" {
+  sim.allow_panics(1)
+  report = explore(
+    Space(switches(4)),
+    test: (edit tracker) => share(edit tracker, (edit lent) => with Tracked = edit lent {
+      tasks.isolated(() => crash_with_both()) catch tasks.StopReport(_) { :failed("panicked") }
+    }),
+  )
+
+  expect report.runs == 3
+    and report.fails_when.map(condition => "{condition}") == ["s1=on and s2=on"]
+}
+
+test "tasks that read at the same time all see one value" {
+  simulate(only: [], () => {
+    report = explore(
+      Space(switches(4)),
+      test: (edit tracker) => share(edit tracker, (edit lent) => with Tracked = edit lent {
+        seen = tasks.map([1, 2, 3], _ => {
+          first = Tracked.get("s0")
+          _ = tasks.yield_now()
+          first + Tracked.get("s1")
+        })
+
+        expect seen.all(values => values == seen[0])
+        if seen[0] == "onoff" { Outcome.failed("") } else { :passed }
+      }),
+    )
+
+    expect report.runs == 4 and report.counts.failing == count(4)
+  })
+}
+
+test "reads count even if the shared part fails" {
+  report = explore(Space(switches(4)), test: (edit tracker) => {
+    _ = tracker.get("s3")
+    share(edit tracker, (edit lent) => with Tracked = edit lent {
+      if Tracked.is_on("s0") { _ = Tracked.get("typo") }
+      Outcome.passed
+    }) catch e {
+      :failed("{e}")
+    }
+  })
+
+  expect report.runs == 4 and report.fails_when.map(condition => "{condition}") == ["s0=on"]
+}
