@@ -1,7 +1,7 @@
 // Runs a test once for each combination of values that it can read.
 import big { Nat }
 import ./decisions { Decision, decision_at }
-import ./region { Region, Setting }
+import ./region { Region }
 import ./report { Report, report_on }
 import ./space { Space }
 import ./tracker { Tracker }
@@ -24,15 +24,14 @@ pub type Counts {
 }
   claim @passing.value() + @failing.value() + @unexplored.value() == @total.value()
 
-// A rerun had seen the same values as an earlier run, and yet didn't go on to read the same
-// option. So the test depends on something besides its options, such as a value that it cached,
-// and no run can stand for the configurations that weren't tried.
-pub data Inconsistent { expected: Text, actual: Text? }
+// A rerun didn't read an option that an earlier run had, though it was given the values that led up
+// to that read. So the test depends on something besides its options, such as a value that it
+// cached, and no run can stand for the configurations that weren't tried.
+pub data Inconsistent { skipped: Text }
 
 Inconsistent is Shown {
   fn text(self) -> Text {
-    instead = if @actual is some(name) { "read {name}" } else { "ended" }
-    "the test isn't repeatable: it {instead} where an earlier run read {@expected}"
+    "the test isn't repeatable: it skipped {@skipped}, which it read before under the same values"
   }
 }
 
@@ -61,10 +60,14 @@ pub fn Exploration.run_next<E>(edit self, test: fn(edit Tracker) -> Outcome fail
   var region = Region.of_settings(path, @space.catalog.options.size)
   var tracker = Tracker.start(@space, region)
   outcome = test(edit tracker)
-  reads = tracker.reads()
-  check_repeated(@space, path, reads)
 
-  @tree.record(leaf, reads[path.size..], outcome, @space.diagram, edit region)
+  // The order of the reads isn't compared, since a test's tasks may take turns differently.
+  if path.first_where(earlier => not tracker.has_read(earlier.option)) is some(earlier) {
+    fail Inconsistent { skipped: @space.catalog.options[earlier.option].name }
+  }
+
+  new_reads = tracker.reads().filter(setting => region.allowed[setting.option] is :anything)
+  @tree.record(leaf, new_reads, outcome, @space.diagram, edit region)
   @counts.settle(@space.diagram.count(region), outcome)
   @runs += 1
   if @is_complete() != @counts.unexplored.is_zero() { panic("the counts agree with the tree") }
@@ -76,17 +79,6 @@ pub fn Exploration.report(self) -> Report { report_on(self) }
 
 // The decision tree of the runs so far.
 pub fn Exploration.decisions(self) -> Decision { decision_at(@tree, root, @space.catalog.options) }
-
-fn check_repeated(space: Space, path: [Setting], reads: [Setting]) fails Inconsistent {
-  options = space.catalog.options[..]
-  for at, earlier in path {
-    if reads.get(at) == earlier { continue }
-    fail Inconsistent {
-      expected: options[earlier.option].name,
-      actual: reads.get(at).map(setting => options[setting.option].name),
-    }
-  }
-}
 
 // Moves some configurations out of those that are unexplored.
 fn Counts.settle(edit self, size: Nat, outcome: Outcome) {

@@ -38,6 +38,8 @@ pub fn Tracker.equals(edit self, name: Str, value: Str) -> Bool fails OptionErro
 
 pub fn Tracker.is_on(edit self, name: Str) -> Bool fails OptionError { @equals(name, "on") }
 
+internal fn Tracker.has_read(self, option: Size) -> Bool { @consulted.has(option) }
+
 // What the test has read, in the order of its first reads.
 internal fn Tracker.reads(self) -> List<Setting> {
   @consulted.map(option => Setting { option, value: @configuration[option] })

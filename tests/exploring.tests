@@ -99,16 +99,13 @@ test "a run that breaks off records nothing, and can be tried again" {
 test "a test that doesn't repeat its reads is refused" {
   var exploration = Exploration(Space(switches(20)))
   _ = exploration.run_next(first_of_three)
-  expect exploration.run_next(_ => :passed) fails Inconsistent { expected: "s3", actual: none }
-  expect exploration.run_next(
-    (edit tracker) => :failed(tracker.get("s4") + tracker.get("s3"))
-  ) fails Inconsistent { expected: "s3", actual: "s4" }
+  expect exploration.run_next(_ => :passed) fails Inconsistent { skipped: "s3" }
+  expect exploration.run_next((edit tracker) => :failed(tracker.get("s4"))) fails Inconsistent {
+    skipped: "s3",
+  }
 
   expect exploration.runs == 1
 }
 
-expect "{Inconsistent { expected: "a", actual: "b" }}"
-  == "the test isn't repeatable: it read b where an earlier run read a"
-
-expect "{Inconsistent { expected: "a", actual: none }}"
-  == "the test isn't repeatable: it ended where an earlier run read a"
+expect "{Inconsistent { skipped: "a" }}"
+  == "the test isn't repeatable: it skipped a, which it read before under the same values"

@@ -1,4 +1,5 @@
 import optiontrace { Outcome, Space, Tracked, explore, share }
+import random
 import sim
 import tasks
 import ./model { count, switches }
@@ -53,4 +54,25 @@ test "reads count even if the shared part fails" {
   })
 
   expect report.runs == 4 and report.fails_when.map(condition => "{condition}") == ["s0=on"]
+}
+
+test "tasks may read their options in another order on each run" (seed: u64) {
+  var rng = random.new(seed)
+  report = explore(Space(switches(6)), test: (edit tracker) => {
+    var pairs = [("s0", "s1"), ("s2", "s3"), ("s4", "s5")]
+    rng.shuffle(edit pairs)
+    share(edit tracker, (edit lent) => with Tracked = edit lent {
+      both_on = tasks.map(pairs, ((first, second)) => {
+        is_on = Tracked.is_on(first)
+        _ = tasks.yield_now()
+        is_on and Tracked.is_on(second)
+      })
+
+      if both_on.has(true) { Outcome.failed("") } else { :passed }
+    })
+  })
+
+  expect report.runs == 27 and report.counts.passing == count(27)
+  expect report.fails_when.map(condition => "{condition}").sorted()
+    == ["s0=on and s1=on", "s2=on and s3=on", "s4=on and s5=on"]
 }
