@@ -81,6 +81,10 @@ internal fn Diagram.count(self, region: Region) -> Nat {
 
 // Whether the region has a valid configuration.
 internal fn Diagram.overlaps(self, region: Region) -> Bool {
+  claim every configuration: List<Size> {
+    if region.has(configuration) and @accepts(configuration) { result }
+  }
+
   var dead_ends = Set<Size>(), path = List<Setting>()
   @search(@root, region, edit dead_ends, edit path)
 }
@@ -103,11 +107,20 @@ fn Diagram.search(
   edit dead_ends: Set<Size>,
   edit path: List<Setting>,
 ) -> Bool {
+  proved require every end in dead_ends { is_dead_end(@nodes, end, region) }
+  claim every end in dead_ends { is_dead_end(@nodes, end, region) }
+  claim result or is_dead_end(@nodes, id, region)
+
   if id <= accepted { return id == accepted }
   if dead_ends.has(id) { return false }
 
   option = @nodes[id].option
   for value, child in @nodes[id].children {
+    invariant every end in dead_ends { is_dead_end(@nodes, end, region) }
+    invariant every tried in 0..value {
+      if region.allowed[option].has(tried) { is_dead_end(@nodes, @nodes[id].children[tried], region) }
+    }
+
     if region.allowed[option].has(value) and @search(child, region, edit dead_ends, edit path) {
       path.push(Setting { option, value })
       return true
@@ -217,4 +230,26 @@ fn Builder.add(edit self, take node: Node) -> Size {
   @ids[node] = @nodes.size
   @nodes.push(node)
   @nodes.size - 1
+}
+
+// The claims above are written in terms of these definitions, which are never compiled.
+
+internal spec fn Diagram.accepts(self, configuration: [Size]) -> Bool {
+  leads_to_accepted(@nodes, @root, configuration)
+}
+
+spec fn leads_to_accepted(nodes: [Node], id: Size, configuration: [Size]) -> Bool {
+  decreases id
+
+  if id <= accepted { return id == accepted }
+  node = nodes.get(id) else return false
+  value = configuration.get(node.option) else return false
+  child = node.children.get(value) else return false
+  child < id and leads_to_accepted(nodes, child, configuration)
+}
+
+spec fn is_dead_end(nodes: [Node], id: Size, region: Region) -> Bool {
+  every configuration: List<Size> {
+    not (region.has(configuration) and leads_to_accepted(nodes, id, configuration))
+  }
 }

@@ -31,6 +31,11 @@ internal fn Allowed.first(self) -> Size {
 // The configurations in which every option has an allowed value. They needn't be valid.
 internal data Region { allowed: List<Allowed> }
 
+internal spec fn Region.has(self, configuration: [Size]) -> Bool {
+  configuration.size == @allowed.size
+    and every option in 0..@allowed.size { @allowed[option].has(configuration[option]) }
+}
+
 internal fn Region.everything(option_count: Size) -> Region {
   Region { allowed: List.filled(option_count, Allowed.anything) }
 }
