@@ -49,7 +49,18 @@ internal fn resolve(rule: Rule, catalog: Catalog) -> Formula fails OptionError {
 }
 
 // This defines what a constraint means. A configuration has a value for each option.
+internal spec fn Formula.is_met_by(self, configuration: [Size]) -> Bool {
+  match self {
+    :equals(option, value) => option < configuration.size and configuration[option] == value
+    :all_of(parts) => parts.count(part => part.is_met_by(configuration)) == parts.size
+    :any_of(parts) => parts.count(part => part.is_met_by(configuration)) > 0
+    :at_most(limit, parts) => parts.count(part => part.is_met_by(configuration)) <= limit
+  }
+}
+
 internal fn Formula.holds(self, configuration: [Size]) -> Bool {
+  claim result == @is_met_by(configuration)
+
   match self {
     :equals(option, value) => configuration.get(option) == value
     :all_of(parts) => parts.all(part => part.holds(configuration))
