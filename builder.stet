@@ -7,7 +7,7 @@ fn build(formula: Formula, sizes: [Size], order: [Size], budget: Int) -> Diagram
   claim if succeeds { result.sizes == sizes }
   claim if succeeds {
     every values: List<Size> {
-      if fits(values, sizes) { result.accepts(values) == formula.is_met_by(values) }
+      result.is_valid(values) == (fits(values, sizes) and formula.is_met_by(values))
     }
   }
 

@@ -54,8 +54,14 @@ internal fn conditions_for(verdict: Verdict, tree: Tree, space: Space) -> List<C
 
 // Widens each run that the earlier ones don't cover, and then drops what later ones made needless.
 fn condense(goal: Goal) -> List<Region> {
+  claim every region in result { goal.permits(region) }
+
   var cover = Cover()
   for id, node in goal.tree.nodes {
+    invariant every kept in cover.regions {
+      if kept is some(region) { goal.permits(region) }
+    }
+
     if not (node.state is :finished(outcome) and outcome.verdict() == goal.verdict) { continue }
     path = goal.tree.path_to(id)
     if cover.covers(Region.of_settings(path, goal.diagram.sizes.size), goal.diagram) { continue }

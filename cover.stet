@@ -8,7 +8,7 @@ type Step { option: Size, allowed: Allowed, next: List<Size> = [], ends: List<Si
 
 internal type Cover {
   // A region that has been removed leaves none.
-  regions: List<Region?> = [],
+  internal readonly regions: List<Region?> = [],
   // The first step is the trie's root, and has no term.
   steps: List<Step> = [Step { option: 0, allowed: :anything }],
 }
@@ -16,6 +16,8 @@ internal type Cover {
 internal fn Cover.new() -> Cover { Cover {} }
 
 internal fn Cover.add(edit self, take region: Region) {
+  claim @regions == old @regions + [some(old region)]
+
   var at = 0
   for option, allowed in region.allowed {
     if allowed is :anything { continue }
@@ -76,10 +78,15 @@ fn Cover.find_holder(self, at: Size, configuration: [Size]) -> read Region? {
 // Returns enough of the regions to cover as much as all of them do, with none to spare. Those with
 // the most terms are the first to go.
 internal fn Cover.into_needed(take self, diagram: Diagram) -> List<Region> {
+  claim every region in result { (old @regions).has(some(region)) }
+
   var cover = take self
   var ids = List<Size>.filled_by(cover.regions.size, id => id)
   ids.sort_by_int(id => -(cover.regions[id]?.term_count() else panic("nothing is removed yet")))
   for id in ids {
+    invariant cover.regions.size == (old @regions).size
+    invariant every at, kept in cover.regions { kept is none or kept == (old @regions)[at] }
+
     region = cover.regions[id].take() else panic("each region is tried once")
     if not cover.covers(region, diagram) { cover.regions[id] = region }
   }

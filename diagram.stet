@@ -30,7 +30,7 @@ internal type Diagram {
 internal fn Diagram.new(formula: Formula, sizes: [Size]) -> Diagram {
   claim result.sizes == sizes
   claim every values: List<Size> {
-    if fits(values, sizes) { result.accepts(values) == formula.is_met_by(values) }
+    result.is_valid(values) == (fits(values, sizes) and formula.is_met_by(values))
   }
 
   orders = candidate_orders(formula, sizes.size)
@@ -77,7 +77,7 @@ internal fn Diagram.count(self, region: Region) -> Nat {
 // Whether the region has a valid configuration.
 internal fn Diagram.overlaps(self, region: Region) -> Bool {
   claim every configuration: List<Size> {
-    if region.has(configuration) and @accepts(configuration) { result }
+    if region.has(configuration) and @is_valid(configuration) { result }
   }
 
   var dead_ends = Set<Size>(), path = List<Setting>()
@@ -135,8 +135,8 @@ fn follow(nodes: [Node], id: Size, option: Size, value: Size) -> Size {
 
 // The claims above are written in terms of these definitions, which are never compiled.
 
-internal spec fn Diagram.accepts(self, configuration: [Size]) -> Bool {
-  accepts(@nodes, @root, configuration)
+internal spec fn Diagram.is_valid(self, configuration: [Size]) -> Bool {
+  fits(configuration, @sizes) and accepts(@nodes, @root, configuration)
 }
 
 spec fn accepts(nodes: [Node], id: Size, configuration: [Size]) -> Bool {

@@ -36,6 +36,11 @@ internal spec fn Region.has(self, configuration: [Size]) -> Bool {
     and every option in 0..@allowed.size { @allowed[option].has(configuration[option]) }
 }
 
+// The same region, but for what one option allows.
+internal spec fn Region.with_allowed(self, option: Size, allowed: Allowed) -> Region {
+  Region { allowed: @allowed.with_item_at(option, allowed) }
+}
+
 internal fn Region.everything(option_count: Size) -> Region {
   Region { allowed: List.filled(option_count, Allowed.anything) }
 }
@@ -45,17 +50,46 @@ internal data Setting { option: Size, value: Size }
 
 // The configurations that have all of these settings.
 internal fn Region.of_settings(settings: [Setting], option_count: Size) -> Region {
+  claim result.allowed.size == option_count
+  claim every values: List<Size> {
+    if result.has(values) { has_all(values, settings) }
+  }
+
   var region = Region.everything(option_count)
-  for setting in settings { region.allowed[setting.option] = :only(setting.value) }
+  for at, setting in settings {
+    invariant region.allowed.size == option_count
+    invariant every earlier in settings[..at] {
+      earlier.option < option_count and region.allowed[earlier.option] == :only(earlier.value)
+    }
+
+    if region.allowed[setting.option] is not :anything { panic("an option is only set once") }
+    region.allowed[setting.option] = :only(setting.value)
+  }
+
   region
+}
+
+internal spec fn has_all(configuration: [Size], settings: [Setting]) -> Bool {
+  every setting in settings {
+    setting.option < configuration.size and configuration[setting.option] == setting.value
+  }
 }
 
 // The values for which `keep` is true, out of an option's `size`, or none if there aren't any.
 internal fn Allowed.select(size: Size, keep: fn(Size) -> Bool) -> Allowed? {
-  flags = List.filled_by(size, value => keep(value))
+  Allowed.of_flags(List.filled_by(size, value => keep(value)))
+}
+
+internal fn Allowed.of_flags(take flags: List<Bool>) -> Allowed? {
+  claim if result is some(allowed) {
+    every value, flag in old flags {
+      if allowed.has(value) { flag }
+    }
+  }
+
   first = try flags.find(true)
   count = flags.count(flag => flag)
-  if count == size { :anything } else if count == 1 { :only(first) } else { :among(flags) }
+  if count == flags.size { :anything } else if count == 1 { :only(first) } else { :among(flags) }
 }
 
 // How many options the region restricts.

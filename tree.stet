@@ -1,6 +1,6 @@
 // The decision tree of what a test read and how it ended. Every configuration leads to one leaf.
 import ./diagram { Diagram }
-import ./region { Region, Setting }
+import ./region { Region, Setting, has_all }
 
 // How a run ended. A failure has a message for the report.
 pub type Outcome = passed | failed(Text)
@@ -27,6 +27,7 @@ internal type Tree {
   // No node before this one is unexplored.
   frontier: Size,
 }
+  claim every id in root + 1..@nodes.size { @nodes[id].parent < id }
 
 internal fn Tree.new() -> Tree {
   Tree { nodes: [Node { parent: root, state: :unexplored }], frontier: root }
@@ -40,9 +41,18 @@ internal fn Tree.next_unexplored(self) -> Size? {
 
 // The reads that lead from the root to a node.
 internal fn Tree.path_to(self, id: Size) -> List<Setting> {
+  require id < @nodes.size
+  claim every values: List<Size> {
+    if has_all(values, result) { @verdict_from(root, values) == @verdict_from(id, values) }
+  }
+
   var path = List<Setting>(), at = id
   while at != root {
     decreases at
+    invariant at < @nodes.size
+    invariant every values: List<Size> {
+      if has_all(values, path) { @verdict_from(at, values) == @verdict_from(id, values) }
+    }
 
     parent = @nodes[at].parent
     :branch(branch) = @nodes[parent].state else panic("a parent is a branch")
@@ -92,6 +102,9 @@ internal fn Tree.agrees(
   verdict: Verdict,
   diagram: Diagram,
 ) -> Bool {
+  claim region == old region
+  claim if result { @never_contradicts(id, region, verdict, diagram) }
+
   match @nodes[id].state {
     :impossible => true
     :unexplored => not diagram.overlaps(region)
@@ -104,6 +117,14 @@ internal fn Tree.agrees(
       allowed = replace(edit region.allowed[option], :anything)
       var all_agree = true
       for value in 0..diagram.sizes[option] {
+        invariant all_agree and region.allowed.size == (old region).allowed.size
+        invariant region.allowed.with_item_at(option, allowed) == (old region).allowed
+        invariant every values: List<Size> {
+          if (old region).has(values) and diagram.is_valid(values) and values[option] < value {
+            @verdict_from(id, values) is none or @verdict_from(id, values) == verdict
+          }
+        }
+
         if not allowed.has(value) { continue }
         region.allowed[option] = :only(value)
         all_agree = @agrees(first_child + value, edit region, verdict, diagram)
@@ -124,4 +145,38 @@ internal fn Tree.outcome_of(self, configuration: [Size]) -> Outcome? {
   }
 
   if @nodes[at].state is :finished(outcome) { outcome } else { none }
+}
+
+// The claims above are written in terms of these definitions, which are never compiled.
+
+// The verdict that's recorded for a configuration, when it's looked up from a node.
+internal spec fn Tree.verdict_from(self, id: Int, configuration: [Size]) -> Verdict? {
+  decreases @nodes.size - id
+
+  node = @nodes.get(id) else return none
+  match node.state {
+    :unexplored | :impossible => none
+    :finished(:passed) => :passing
+    :finished(:failed(_)) => :failing
+    :branch(branch) => {
+      value = configuration.get(branch.option) else return none
+      child = branch.first_child + value
+      if id < child < @nodes.size { @verdict_from(child, configuration) } else { none }
+    }
+  }
+}
+
+// Whether no valid configuration in a region has the opposite verdict.
+internal spec fn Tree.never_contradicts(
+  self,
+  id: Int,
+  region: Region,
+  verdict: Verdict,
+  diagram: Diagram,
+) -> Bool {
+  every values: List<Size> {
+    if region.has(values) and diagram.is_valid(values) {
+      @verdict_from(id, values) is none or @verdict_from(id, values) == verdict
+    }
+  }
 }

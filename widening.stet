@@ -6,9 +6,17 @@ import ./tree { Tree, Verdict, root }
 // What's known, and the verdict that a region has to keep.
 internal data Goal { tree: read Tree, diagram: read Diagram, verdict: Verdict }
 
+// Whether no valid configuration in a region is known to have the opposite verdict.
+internal spec fn Goal.permits(self, region: Region) -> Bool {
+  region.allowed.size == @diagram.sizes.size
+    and @tree.never_contradicts(root, region, @verdict, @diagram)
+}
+
 // `path` leads to a run that had the goal's verdict. No term of the result can be dropped, and no
 // value can be added to one, unless that value would add no valid configuration.
 internal fn Goal.widen(self, path: [Setting]) -> Region {
+  claim if @permits(Region.of_settings(path, @diagram.sizes.size)) { @permits(result) }
+
   var start = Region.of_settings(path, @diagram.sizes.size)
   options = path.map(setting => setting.option)
 
@@ -36,8 +44,12 @@ fn Goal.is_better(self, region: Region, than: Region) -> Bool {
 }
 
 fn Goal.without_needless_terms(self, start: Region, options: [Size]) -> Region {
+  claim if @permits(start) { @permits(result) }
+
   var region = copy start
   for option in options {
+    invariant if @permits(start) { @permits(region) }
+
     if @can_drop(edit region, option) { region.allowed[option] = :anything }
   }
 
@@ -45,10 +57,31 @@ fn Goal.without_needless_terms(self, start: Region, options: [Size]) -> Region {
 }
 
 fn Goal.can_drop(self, edit region: Region, option: Size) -> Bool {
+  require option < region.allowed.size
+  claim region == old region
+  claim if result and @permits(region) { @permits(region.with_allowed(option, :anything)) }
+
   for value in 0..@diagram.sizes[option] {
+    invariant region == old region
+    invariant if @permits(region) {
+      every earlier in 0..value { @permits(region.with_allowed(option, :only(earlier))) }
+    }
+
     if not region.allowed[option].has(value) and not @can_add(edit region, option, value) {
       return false
     }
+  }
+
+  // A configuration that the wider region gains has one of the values that were just tried.
+  prove every values: List<Size> {
+    if @permits(region)
+        and @diagram.is_valid(values)
+        and region.with_allowed(option, :anything).has(values) {
+      @tree.verdict_from(root, values) is none or @tree.verdict_from(root, values) == @verdict
+    }
+  } by {
+    prove @permits(region.with_allowed(option, :only(values[option])))
+    prove region.with_allowed(option, :only(values[option])).has(values)
   }
 
   true
@@ -56,6 +89,9 @@ fn Goal.can_drop(self, edit region: Region, option: Size) -> Bool {
 
 // Whether the region would keep its verdict with one more value. It's left as it was.
 fn Goal.can_add(self, edit region: Region, option: Size, value: Size) -> Bool {
+  claim region == old region
+  claim if result and @permits(region) { @permits(region.with_allowed(option, :only(value))) }
+
   allowed = replace(edit region.allowed[option], :only(value))
   agrees = @tree.agrees(root, edit region, @verdict, @diagram)
   region.allowed[option] = allowed
@@ -64,14 +100,26 @@ fn Goal.can_add(self, edit region: Region, option: Size, value: Size) -> Bool {
 
 // Adds values to the terms that remain, and returns whether it added any.
 fn Goal.add_values(self, edit region: Region, options: [Size]) -> Bool {
+  claim if @permits(old region) { @permits(region) }
+
   var has_grown = false
   for option in options {
+    invariant if @permits(old region) { @permits(region) }
+
     // To add a switch's other value is to drop its term, and that has been tried.
     size = @diagram.sizes[option]
     if size <= 2 or region.allowed[option] is :anything { continue }
 
     var flags = List.filled_by(size, value => region.allowed[option].has(value))
+    spec before = region
     for value in 0..size {
+      invariant region == before and flags.size == size
+      invariant if @permits(before) {
+        every each, flag in flags {
+          if flag { @permits(before.with_allowed(option, :only(each))) }
+        }
+      }
+
       if flags[value] or not @can_add(edit region, option, value) { continue }
 
       // A condition shouldn't list a value that the constraints rule out.
@@ -81,8 +129,7 @@ fn Goal.add_values(self, edit region: Region, options: [Size]) -> Bool {
       has_grown = has_grown or flags[value]
     }
 
-    region.allowed[option] =
-      Allowed.select(size, value => flags[value]) else panic("no value is removed")
+    region.allowed[option] = Allowed.of_flags(flags) else panic("no value is removed")
   }
 
   has_grown
