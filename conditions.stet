@@ -4,7 +4,7 @@ import ./cover { Cover }
 import ./options { Option }
 import ./region { Allowed, Region }
 import ./space { Space }
-import ./tree { Outcome, Tree, Verdict }
+import ./tree { Outcome, Tree, Verdict, root }
 import ./widening { Goal }
 
 // Says that an option has one of these values.
@@ -33,16 +33,16 @@ Condition is Shown {
 // Between them, the conditions cover just the valid configurations that are known to have this
 // verdict. The one that covers the most is first.
 internal fn conditions_for(verdict: Verdict, tree: Tree, space: Space) -> List<Condition> {
-  var shared_terms = Map<(Size, Allowed), Frozen<Term>>(), conditions = List<Condition>()
+  claim every condition in result { never_contradicts(condition.terms, verdict, tree, space) }
+
+  var names = TermCache { options: space.catalog.options }, conditions = List<Condition>()
   for region in take condense(Goal { tree, diagram: space.diagram, verdict }) {
-    var terms = List<Frozen<Term>>()
-    for option, allowed in region.allowed {
-      if allowed is :anything { continue }
-      terms.push(shared_terms.get_or_insert_by((option, allowed), () => {
-        Frozen.of(term_for(space.catalog.options[option], allowed))
-      }))
+    invariant names.options == space.catalog.options
+    invariant every condition in conditions {
+      never_contradicts(condition.terms, verdict, tree, space)
     }
 
+    terms = names.terms_for(region)
     example = space.diagram.find(region) else panic("a region holds the run that it grew from")
     sample = tree.outcome_of(example) else panic("all of a region has been explored")
     conditions.push(Condition { terms, count: space.diagram.count(region), sample })
@@ -71,11 +71,82 @@ fn condense(goal: Goal) -> List<Region> {
   cover.into_needed(goal.diagram)
 }
 
-fn term_for(option: Option, allowed: Allowed) -> Term {
+// Makes each term once, since a million conditions may have the same few.
+type TermCache { options: [Option], terms: Map<(Size, Allowed), Frozen<Term>> = Map() }
+  claim every option in @options { option.has_distinct_values() }
+  claim every key, term in @terms {
+    key.0 < @options.size and stands_for(term.value, @options[key.0], key.1)
+  }
+
+fn TermCache.terms_for(edit self, region: Region) -> List<Frozen<Term>> {
+  require region.allowed.size == @options.size
+  claim @options == old @options
+  claim every values: List<Size> {
+    if all_hold(result, @options, values) { region.has(values) }
+  }
+
+  var terms = List<Frozen<Term>>()
+  for option, allowed in region.allowed {
+    invariant @options == old @options
+    invariant every values: List<Size> {
+      if all_hold(terms, @options, values) {
+        every earlier in 0..option { region.allowed[earlier].has(values[earlier]) }
+      }
+    }
+
+    if allowed is :anything { continue }
+    terms.push(@term_for(option, allowed))
+  }
+
+  terms
+}
+
+fn TermCache.term_for(edit self, option: Size, allowed: Allowed) -> Frozen<Term> {
+  require option < @options.size
+  claim @options == old @options and stands_for(result.value, @options[option], allowed)
+
+  if @terms.get((option, allowed)) is some(known) { return known }
+
   var values = List<Text>()
-  for at, value in option.values {
+  for at, value in @options[option].values {
+    invariant every each, name in @options[option].values {
+      values.has(name) == (each < at and allowed.has(each))
+    }
+
     if allowed.has(at) { values.push(value) }
   }
 
-  Term { option: option.name, values }
+  term = Frozen.of(Term { option: @options[option].name, values })
+  @terms[(option, allowed)] = term
+  term
+}
+
+// The claims above are written in terms of these definitions, which are never compiled.
+
+// Whether no valid configuration that meets these terms is known to have the opposite verdict.
+internal spec fn never_contradicts(
+  terms: [Frozen<Term>],
+  verdict: Verdict,
+  tree: Tree,
+  space: Space,
+) -> Bool {
+  every values: List<Size> {
+    if space.is_valid(values) and all_hold(terms, space.catalog.options, values) {
+      tree.verdict_from(root, values) is none or tree.verdict_from(root, values) == verdict
+    }
+  }
+}
+
+// Whether a configuration gives each option a value, which every term that names the option lists.
+spec fn all_hold(terms: [Frozen<Term>], options: [Option], configuration: [Size]) -> Bool {
+  configuration.size == options.size and every at, option in options {
+    configuration[at] < option.values.size and every term in terms {
+      if term.option == option.name { term.values.has(option.values[configuration[at]]) }
+    }
+  }
+}
+
+spec fn stands_for(term: Term, option: Option, allowed: Allowed) -> Bool {
+  term.option == option.name
+    and every at, value in option.values { term.values.has(value) == allowed.has(at) }
 }

@@ -33,16 +33,30 @@ OptionError is Shown {
 
 // Options that have been checked, and can be found by name.
 internal type Catalog { internal readonly options: List<Option>, positions: Map<Text, Size> }
+  claim every option in @options { option.has_distinct_values() }
+
+internal spec fn Option.has_distinct_values(self) -> Bool {
+  every later in 0..@values.size {
+    every earlier in 0..later { @values[earlier] != @values[later] }
+  }
+}
 
 internal fn Catalog.new(options: [Option]) -> Catalog fails OptionError {
   var positions = Map<Text, Size>()
   for position, option in options {
+    invariant every earlier in options[..position] { earlier.has_distinct_values() }
+
     if positions.has(option.name) { fail :repeated_option(option.name) }
     if option.values.is_empty() { fail :no_values(option.name) }
     positions[option.name] = position
 
     var seen = Set<Text>()
-    for value in option.values {
+    for at, value in option.values {
+      invariant every earlier in option.values[..at] { seen.has(earlier) }
+      invariant every later in 0..at {
+        every earlier in 0..later { option.values[earlier] != option.values[later] }
+      }
+
       if seen.has(value) { fail :repeated_value(option.name, value) }
       seen.add(value)
     }

@@ -1,6 +1,6 @@
 // What an exploration has found so far.
 import big { Nat }
-import ./conditions { Condition, conditions_for }
+import ./conditions { Condition, conditions_for, never_contradicts }
 import ./exploration { Counts, Exploration }
 
 pub data Report {
@@ -22,6 +22,15 @@ pub data Report {
 pub fn Report.always_passes(self) -> Bool { @counts.passing == @counts.total }
 
 internal fn report_on(exploration: Exploration) -> Report {
+  claim result.counts == exploration.counts
+  claim every condition in result.fails_when {
+    never_contradicts(condition.terms, :failing, exploration.tree, exploration.space)
+  }
+
+  claim every condition in result.passes_when {
+    never_contradicts(condition.terms, :passing, exploration.tree, exploration.space)
+  }
+
   fails_when = conditions_for(:failing, exploration.tree, exploration.space)
   passes_when = conditions_for(:passing, exploration.tree, exploration.space)
   names = exploration.space.catalog.options.map(option => option.name)

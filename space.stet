@@ -1,16 +1,24 @@
 // The options and their constraints, checked and ready to explore.
 import big { Nat }
-import ./diagram { Diagram }
+import ./diagram { Diagram, fits }
 import ./options { Catalog, Option, OptionError }
 import ./region { Region }
 import ./rules { Formula, Rule, resolve }
 
 pub type Space {
   internal readonly catalog: Catalog,
-  constraints: Formula,
+  internal readonly constraints: Formula,
   internal readonly diagram: Diagram,
   // How many configurations are valid.
   pub readonly total: Nat,
+}
+  claim @diagram.sizes == @catalog.options.map(option => option.values.size)
+  claim every values: List<Size> { @diagram.is_valid(values) == @is_valid(values) }
+
+// Whether a configuration gives each option one of its values, and meets every constraint.
+internal spec fn Space.is_valid(self, configuration: [Size]) -> Bool {
+  fits(configuration, @catalog.options.map(option => option.values.size))
+    and @constraints.is_met_by(configuration)
 }
 
 // No configuration meets every constraint. It's refused since a test that's never run would seem
@@ -31,6 +39,3 @@ pub fn Space.new(options: [Option], constraints: [Rule] = []) -> Space
   if total.is_zero() { fail Contradiction {} }
   Space { catalog, constraints: formula, diagram, total }
 }
-
-// Whether a configuration is valid. This reads the constraints themselves, and not the diagram.
-internal fn Space.allows(self, configuration: [Size]) -> Bool { @constraints.holds(configuration) }

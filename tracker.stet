@@ -11,13 +11,13 @@ pub unique type Tracker {
   // The options that have been read, in the order of their first reads.
   consulted: Set<Size> = Set(),
 }
-  claim @space.allows(@configuration)
+  claim @space.constraints.is_met_by(@configuration)
   claim every pub method { @configuration == old @configuration }
 
 // The region has to have a valid configuration.
 internal fn Tracker.start(space: Frozen<Space>, region: Region) -> Tracker {
   configuration = space.diagram.find(region) else panic("a run starts in a region that's possible")
-  if not space.allows(configuration) { panic("the diagram agrees with the constraints") }
+  if not space.constraints.holds(configuration) { panic("the diagram agrees with the constraints") }
   Tracker { space, configuration }
 }
 
