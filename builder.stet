@@ -215,6 +215,7 @@ fn Builder.shift_where(edit self, condition: Size, ids: [Size]) -> List<Size> {
 }
 
 // Returns a node that acts as `yes` where `condition` accepts, and elsewhere as `no`.
+// allow(may-not-terminate): each level is for a later option
 fn Builder.choose(edit self, condition: Size, yes: Size, no: Size) -> Size {
   proved require condition < @nodes.size and yes < @nodes.size and no < @nodes.size
   claim @extends(old self)

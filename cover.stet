@@ -39,6 +39,7 @@ internal fn Cover.add(edit self, take region: Region) {
 
 // Whether every valid configuration in a region is in one of these. It takes one configuration,
 // finds a region that holds it, and then asks again about each piece that's outside that region.
+// allow(may-not-terminate): a piece is outside its holder, so each level has one region fewer to try
 internal fn Cover.covers(self, region: Region, diagram: Diagram) -> Bool {
   configuration = diagram.find(region) else return true
   holder = @find_holder(0, configuration) else return false
@@ -60,6 +61,7 @@ internal fn Cover.covers(self, region: Region, diagram: Diagram) -> Bool {
   true
 }
 
+// allow(may-not-terminate): each step is for a later option
 fn Cover.find_holder(self, at: Size, configuration: [Size]) -> read Region? {
   from self
 

@@ -8,6 +8,7 @@ pub type Decision = read_option(Text, List<Arm>) | finished(Outcome) | unexplore
 // An option has an arm for each value that the constraints still allow, in their declared order.
 pub data Arm { value: Text, then: Decision }
 
+// allow(may-not-terminate): a path reads each option once at most
 internal fn decision_at(tree: Tree, id: Size, options: [Option]) -> Decision {
   match tree.nodes[id].state {
     :impossible => panic("the root is possible, and impossible children are left out")

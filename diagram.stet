@@ -95,6 +95,7 @@ internal fn Diagram.find(self, region: Region) -> List<Size>? {
 }
 
 // Looks for a way from a node to `accepted` within the region, and adds its settings to `path`.
+// allow(may-not-terminate): each child asks about a later option
 fn Diagram.search(
   self,
   id: Size,

@@ -34,6 +34,9 @@ OptionError is Shown {
 // Options that have been checked, and can be found by name.
 internal type Catalog { internal readonly options: List<Option>, positions: Map<Text, Size> }
   claim every option in @options { option.has_distinct_values() }
+  claim every name, position in @positions {
+    position < @options.size and @options[position].name == name
+  }
 
 internal spec fn Option.has_distinct_values(self) -> Bool {
   every later in 0..@values.size {
@@ -45,6 +48,7 @@ internal fn Catalog.new(options: [Option]) -> Catalog fails OptionError {
   var positions = Map<Text, Size>()
   for position, option in options {
     invariant every earlier in options[..position] { earlier.has_distinct_values() }
+    invariant every name, at in positions { at < position and options[at].name == name }
 
     if positions.has(option.name) { fail :repeated_option(option.name) }
     if option.values.is_empty() { fail :no_values(option.name) }
@@ -65,7 +69,13 @@ internal fn Catalog.new(options: [Option]) -> Catalog fails OptionError {
   Catalog { options: copy options, positions }
 }
 
+internal spec fn Catalog.position_of(self, name: Str) -> Size? { @positions.get(name) }
+
 internal fn Catalog.find_option(self, name: Str) -> Size fails OptionError {
+  claim if succeeds {
+    @position_of(name) == result and @options[result].name == name
+  }
+
   @positions.get(name) else fail :unknown_option(name)
 }
 

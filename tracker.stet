@@ -12,7 +12,23 @@ pub unique type Tracker {
   consulted: Set<Size> = Set(),
 }
   claim @space.constraints.is_met_by(@configuration)
-  claim every pub method { @configuration == old @configuration }
+  claim every method { @is_same_run(old self) }
+
+spec fn Tracker.is_same_run(self, other: Tracker) -> Bool {
+  @configuration == other.configuration and identical(@space, other.space)
+}
+
+// Whether this run's configuration gives an option this value.
+spec fn Tracker.gives(self, name: Str, value: Str) -> Bool {
+  option = @space.catalog.position_of(name) else return false
+  at = @configuration.get(option) else return false
+  @space.catalog.options[option].values.get(at) == value
+}
+
+// Whether the read of an option has been noted.
+spec fn Tracker.has_noted(self, name: Str) -> Bool {
+  @space.catalog.position_of(name) is some(option) and @consulted.has(option)
+}
 
 // The region has to have a valid configuration.
 internal fn Tracker.start(space: Frozen<Space>, region: Region) -> Tracker {
@@ -23,6 +39,8 @@ internal fn Tracker.start(space: Frozen<Space>, region: Region) -> Tracker {
 
 // Returns an option's value in this run.
 pub fn Tracker.get(edit self, name: Str) -> Text fails OptionError {
+  claim if succeeds { @gives(name, result) and @has_noted(name) }
+
   option = @space.catalog.find_option(name)
   @consulted.add(option)
   @space.catalog.options[option].values[@configuration[option]]
@@ -30,13 +48,19 @@ pub fn Tracker.get(edit self, name: Str) -> Text fails OptionError {
 
 // Whether an option has this value. Unlike comparing what `get` returns, it fails on a misspelling.
 pub fn Tracker.equals(edit self, name: Str, value: Str) -> Bool fails OptionError {
+  claim if succeeds { result == @gives(name, value) and @has_noted(name) }
+
   option = @space.catalog.find_option(name)
   wanted = @space.catalog.find_value(option, value)
   @consulted.add(option)
   @configuration[option] == wanted
 }
 
-pub fn Tracker.is_on(edit self, name: Str) -> Bool fails OptionError { @equals(name, "on") }
+pub fn Tracker.is_on(edit self, name: Str) -> Bool fails OptionError {
+  claim if succeeds { result == @gives(name, "on") and @has_noted(name) }
+
+  @equals(name, "on")
+}
 
 internal fn Tracker.has_read(self, option: Size) -> Bool { @consulted.has(option) }
 
@@ -47,6 +71,8 @@ internal fn Tracker.reads(self) -> List<Setting> {
 
 // Another tracker for the same run. What's read through it only counts once it has been merged.
 internal fn Tracker.fork(self) -> Tracker {
+  claim result.is_same_run(self)
+
   Tracker { space: @space, configuration: @configuration }
 }
 

@@ -95,6 +95,7 @@ internal fn Tree.record(
 
 // Whether every valid configuration in a region is known to have this verdict, when it's looked
 // up from a node. The region is narrowed on the way down, and is put back afterward.
+// allow(may-not-terminate): a path reads each option once at most
 internal fn Tree.agrees(
   self,
   id: Size,
