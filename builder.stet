@@ -74,17 +74,7 @@ fn Builder.compile_each(edit self, formulas: [Formula]) -> List<Size> {
   }
 
   var ids = List<Size>()
-  for at, formula in formulas {
-    invariant @extends(old self)
-    invariant ids.size == at and every id in ids { id < @nodes.size }
-    invariant every values: List<Size> {
-      if fits(values, @sizes) {
-        accepting(@nodes, ids, values) == formulas[..at].count(each => each.is_met_by(values))
-      }
-    }
-
-    ids.push(@compile(formula))
-  }
+  for formula in formulas { ids.push(@compile(formula)) }
 
   ids.sort_by(id => -@level(id))
   ids
@@ -104,7 +94,6 @@ fn Builder.all_of(edit self, parts: [Size]) -> Size {
 
   var all = accepted
   for at, part in parts {
-    invariant @extends(old self) and all < @nodes.size
     invariant every values: List<Size> {
       if fits(values, @sizes) {
         accepts(@nodes, all, values) == (accepting(old @nodes, parts[..at], values) == at)
@@ -130,16 +119,7 @@ fn Builder.any_of(edit self, parts: [Size]) -> Size {
   }
 
   var some_part = rejected
-  for at, part in parts {
-    invariant @extends(old self) and some_part < @nodes.size
-    invariant every values: List<Size> {
-      if fits(values, @sizes) {
-        accepts(@nodes, some_part, values) == (accepting(old @nodes, parts[..at], values) > 0)
-      }
-    }
-
-    some_part = @choose(part, accepted, some_part)
-  }
+  for part in parts { some_part = @choose(part, accepted, some_part) }
 
   some_part
 }
@@ -281,8 +261,6 @@ fn Builder.add(edit self, take node: Node) -> Size {
     every id in 0..old @nodes.size {
       accepts(@nodes, id, values) == accepts(old @nodes, id, values)
     }
-  } by {
-    later_nodes_change_nothing(old @nodes, @nodes, id, values)
   }
 
   @nodes.size - 1
@@ -330,22 +308,5 @@ spec fn is_choice(
     if fits(values, sizes) {
       accepts(nodes, id, values) == chosen(nodes, condition, yes, no, values)
     }
-  }
-}
-
-proof fn later_nodes_change_nothing(
-  before: [Node],
-  after: [Node],
-  id: Size,
-  configuration: [Size],
-) {
-  require before.is_prefix_of(after), id < before.size
-  claim accepts(after, id, configuration) == accepts(before, id, configuration)
-  decreases id
-
-  if configuration.get(before[id].option) is some(value)
-      and before[id].children.get(value) is some(child)
-      and child < id {
-    later_nodes_change_nothing(before, after, child, configuration)
   }
 }

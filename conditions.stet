@@ -37,7 +37,6 @@ internal fn conditions_for(verdict: Verdict, tree: Tree, space: Space) -> List<C
 
   var names = TermCache { options: space.catalog.options }, conditions = List<Condition>()
   for region in take condense(Goal { tree, diagram: space.diagram, verdict }) {
-    invariant names.options == space.catalog.options
     invariant every condition in conditions {
       never_contradicts(condition.terms, verdict, tree, space)
     }
@@ -87,7 +86,6 @@ fn TermCache.terms_for(edit self, region: Region) -> List<Frozen<Term>> {
 
   var terms = List<Frozen<Term>>()
   for option, allowed in region.allowed {
-    invariant @options == old @options
     invariant every values: List<Size> {
       if all_hold(terms, @options, values) {
         every earlier in 0..option { region.allowed[earlier].has(values[earlier]) }

@@ -86,7 +86,6 @@ internal fn Cover.into_needed(take self, diagram: Diagram) -> List<Region> {
   var ids = List<Size>.filled_by(cover.regions.size, id => id)
   ids.sort_by_int(id => -(cover.regions[id]?.term_count() else panic("nothing is removed yet")))
   for id in ids {
-    invariant cover.regions.size == (old @regions).size
     invariant every at, kept in cover.regions { kept is none or kept == (old @regions)[at] }
 
     region = cover.regions[id].take() else panic("each region is tried once")

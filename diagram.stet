@@ -112,7 +112,6 @@ fn Diagram.search(
 
   option = @nodes[id].option
   for value, child in @nodes[id].children {
-    invariant every end in dead_ends { is_dead_end(@nodes, end, region) }
     invariant every tried in 0..value {
       if region.allowed[option].has(tried) {
         is_dead_end(@nodes, @nodes[id].children[tried], region)

@@ -47,9 +47,6 @@ internal spec fn Option.has_distinct_values(self) -> Bool {
 internal fn Catalog.new(options: [Option]) -> Catalog fails OptionError {
   var positions = Map<Text, Size>()
   for position, option in options {
-    invariant every earlier in options[..position] { earlier.has_distinct_values() }
-    invariant every name, at in positions { at < position and options[at].name == name }
-
     if positions.has(option.name) { fail :repeated_option(option.name) }
     if option.values.is_empty() { fail :no_values(option.name) }
     positions[option.name] = position

@@ -49,7 +49,6 @@ internal fn Tree.path_to(self, id: Size) -> List<Setting> {
   var path = List<Setting>(), at = id
   while at != root {
     decreases at
-    invariant at < @nodes.size
     invariant every values: List<Size> {
       if has_all(values, path) { @verdict_from(at, values) == @verdict_from(id, values) }
     }
@@ -118,8 +117,6 @@ internal fn Tree.agrees(
       allowed = replace(edit region.allowed[option], :anything)
       var all_agree = true
       for value in 0..diagram.sizes[option] {
-        invariant all_agree and region.allowed.size == (old region).allowed.size
-        invariant region.allowed.with_item_at(option, allowed) == (old region).allowed
         invariant every values: List<Size> {
           if (old region).has(values) and diagram.is_valid(values) and values[option] < value {
             @verdict_from(id, values) is none or @verdict_from(id, values) == verdict

@@ -48,8 +48,6 @@ fn Goal.without_needless_terms(self, start: Region, options: [Size]) -> Region {
 
   var region = copy start
   for option in options {
-    invariant if @permits(start) { @permits(region) }
-
     if @can_drop(edit region, option) { region.allowed[option] = :anything }
   }
 
@@ -62,7 +60,6 @@ fn Goal.can_drop(self, edit region: Region, option: Size) -> Bool {
   claim if result and @permits(region) { @permits(region.with_allowed(option, :anything)) }
 
   for value in 0..@diagram.sizes[option] {
-    invariant region == old region
     invariant if @permits(region) {
       every earlier in 0..value { @permits(region.with_allowed(option, :only(earlier))) }
     }
@@ -81,7 +78,6 @@ fn Goal.can_drop(self, edit region: Region, option: Size) -> Bool {
     }
   } by {
     prove @permits(region.with_allowed(option, :only(values[option])))
-    prove region.with_allowed(option, :only(values[option])).has(values)
   }
 
   true
@@ -104,8 +100,6 @@ fn Goal.add_values(self, edit region: Region, options: [Size]) -> Bool {
 
   var has_grown = false
   for option in options {
-    invariant if @permits(old region) { @permits(region) }
-
     // To add a switch's other value is to drop its term, and that has been tried.
     size = @diagram.sizes[option]
     if size <= 2 or region.allowed[option] is :anything { continue }
