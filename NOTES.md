@@ -12,3 +12,14 @@
 5. No failure goes missing: every configuration that's known to fail is in some failure condition.
 6. My test is run once for each combination that it can read, and no more.
 7. An option that's said never to have mattered can't change a known outcome.
+
+## Other rules
+- Options are refused if two share a name, or if one has no values or the same value twice. Names and values are compared exactly.
+- Constraints that no configuration meets are refused, since a test that's never run would seem never to fail.
+- The first run gets the first value of each option where the constraints allow it. Later runs change one read from an earlier run, oldest first, so single changes are tried before pairs.
+- Any read of an option branches on all of its values, even `equals`, which only asks about one.
+- A rerun may make its reads in another order.
+- A run that breaks off, or is refused as inconsistent, records nothing, and its combination is tried next.
+- Failures with different messages can share a condition. Its sample is one of them.
+- Conditions are listed with the one that covers the most first. Terms, values and options are listed in their declared order.
+- In the decision tree, a value that the constraints rule out has no arm.
