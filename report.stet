@@ -63,8 +63,9 @@ fn options_in(conditions: [Condition]) -> Set<Text> {
 Report is Shown {
   fn text(self) -> Text {
     Counts { passing, failing, unexplored, total } = @counts
+    runs = if @runs == 1 { "1 run" } else { "{@runs} runs" }
     var lines: List<Text> = [
-      "{@runs.with_noun("run", "runs")} for {configurations(total)}: {passing} passing, {failing} failing, {unexplored} unexplored",
+      "{runs} for {configurations(total)}: {passing} passing, {failing} failing, {unexplored} unexplored",
     ]
 
     add_conditions(edit lines, "Fails", @fails_when)

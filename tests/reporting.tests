@@ -194,3 +194,12 @@ test "a report reads as text" {
       always (1 configuration)
     """
 }
+
+test "runs and configurations are written alike in the thousands" {
+  report = explore(Space(switches(10)), test: (edit tracker) => {
+    for at in 0..10 { _ = tracker.get("s{at}") }
+    :passed
+  })
+
+  expect "{report}".starts_with("1024 runs for 1024 configurations: 1024 passing,")
+}
