@@ -4,7 +4,7 @@ import ./decisions { Decision, decision_at }
 import ./region { Region }
 import ./report { Report, report_on }
 import ./space { Space }
-import ./tracker { Tracker }
+import ./tracker { Setup, Tracker }
 import ./tree { Outcome, Tree, root }
 
 pub type Exploration {
@@ -58,20 +58,19 @@ pub fn Exploration.run_next<E>(edit self, test: fn(edit Tracker) -> Outcome fail
   leaf = try @tree.next_unexplored()
   path = @tree.path_to(leaf)
   var region = Region.of_settings(path, @space.catalog.options.size)
-  var tracker = Tracker.start(@space, region)
-  outcome = test(edit tracker)
+  run = Setup(@space, region).run(test)
 
   // The order of the reads isn't compared, since a test's tasks may take turns differently.
-  if path.first_where(earlier => not tracker.has_read(earlier.option)) is some(earlier) {
+  if path.first_where(earlier => not run.consulted.has(earlier.option)) is some(earlier) {
     fail Inconsistent { skipped: @space.catalog.options[earlier.option].name }
   }
 
-  new_reads = tracker.reads().filter(setting => region.allowed[setting.option] is :anything)
-  @tree.record(leaf, new_reads, outcome, @space.diagram, edit region)
-  @counts.settle(@space.diagram.count(region), outcome)
+  new_reads = run.reads().filter(setting => region.allowed[setting.option] is :anything)
+  @tree.record(leaf, new_reads, run.outcome, @space.diagram, edit region)
+  @counts.settle(@space.diagram.count(region), run.outcome)
   @runs += 1
   if @is_complete() != @counts.unexplored.is_zero() { panic("the counts agree with the tree") }
-  outcome
+  run.outcome
 }
 
 // Condenses the runs so far. The exploration can go on afterward.

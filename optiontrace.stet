@@ -64,28 +64,40 @@ pub port Tracked {
   is_on(name: Str) -> Bool fails OptionError
 }
 
-pub shared type SharedTracker { fork: Tracker }
+// A shared type can't borrow, so it has a copy of the run's setup.
+pub shared type SharedTracker { setup: tracking.Setup, notes: tracking.Notes }
 
 pub SharedTracker is Tracked {
-  fn get(edit self, name: Str) -> Text fails OptionError { @fork.get(name) }
+  fn get(edit self, name: Str) -> Text fails OptionError { @setup.get(name, edit @notes) }
 
   fn equals(edit self, name: Str, value: Str) -> Bool fails OptionError {
-    @fork.equals(name, value)
+    @setup.equals(name, value, edit @notes)
   }
 
-  fn is_on(edit self, name: Str) -> Bool fails OptionError { @fork.is_on(name) }
+  fn is_on(edit self, name: Str) -> Bool fails OptionError {
+    @setup.equals(name, "on", edit @notes)
+  }
 }
 
 // Lends `body` a provider of Tracked, as in `share(edit tracker, (edit lent) => with Tracked = edit
 // lent { … })`. Other tasks can use it, and their reads count even if they then panic.
 pub fn share<R: Owned, E>(edit tracker: Tracker, body: fn(edit SharedTracker) -> R fails E) -> R
     fails E {
-  var lent = SharedTracker { fork: tracker.fork() }
+  var lent = SharedTracker { setup: tracker.setup, notes: tracking.Notes() }
   answer = body(edit lent) catch e {
-    tracker.merge(lent.fork)
+    take_back(edit tracker, lent)
     fail e
   }
 
-  tracker.merge(lent.fork)
+  take_back(edit tracker, lent)
   answer
+}
+
+// This panics and doesn't fail, since a test could catch a failure and have its run recorded.
+fn take_back(edit tracker: Tracker, take lent: SharedTracker) {
+  if lent.setup != tracker.setup {
+    panic("the provider that `share` lent was swapped for another")
+  }
+
+  tracker.merge(take lent.notes)
 }

@@ -2,78 +2,108 @@
 import ./options { OptionError }
 import ./region { Region, Setting }
 import ./space { Space }
+import ./tree { Outcome }
 
 // A whole valid configuration is chosen before the test starts, so no series of reads can lead to
-// a dead end. A tracker can't be copied, since reads through the copy would be lost.
-pub unique type Tracker {
-  space: Frozen<Space>,
-  configuration: List<Size>,
-  // The options that have been read, in the order of their first reads.
-  consulted: Set<Size> = Set(),
+// a dead end.
+internal type Setup {
+  internal readonly space: Frozen<Space>,
+  internal readonly configuration: List<Size>,
 }
   claim @space.constraints.is_met_by(@configuration)
-  claim every method { @is_same_run(old self) }
 
-spec fn Tracker.is_same_run(self, other: Tracker) -> Bool {
-  @configuration == other.configuration and identical(@space, other.space)
+// The options that have been read, in the order of their first reads. Reads that were noted in a
+// copy would be lost. Code in a .tests file may copy a value that's only `unique`, but not one that
+// has to be finished.
+internal unique type Notes { consulted: Set<Size> = Set() } must finish
+
+// A tracker borrows its setup, so it can't outlive its run. That's why the compiler refuses to swap
+// it with another run's, which would change its answers and lose its notes.
+pub unique type Tracker { internal readonly setup: read Setup, notes: Notes }
+  claim every method { identical(@setup, old @setup) }
+
+// What a test read, and how it ended.
+internal data Run { configuration: List<Size>, consulted: Set<Size>, outcome: Outcome }
+
+// The region has to have a valid configuration.
+internal fn Setup.new(space: Frozen<Space>, region: Region) -> Setup {
+  configuration = space.diagram.find(region) else panic("a run starts in a region that's possible")
+  if not space.constraints.holds(configuration) { panic("the diagram agrees with the constraints") }
+  Setup { space, configuration }
 }
 
-// Whether this run's configuration gives an option this value.
-spec fn Tracker.gives(self, name: Str, value: Str) -> Bool {
+internal fn Setup.run<E>(self, test: fn(edit Tracker) -> Outcome fails E) -> Run fails E {
+  var tracker = Tracker { setup: self, notes: Notes() }
+  outcome = test(edit tracker) catch e {
+    _ = (take tracker.notes).finish()
+    fail e
+  }
+
+  Run { configuration: @configuration, consulted: (take tracker.notes).finish(), outcome }
+}
+
+// Returns an option's value in this run.
+pub fn Tracker.get(edit self, name: Str) -> Text fails OptionError {
+  claim if succeeds { @setup.gives(name, result) and @setup.is_noted(name, @notes) }
+
+  @setup.get(name, edit @notes)
+}
+
+// Whether an option has this value. Unlike comparing what `get` returns, it fails on a misspelling.
+pub fn Tracker.equals(edit self, name: Str, value: Str) -> Bool fails OptionError {
+  claim if succeeds {
+    result == @setup.gives(name, value) and @setup.is_noted(name, @notes)
+  }
+
+  @setup.equals(name, value, edit @notes)
+}
+
+pub fn Tracker.is_on(edit self, name: Str) -> Bool fails OptionError {
+  claim if succeeds {
+    result == @setup.gives(name, "on") and @setup.is_noted(name, @notes)
+  }
+
+  @equals(name, "on")
+}
+
+// Counts what was read from the same setup without this tracker.
+internal fn Tracker.merge(edit self, take notes: Notes) { @notes.consulted.add_all(notes.finish()) }
+
+internal fn Setup.get(self, name: Str, edit notes: Notes) -> Text fails OptionError {
+  option = @space.catalog.find_option(name)
+  notes.consulted.add(option)
+  @space.catalog.options[option].values[@configuration[option]]
+}
+
+internal fn Setup.equals(self, name: Str, value: Str, edit notes: Notes) -> Bool fails OptionError {
+  option = @space.catalog.find_option(name)
+  wanted = @space.catalog.find_value(option, value)
+  notes.consulted.add(option)
+  @configuration[option] == wanted
+}
+
+internal fn Notes.new() -> Notes { Notes {} }
+
+fn Notes.finish(take self) -> Set<Size> {
+  Notes { consulted } = take self
+  consulted
+}
+
+// What the test read, in the order of its first reads.
+internal fn Run.reads(self) -> List<Setting> {
+  @consulted.map(option => Setting { option, value: @configuration[option] })
+}
+
+// The claims above are written in terms of these definitions, which are never compiled.
+
+// Whether the configuration gives an option this value.
+internal spec fn Setup.gives(self, name: Str, value: Str) -> Bool {
   option = @space.catalog.position_of(name) else return false
   at = @configuration.get(option) else return false
   @space.catalog.options[option].values.get(at) == value
 }
 
 // Whether the read of an option has been noted.
-spec fn Tracker.has_noted(self, name: Str) -> Bool {
-  @space.catalog.position_of(name) is some(option) and @consulted.has(option)
+internal spec fn Setup.is_noted(self, name: Str, notes: Notes) -> Bool {
+  @space.catalog.position_of(name) is some(option) and notes.consulted.has(option)
 }
-
-// The region has to have a valid configuration.
-internal fn Tracker.start(space: Frozen<Space>, region: Region) -> Tracker {
-  configuration = space.diagram.find(region) else panic("a run starts in a region that's possible")
-  if not space.constraints.holds(configuration) { panic("the diagram agrees with the constraints") }
-  Tracker { space, configuration }
-}
-
-// Returns an option's value in this run.
-pub fn Tracker.get(edit self, name: Str) -> Text fails OptionError {
-  claim if succeeds { @gives(name, result) and @has_noted(name) }
-
-  option = @space.catalog.find_option(name)
-  @consulted.add(option)
-  @space.catalog.options[option].values[@configuration[option]]
-}
-
-// Whether an option has this value. Unlike comparing what `get` returns, it fails on a misspelling.
-pub fn Tracker.equals(edit self, name: Str, value: Str) -> Bool fails OptionError {
-  claim if succeeds { result == @gives(name, value) and @has_noted(name) }
-
-  option = @space.catalog.find_option(name)
-  wanted = @space.catalog.find_value(option, value)
-  @consulted.add(option)
-  @configuration[option] == wanted
-}
-
-pub fn Tracker.is_on(edit self, name: Str) -> Bool fails OptionError {
-  claim if succeeds { result == @gives(name, "on") and @has_noted(name) }
-
-  @equals(name, "on")
-}
-
-internal fn Tracker.has_read(self, option: Size) -> Bool { @consulted.has(option) }
-
-// What the test has read, in the order of its first reads.
-internal fn Tracker.reads(self) -> List<Setting> {
-  @consulted.map(option => Setting { option, value: @configuration[option] })
-}
-
-// Another tracker for the same run. What's read through it only counts once it has been merged.
-internal fn Tracker.fork(self) -> Tracker {
-  claim result.is_same_run(self)
-
-  Tracker { space: @space, configuration: @configuration }
-}
-
-internal fn Tracker.merge(edit self, fork: Tracker) { @consulted.add_all(fork.consulted) }

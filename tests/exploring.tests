@@ -109,3 +109,23 @@ test "a test that doesn't repeat its reads is refused" {
 
 expect "{Inconsistent { skipped: "a" }}"
   == "the test isn't repeatable: it skipped a, which it read before under the same values"
+
+test "a test can run an exploration of its own, and each keeps its own values and reads" {
+  var outer = Exploration(Space(switches(2), [Rule.on("s0").excludes(Rule.on("s1"))]))
+  while not outer.is_complete() {
+    _ = outer.run_next((edit first) => {
+      was_on = first.is_on("s0")
+      var inner = Exploration(Space(switches(2), [Rule.on("s0"), Rule.on("s1")]))
+      _ = inner.run_next((edit second) => {
+        expect second.is_on("s0") and first.is_on("s0") == was_on
+        expect not (was_on and first.is_on("s1"))
+        Outcome.passed
+      })
+
+      expect "{inner.decisions()}" == "s0=on: passed"
+      Outcome.passed
+    })
+  }
+
+  expect "{outer.decisions()}" == "s0=off: passed\ns0=on:\n  s1=off: passed"
+}

@@ -1,5 +1,6 @@
-import optiontrace { Outcome, Space, Tracked, explore, share }
+import optiontrace { Outcome, Rule, Space, Tracked, explore, share }
 import random
+import runtime
 import sim
 import tasks
 import ./model { count, switches }
@@ -75,4 +76,24 @@ test "tasks may read their options in another order on each run" (seed: u64) {
   expect report.runs == 27 and report.counts.passing == count(27)
   expect report.fails_when.map(condition => "{condition}").sorted()
     == ["s0=on and s1=on", "s2=on and s3=on", "s4=on and s5=on"]
+}
+
+// Swaps what was lent to two runs, where only the inner one may have both switches on.
+fn swap_providers() {
+  apart = Space(switches(2), [Rule.on("s0").excludes(Rule.on("s1"))])
+  together = Space(switches(2), [Rule.on("s0"), Rule.on("s1")])
+  _ = explore(apart, test: (edit outer) => share(edit outer, (edit first) => {
+    _ = explore(together, test: (edit inner) => share(edit inner, (edit second) => {
+      swap(edit first, edit second)
+      Outcome.passed
+    }))
+
+    Outcome.passed
+  }))
+}
+
+test "a provider that was swapped with another run's is refused" {
+  sim.allow_panics(1)
+  expect tasks.isolated(() => swap_providers()) fails tasks.StopReport { .. }
+  expect (try runtime.last_stop()).message.contains("swapped for another")
 }
