@@ -66,15 +66,30 @@ pub port Tracked {
 
 // A shared type can't borrow, so it has a copy of the run's setup.
 pub shared type SharedTracker { setup: tracking.Setup, notes: tracking.Notes }
+  claim every method { identical(@setup, old @setup) and @notes.has_all(old @notes) }
 
 pub SharedTracker is Tracked {
-  fn get(edit self, name: Str) -> Text fails OptionError { @setup.get(name, edit @notes) }
+  fn get(edit self, name: Str) -> Text fails OptionError {
+    claim if succeeds {
+      @setup.gives(name, result) and @setup.adds_read(old @notes, name, @notes)
+    }
+
+    @setup.get(name, edit @notes)
+  }
 
   fn equals(edit self, name: Str, value: Str) -> Bool fails OptionError {
+    claim if succeeds {
+      result == @setup.gives(name, value) and @setup.adds_read(old @notes, name, @notes)
+    }
+
     @setup.equals(name, value, edit @notes)
   }
 
   fn is_on(edit self, name: Str) -> Bool fails OptionError {
+    claim if succeeds {
+      result == @setup.gives(name, "on") and @setup.adds_read(old @notes, name, @notes)
+    }
+
     @setup.equals(name, "on", edit @notes)
   }
 }
@@ -83,6 +98,11 @@ pub SharedTracker is Tracked {
 // lent { … })`. Other tasks can use it, and their reads count even if they then panic.
 pub fn share<R: Owned, E>(edit tracker: Tracker, body: fn(edit SharedTracker) -> R fails E) -> R
     fails E {
+  claim identical(tracker.setup, old tracker.setup) and tracker.notes.has_all(old tracker.notes)
+
+  // What was read through the provider counts, whether `body` returns or fails.
+  claim any take_back(_, lent) returned _ { tracker.notes.has_all(lent.notes) }
+
   var lent = SharedTracker { setup: tracker.setup, notes: tracking.Notes() }
   answer = body(edit lent) catch e {
     take_back(edit tracker, lent)
@@ -95,6 +115,11 @@ pub fn share<R: Owned, E>(edit tracker: Tracker, body: fn(edit SharedTracker) ->
 
 // This panics and doesn't fail, since a test could catch a failure and have its run recorded.
 fn take_back(edit tracker: Tracker, take lent: SharedTracker) {
+  claim identical(tracker.setup, old tracker.setup) and tracker.setup == old lent.setup
+  claim every option: Size {
+    tracker.notes.has(option) == ((old tracker.notes).has(option) or (old lent.notes).has(option))
+  }
+
   if lent.setup != tracker.setup {
     panic("the provider that `share` lent was swapped for another")
   }

@@ -19,8 +19,9 @@ internal unique type Notes { consulted: Set<Size> = Set() } must finish
 
 // A tracker borrows its setup, so it can't outlive its run. That's why the compiler refuses to swap
 // it with another run's, which would change its answers and lose its notes.
-pub unique type Tracker { internal readonly setup: read Setup, notes: Notes }
-  claim every method { identical(@setup, old @setup) }
+pub unique type Tracker { internal readonly setup: read Setup, internal readonly notes: Notes }
+  // Its answers never change, and it never forgets a read.
+  claim every method { identical(@setup, old @setup) and @notes.has_all(old @notes) }
 
 // What a test read, and how it ended.
 internal data Run { configuration: List<Size>, consulted: Set<Size>, outcome: Outcome }
@@ -33,6 +34,8 @@ internal fn Setup.new(space: Frozen<Space>, region: Region) -> Setup {
 }
 
 internal fn Setup.run<E>(self, test: fn(edit Tracker) -> Outcome fails E) -> Run fails E {
+  claim if succeeds { result.configuration == @configuration }
+
   var tracker = Tracker { setup: self, notes: Notes() }
   outcome = test(edit tracker) catch e {
     _ = (take tracker.notes).finish()
@@ -44,30 +47,41 @@ internal fn Setup.run<E>(self, test: fn(edit Tracker) -> Outcome fails E) -> Run
 
 // Returns an option's value in this run.
 pub fn Tracker.get(edit self, name: Str) -> Text fails OptionError {
-  claim if succeeds { @setup.gives(name, result) and @setup.is_noted(name, @notes) }
+  claim succeeds == @setup.has_option(name)
+  claim if succeeds {
+    @setup.gives(name, result) and @setup.adds_read(old @notes, name, @notes)
+  }
 
   @setup.get(name, edit @notes)
 }
 
 // Whether an option has this value. Unlike comparing what `get` returns, it fails on a misspelling.
 pub fn Tracker.equals(edit self, name: Str, value: Str) -> Bool fails OptionError {
+  claim succeeds == @setup.has_value(name, value)
   claim if succeeds {
-    result == @setup.gives(name, value) and @setup.is_noted(name, @notes)
+    result == @setup.gives(name, value) and @setup.adds_read(old @notes, name, @notes)
   }
 
   @setup.equals(name, value, edit @notes)
 }
 
 pub fn Tracker.is_on(edit self, name: Str) -> Bool fails OptionError {
+  claim succeeds == @setup.has_value(name, "on")
   claim if succeeds {
-    result == @setup.gives(name, "on") and @setup.is_noted(name, @notes)
+    result == @setup.gives(name, "on") and @setup.adds_read(old @notes, name, @notes)
   }
 
   @equals(name, "on")
 }
 
 // Counts what was read from the same setup without this tracker.
-internal fn Tracker.merge(edit self, take notes: Notes) { @notes.consulted.add_all(notes.finish()) }
+internal fn Tracker.merge(edit self, take notes: Notes) {
+  claim every option: Size {
+    @notes.has(option) == ((old @notes).has(option) or (old notes).has(option))
+  }
+
+  @notes.consulted.add_all(notes.finish())
+}
 
 internal fn Setup.get(self, name: Str, edit notes: Notes) -> Text fails OptionError {
   option = @space.catalog.find_option(name)
@@ -91,6 +105,15 @@ fn Notes.finish(take self) -> Set<Size> {
 
 // What the test read, in the order of its first reads.
 internal fn Run.reads(self) -> List<Setting> {
+  claim result.size == @consulted.size
+  claim every setting in result {
+    @consulted.has(setting.option) and @configuration.get(setting.option) == setting.value
+  }
+
+  claim every option in @consulted {
+    any setting in result { setting.option == option }
+  }
+
   @consulted.map(option => Setting { option, value: @configuration[option] })
 }
 
@@ -103,7 +126,22 @@ internal spec fn Setup.gives(self, name: Str, value: Str) -> Bool {
   @space.catalog.options[option].values.get(at) == value
 }
 
-// Whether the read of an option has been noted.
-internal spec fn Setup.is_noted(self, name: Str, notes: Notes) -> Bool {
-  @space.catalog.position_of(name) is some(option) and notes.consulted.has(option)
+spec fn Setup.has_option(self, name: Str) -> Bool { @space.catalog.position_of(name) is not none }
+
+spec fn Setup.has_value(self, name: Str, value: Str) -> Bool {
+  @space.catalog.position_of(name) is some(option)
+    and any each in @space.catalog.options[option].values { each == value }
+}
+
+internal spec fn Notes.has(self, option: Size) -> Bool { @consulted.has(option) }
+
+// Whether none of the other notes is missing from these.
+internal spec fn Notes.has_all(self, other: Notes) -> Bool {
+  every option in other.consulted { @has(option) }
+}
+
+// Whether the notes have gained the read of this option, and nothing else has changed.
+internal spec fn Setup.adds_read(self, before: Notes, name: Str, after: Notes) -> Bool {
+  @space.catalog.position_of(name) is some(named)
+    and every option: Size { after.has(option) == (before.has(option) or option == named) }
 }
