@@ -12,16 +12,22 @@ fn build(formula: Formula, sizes: [Size], order: [Size], budget: Int) -> Diagram
   }
 
   var levels = List<Size?>.filled(sizes.size, none)
-  for level, option in order { levels[option] = level }
+  for level, option in order {
+    invariant levels.size == sizes.size and lists_levels(order[..level], levels)
+
+    if level >= sizes.size or levels[option] is not none { panic("an order has no option twice") }
+    levels[option] = level
+  }
 
   ends = List.filled(2, Node { option: 0, children: [] })
-  var builder = Builder { sizes, levels, budget, nodes: ends }
+  var builder = Builder { sizes, order: proof_only(order), levels, budget, nodes: ends }
   root = builder.compile(formula)
   Diagram { sizes, order, levels, nodes: builder.nodes, root }
 }
 
 type Builder {
   sizes: List<Size>,
+  order: ProofOnly<List<Size>>,
   levels: List<Size?>,
   // How many results of `choose` may be worked out.
   budget: Int,
@@ -30,10 +36,13 @@ type Builder {
   // The earlier results of `choose`. Without them it would walk every path.
   choices: Map<(Size, Size, Size), Size> = Map(),
 }
-  claim @nodes.size > accepted
-  claim every id in accepted + 1..@nodes.size { is_well_formed(@nodes[id], id, @sizes) }
+  claim @levels.size == @sizes.size and lists_levels(@order, @levels)
+  claim are_ordered(@nodes, @sizes, @levels)
   claim every node, id in @ids { accepted < id < @nodes.size and @nodes[id] == node }
   claim every key, id in @choices { is_choice(@nodes, @sizes, id, key.0, key.1, key.2) }
+  claim every key, id in @choices {
+    node_level(@nodes, @levels, id) >= top_level(@nodes, @levels, key.0, key.1, key.2)
+  }
 
 // Returns a node that accepts just the configurations in which the formula holds.
 fn Builder.compile(edit self, formula: Formula) -> Size {
@@ -47,6 +56,10 @@ fn Builder.compile(edit self, formula: Formula) -> Size {
 
   match formula {
     :equals(option, value) => {
+      if @levels[option] is none {
+        panic("the order has every option that the formula mentions")
+      }
+
       children =
         List.filled_by(@sizes[option], each => if each == value { accepted } else { rejected })
       @add(Node { option, children })
@@ -200,6 +213,9 @@ fn Builder.choose(edit self, condition: Size, yes: Size, no: Size) -> Size {
   proved require condition < @nodes.size and yes < @nodes.size and no < @nodes.size
   claim @extends(old self)
   claim if succeeds { is_choice(@nodes, @sizes, result, condition, yes, no) }
+  claim if succeeds {
+    node_level(@nodes, @levels, result) >= top_level(old @nodes, @levels, condition, yes, no)
+  }
 
   if condition == accepted or yes == no { return yes }
   if condition == rejected { return no }
@@ -211,7 +227,10 @@ fn Builder.choose(edit self, condition: Size, yes: Size, no: Size) -> Size {
   var children = List<Size>()
   for value in 0..@sizes[option] {
     invariant @extends(old self) and children.size == value
-    invariant every child in children { child < @nodes.size }
+    invariant every child in children {
+      child < @nodes.size and level_of(@levels, option) < node_level(@nodes, @levels, child)
+    }
+
     invariant every values: List<Size> {
       if fits(values, @sizes) and values[option] < value {
         accepts(@nodes, children[values[option]], values)
@@ -245,7 +264,9 @@ fn Builder.level(self, id: Size) -> Size {
 // Adds a node, unless it's already there or its answer makes no difference.
 fn Builder.add(edit self, take node: Node) -> Size {
   proved require is_well_formed(node, @nodes.size, @sizes)
+  proved require is_above_children(node, @nodes, @levels)
   claim @extends(old self) and result < @nodes.size
+  claim node_level(@nodes, @levels, result) >= level_of(@levels, (old node).option)
   claim every values: List<Size> {
     if fits(values, @sizes) {
       accepts(@nodes, result, values)
@@ -276,11 +297,22 @@ spec fn is_well_formed(node: Node, id: Int, sizes: [Size]) -> Bool {
 
 // Whether the builder has only gained nodes, and the earlier ones mean what they did.
 spec fn Builder.extends(self, before: Builder) -> Bool {
-  @sizes == before.sizes and @nodes.size >= before.nodes.size and every values: List<Size> {
-    every id in 0..before.nodes.size {
-      accepts(@nodes, id, values) == accepts(before.nodes, id, values)
+  @sizes == before.sizes
+    and @levels == before.levels
+    and @nodes.size >= before.nodes.size
+    and (every id in 0..before.nodes.size {
+      node_level(@nodes, @levels, id) == node_level(before.nodes, @levels, id)
+    })
+    and every values: List<Size> {
+      every id in 0..before.nodes.size {
+        accepts(@nodes, id, values) == accepts(before.nodes, id, values)
+      }
     }
-  }
+}
+
+// The level of the highest of three nodes.
+spec fn top_level(nodes: [Node], levels: [Size?], a: Size, b: Size, c: Size) -> Int {
+  min(node_level(nodes, levels, a), min(node_level(nodes, levels, b), node_level(nodes, levels, c)))
 }
 
 // How many of these nodes accept a configuration.

@@ -4,7 +4,7 @@ part builder
 
 import big { Nat }
 import ./order { candidate_orders }
-import ./region { Region, Setting }
+import ./region { Region, Setting, has_all }
 import ./rules { Formula }
 
 // The first two nodes are where every path ends, and ask nothing.
@@ -24,6 +24,8 @@ internal type Diagram {
   nodes: List<Node>,
   root: Size,
 }
+  claim @levels.size == @sizes.size and lists_levels(@order, @levels)
+  claim @root < @nodes.size and are_ordered(@nodes, @sizes, @levels)
 
 // Nothing cheap tells which order will keep the diagram small, so they take turns with a growing
 // budget, and the first to finish wins.
@@ -86,11 +88,23 @@ internal fn Diagram.overlaps(self, region: Region) -> Bool {
 
 // A valid configuration in the region, if there is one. Earlier values are preferred.
 internal fn Diagram.find(self, region: Region) -> List<Size>? {
+  claim if result is none {
+    every values: List<Size> { not (region.has(values) and @is_valid(values)) }
+  }
+
+  claim if result is some(found) and region.fits(@sizes) { region.has(found) and @is_valid(found) }
+
   var dead_ends = Set<Size>(), path = List<Setting>()
   if not @search(@root, region, edit dead_ends, edit path) { return none }
 
   var configuration = region.allowed.map(allowed => allowed.first())
-  for setting in path { configuration[setting.option] = setting.value }
+  for at, setting in path {
+    invariant configuration.size == region.allowed.size and has_all(configuration, path[..at])
+    invariant if region.fits(@sizes) { region.has(configuration) and fits(configuration, @sizes) }
+
+    configuration[setting.option] = setting.value
+  }
+
   configuration
 }
 
@@ -103,15 +117,21 @@ fn Diagram.search(
   edit dead_ends: Set<Size>,
   edit path: List<Setting>,
 ) -> Bool {
+  proved require id < @nodes.size and path.is_empty()
   proved require every end in dead_ends { is_dead_end(@nodes, end, region) }
   claim every end in dead_ends { is_dead_end(@nodes, end, region) }
-  claim result or is_dead_end(@nodes, id, region)
+  claim if result {
+    @is_way_from(id, path, region)
+  } else {
+    path.is_empty() and is_dead_end(@nodes, id, region)
+  }
 
   if id <= accepted { return id == accepted }
   if dead_ends.has(id) { return false }
 
   option = @nodes[id].option
   for value, child in @nodes[id].children {
+    invariant path.is_empty()
     invariant every tried in 0..value {
       if region.allowed[option].has(tried) {
         is_dead_end(@nodes, @nodes[id].children[tried], region)
@@ -152,6 +172,54 @@ spec fn accepts(nodes: [Node], id: Size, configuration: [Size]) -> Bool {
 spec fn is_dead_end(nodes: [Node], id: Size, region: Region) -> Bool {
   every configuration: List<Size> {
     not (region.has(configuration) and accepts(nodes, id, configuration))
+  }
+}
+
+// Whether these settings, which are for different options, lead from a node to `accepted`.
+spec fn Diagram.is_way_from(self, id: Size, path: [Setting], region: Region) -> Bool {
+  (every setting in path {
+    setting.option < @sizes.size
+      and setting.value < @sizes[setting.option]
+      and region.allowed.get(setting.option) is some(allowed)
+      and allowed.has(setting.value)
+      and level_of(@levels, setting.option) >= node_level(@nodes, @levels, id)
+  })
+    and (every later in 0..path.size {
+      every earlier in 0..later { path[earlier].option != path[later].option }
+    })
+    and every values: List<Size> {
+      if has_all(values, path) { accepts(@nodes, id, values) }
+    }
+}
+
+// Whether each option's level is its position in the order.
+spec fn lists_levels(order: [Size], levels: [Size?]) -> Bool {
+  order.size <= levels.size
+    and (every at, option in order { level_of(levels, option) == at })
+    and every option, level in levels {
+      if level is some(at) { order.get(at) == option }
+    }
+}
+
+// An option that has no level comes after all those that do, and so do the two ends.
+spec fn level_of(levels: [Size?], option: Size) -> Int {
+  if option < levels.size and levels[option] is some(level) { level } else { levels.size }
+}
+
+spec fn node_level(nodes: [Node], levels: [Size?], id: Size) -> Int {
+  if accepted < id < nodes.size { level_of(levels, nodes[id].option) } else { levels.size }
+}
+
+// Whether every path asks about options in the order of their levels.
+spec fn are_ordered(nodes: [Node], sizes: [Size], levels: [Size?]) -> Bool {
+  nodes.size > accepted and every id in accepted + 1..nodes.size {
+    is_well_formed(nodes[id], id, sizes) and is_above_children(nodes[id], nodes, levels)
+  }
+}
+
+spec fn is_above_children(node: Node, nodes: [Node], levels: [Size?]) -> Bool {
+  level_of(levels, node.option) < levels.size and every child in node.children {
+    level_of(levels, node.option) < node_level(nodes, levels, child)
   }
 }
 

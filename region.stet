@@ -21,6 +21,10 @@ internal fn Allowed.count(self, size: Size) -> Size {
 }
 
 internal fn Allowed.first(self) -> Size {
+  claim @has(result) and every size: Size {
+    if @fits(size) { result < size }
+  }
+
   match self {
     :anything => 0
     :only(one) => one
@@ -34,6 +38,20 @@ internal data Region { allowed: List<Allowed> }
 internal spec fn Region.has(self, configuration: [Size]) -> Bool {
   configuration.size == @allowed.size
     and every option in 0..@allowed.size { @allowed[option].has(configuration[option]) }
+}
+
+// Whether it allows some of each option's values, and none that the option doesn't have.
+internal spec fn Region.fits(self, sizes: [Size]) -> Bool {
+  @allowed.size == sizes.size
+    and every option in 0..sizes.size { @allowed[option].fits(sizes[option]) }
+}
+
+internal spec fn Allowed.fits(self, size: Size) -> Bool {
+  match self {
+    :anything => size > 0
+    :only(one) => one < size
+    :among(flags) => flags.size == size and flags.has(true)
+  }
 }
 
 // The same region, but for what one option allows.
