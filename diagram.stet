@@ -1,8 +1,9 @@
 // The valid configurations as a decision diagram: a decision tree that asks about options in a
 // fixed order, and shares its equal subtrees. It counts and searches them without listing them.
-part builder
+part builder, proofs/counting
 
 import big { Nat }
+import ./configurations { all_configurations, extended, fits }
 import ./order { candidate_orders }
 import ./region { Region, Setting, has_all }
 import ./rules { Formula }
@@ -51,29 +52,60 @@ internal fn Diagram.constrains(self, option: Size) -> Bool { @levels[option] is 
 
 // How many valid configurations the region has.
 internal fn Diagram.count(self, region: Region) -> Nat {
+  claim if region.fits(@sizes) { result.value() == @valid_count(region) }
+
+  proof if region.fits(@sizes) { @completions_are_counted(region, region, 0, @root) }
+
   // For each node, the number of ways to reach it with the options so far.
   var ways = Map.of_pairs([(@root, Nat.from_u64(1))])
-  for option in @order {
-    var next = Map<Size, Nat>()
-    for id, paths in ways {
-      for value in 0..@sizes[option] {
-        child = follow(@nodes, id, option, value)
-        if child == rejected or not region.allowed[option].has(value) { continue }
-        edit sum = next.get_or_insert(child, Nat.zero())
-        sum = sum.add(paths)
-      }
-    }
+  for level in 0..@order.size {
+    invariant @all_completions(region, level, ways.entry_list()) == @completions(region, 0, @root)
 
-    ways = next
+    ways = @step_down(ways, level, region)
   }
 
   var total = ways.swap_remove(accepted) else Nat.zero()
+  spec paths = total.value()
+  prove paths * @free_choices(region, @sizes.size) == @completions(region, 0, @root)
   for option, level in @levels {
+    invariant if region.fits(@sizes) { total.value() == paths * @free_choices(region, option) }
+
+    proof if region.fits(@sizes) { choices_are_counted(region, option, @sizes[option]) }
     choices = region.allowed[option].count(@sizes[option])
     if level is none and choices != 1 { total = total.mul(Nat.from_u64(u64(choices))) }
   }
 
   total
+}
+
+// The ways to reach each node once this level's option has a value too.
+fn Diagram.step_down(self, ways: Map<Size, Nat>, level: Size, region: Region) -> Map<Size, Nat> {
+  claim @all_completions(region, level + 1, result.entry_list())
+    == @all_completions(region, level, ways.entry_list())
+
+  option = @order[level]
+  var next = Map<Size, Nat>()
+  for id, paths in ways {
+    invariant @all_completions(region, level + 1, next.entry_list())
+        + @all_completions(region, level, _rest.entry_list())
+      == @all_completions(region, level, ways.entry_list())
+
+    spec before = @all_completions(region, level + 1, next.entry_list())
+    for value in 0..@sizes[option] {
+      invariant @all_completions(region, level + 1, next.entry_list())
+        == before + paths.value() * @completions_below(region, level, option, id, value)
+
+      child = follow(@nodes, id, option, value)
+      proof @one_more_value(region, level, option, id, value, paths.value())
+      if child == rejected or not region.allowed[option].has(value) { continue }
+      spec earlier = next.entry_list()
+      edit sum = next.get_or_insert(child, Nat.zero())
+      sum = sum.add(paths)
+      proof @more_paths(region, level + 1, earlier, child, sum, paths.value())
+    }
+  }
+
+  next
 }
 
 // Whether the region has a valid configuration.
@@ -159,6 +191,11 @@ internal spec fn Diagram.is_valid(self, configuration: [Size]) -> Bool {
   fits(configuration, @sizes) and accepts(@nodes, @root, configuration)
 }
 
+// How many valid configurations a region has.
+internal spec fn Diagram.valid_count(self, region: Region) -> Int {
+  all_configurations(@sizes).count(values => @is_valid(values) and region.has(values))
+}
+
 spec fn accepts(nodes: [Node], id: Size, configuration: [Size]) -> Bool {
   decreases id
 
@@ -221,10 +258,4 @@ spec fn is_above_children(node: Node, nodes: [Node], levels: [Size?]) -> Bool {
   level_of(levels, node.option) < levels.size and every child in node.children {
     level_of(levels, node.option) < node_level(nodes, levels, child)
   }
-}
-
-// Whether each option has one of its values.
-internal spec fn fits(configuration: [Size], sizes: [Size]) -> Bool {
-  configuration.size == sizes.size
-    and every option in 0..sizes.size { configuration[option] < sizes[option] }
 }

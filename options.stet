@@ -33,7 +33,7 @@ OptionError is Shown {
 
 // Options that have been checked, and can be found by name.
 internal type Catalog { internal readonly options: List<Option>, positions: Map<Text, Size> }
-  claim every option in @options { option.has_distinct_values() }
+  claim every option in @options { option.values.size > 0 and option.has_distinct_values() }
   claim every name, position in @positions {
     position < @options.size and @options[position].name == name
   }

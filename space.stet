@@ -1,6 +1,7 @@
 // The options and their constraints, checked and ready to explore.
 import big { Nat }
-import ./diagram { Diagram, fits }
+import ./configurations { all_configurations, fits }
+import ./diagram { Diagram }
 import ./options { Catalog, Option, OptionError }
 import ./region { Region }
 import ./rules { Formula, Rule, resolve }
@@ -14,6 +15,7 @@ pub type Space {
 }
   claim @diagram.sizes == @catalog.options.map(option => option.values.size)
   claim every values: List<Size> { @diagram.is_valid(values) == @is_valid(values) }
+  claim @total.value() == all_configurations(@diagram.sizes).count(values => @is_valid(values))
 
 // Whether a configuration gives each option one of its values, and meets every constraint.
 internal spec fn Space.is_valid(self, configuration: [Size]) -> Bool {
