@@ -33,6 +33,7 @@ Condition is Shown {
 // Between them, the conditions cover just the valid configurations that are known to have this
 // verdict. The one that covers the most is first.
 internal fn conditions_for(verdict: Verdict, tree: Tree, space: Space) -> List<Condition> {
+  proved require tree.sizes == space.diagram.sizes
   claim every condition in result { never_contradicts(condition.terms, verdict, tree, space) }
 
   var names = TermCache { options: space.catalog.options }, conditions = List<Condition>()
@@ -53,6 +54,7 @@ internal fn conditions_for(verdict: Verdict, tree: Tree, space: Space) -> List<C
 
 // Widens each run that the earlier ones don't cover, and then drops what later ones made needless.
 fn condense(goal: Goal) -> List<Region> {
+  proved require goal.tree.sizes == goal.diagram.sizes
   claim every region in result { goal.permits(region) }
 
   var cover = Cover()

@@ -13,7 +13,7 @@ pub type Exploration {
   pub readonly runs: Int,
   pub readonly counts: Counts,
 }
-  claim @counts.total == @space.total
+  claim @counts.total == @space.total and @tree.sizes == @space.diagram.sizes
 
 // How many valid configurations are known to pass, known to fail, and neither.
 pub type Counts {
@@ -43,7 +43,8 @@ pub fn Exploration.new(take space: Space) -> Exploration {
     total: space.total,
   }
 
-  Exploration { space: Frozen.of(space), tree: Tree.new(), runs: 0, counts }
+  tree = Tree(space.diagram.sizes)
+  Exploration { space: Frozen.of(space), tree, runs: 0, counts }
 }
 
 // Whether every valid configuration's outcome is known.
@@ -65,8 +66,7 @@ pub fn Exploration.run_next<E>(edit self, test: fn(edit Tracker) -> Outcome fail
     fail Inconsistent { skipped: @space.catalog.options[earlier.option].name }
   }
 
-  new_reads = run.reads().filter(setting => region.allowed[setting.option] is :anything)
-  @tree.record(leaf, new_reads, run.outcome, @space.diagram, edit region)
+  @tree.record(leaf, run, @space.diagram, edit region)
   @counts.settle(@space.diagram.count(region), run.outcome)
   @runs += 1
   if @is_complete() != @counts.unexplored.is_zero() { panic("the counts agree with the tree") }

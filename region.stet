@@ -66,15 +66,36 @@ internal fn Region.everything(option_count: Size) -> Region {
 // An option with one of its values.
 internal data Setting { option: Size, value: Size }
 
+internal spec fn Setting.fits(self, sizes: [Size]) -> Bool {
+  @option < sizes.size and @value < sizes[@option]
+}
+
 // The configurations that have all of these settings.
 internal fn Region.of_settings(settings: [Setting], option_count: Size) -> Region {
   claim result.allowed.size == option_count
   claim every values: List<Size> {
-    if result.has(values) { has_all(values, settings) }
+    if values.size == option_count { result.has(values) == has_all(values, settings) }
+  }
+
+  claim every setting in settings {
+    setting.option < option_count and result.allowed[setting.option] == :only(setting.value)
+  }
+
+  claim every option, allowed in result.allowed {
+    allowed is :anything or any setting in settings { setting.option == option }
   }
 
   var region = Region.everything(option_count)
-  for setting in settings {
+  for at, setting in settings {
+    invariant region.allowed.size == option_count
+    invariant every earlier in settings[..at] {
+      earlier.option < option_count and region.allowed[earlier.option] == :only(earlier.value)
+    }
+
+    invariant every option, allowed in region.allowed {
+      allowed is :anything or any earlier in settings[..at] { earlier.option == option }
+    }
+
     if region.allowed[setting.option] is not :anything { panic("an option is only set once") }
     region.allowed[setting.option] = :only(setting.value)
   }

@@ -14,6 +14,7 @@ pub type Space {
   pub readonly total: Nat,
 }
   claim @diagram.sizes == @catalog.options.map(option => option.values.size)
+  claim every size in @diagram.sizes { size > 0 }
   claim every values: List<Size> { @diagram.is_valid(values) == @is_valid(values) }
   claim @total.value() == all_configurations(@diagram.sizes).count(values => @is_valid(values))
 

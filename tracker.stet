@@ -10,7 +10,7 @@ internal type Setup {
   internal readonly space: Frozen<Space>,
   internal readonly configuration: List<Size>,
 }
-  claim @space.constraints.is_met_by(@configuration)
+  claim @space.is_valid(@configuration)
 
 // The options that have been read, in the order of their first reads. Reads that were noted in a
 // copy would be lost. Code in a .tests file may copy a value that's only `unique`, but not one that
@@ -28,6 +28,9 @@ internal data Run { configuration: List<Size>, consulted: Set<Size>, outcome: Ou
 
 // The region has to have a valid configuration.
 internal fn Setup.new(space: Frozen<Space>, region: Region) -> Setup {
+  proved require region.fits(space.diagram.sizes)
+  claim identical(result.space, space) and region.has(result.configuration)
+
   configuration = space.diagram.find(region) else panic("a run starts in a region that's possible")
   if not space.constraints.holds(configuration) { panic("the diagram agrees with the constraints") }
   Setup { space, configuration }
@@ -118,6 +121,19 @@ internal fn Run.reads(self) -> List<Setting> {
 }
 
 // The claims above are written in terms of these definitions, which are never compiled.
+
+// Whether a configuration has all the values that the run read. A repeatable test can't tell it
+// from the run's own.
+internal spec fn Run.stands_for(self, configuration: [Size]) -> Bool {
+  every option in @consulted { configuration.get(option) == @configuration.get(option) }
+}
+
+// Whether each term of the region is a value that the run read.
+internal spec fn Run.has_read_terms_of(self, region: Region) -> Bool {
+  region.allowed.size == @configuration.size and every option, allowed in region.allowed {
+    allowed is :anything or (allowed == :only(@configuration[option]) and @consulted.has(option))
+  }
+}
 
 // Whether the configuration gives an option this value.
 internal spec fn Setup.gives(self, name: Str, value: Str) -> Bool {

@@ -1,6 +1,10 @@
 // The decision tree of what a test read and how it ended. Every configuration leads to one leaf.
+part proofs/tree
+
+import ./configurations { fits }
 import ./diagram { Diagram }
 import ./region { Region, Setting, has_all }
+import ./tracker { Run }
 
 // How a run ended. A failure has a message for the report.
 pub type Outcome = passed | failed(Text)
@@ -23,34 +27,51 @@ internal type State = unexplored | impossible | finished(Outcome) | branch(Branc
 internal data Node { parent: Size, state: State }
 
 internal type Tree {
+  // How many values each option has.
+  internal readonly sizes: List<Size>,
   internal readonly nodes: List<Node>,
-  // No node before this one is unexplored.
+  // The first node that's unexplored, or the number of nodes if none is.
   frontier: Size,
 }
-  claim every id in root + 1..@nodes.size { @nodes[id].parent < id }
+  claim are_linked(@nodes, @sizes)
+  claim @frontier == @nodes.size
+    or (@frontier < @nodes.size and @nodes[@frontier].state is :unexplored)
+  claim every id in 0..@frontier { id < @nodes.size and @nodes[id].state is not :unexplored }
 
-internal fn Tree.new() -> Tree {
-  Tree { nodes: [Node { parent: root, state: :unexplored }], frontier: root }
+internal fn Tree.new(sizes: [Size]) -> Tree {
+  claim result.sizes == sizes
+    and every values: List<Size> { result.state_for(values) is :unexplored }
+
+  Tree { sizes, nodes: [Node { parent: root, state: :unexplored }], frontier: root }
 }
 
 // The oldest leaf that's unexplored. So the runs start with the first values, then change one
 // option from those, and then two, which finds simple failures early.
 internal fn Tree.next_unexplored(self) -> Size? {
+  claim if result is some(leaf) { leaf < @nodes.size and @nodes[leaf].state is :unexplored }
+  claim if result is none {
+    every node in @nodes { node.state is not :unexplored }
+  }
+
   if @frontier < @nodes.size { @frontier } else { none }
 }
 
-// The reads that lead from the root to a node.
-internal fn Tree.path_to(self, id: Size) -> List<Setting> {
-  require id < @nodes.size
+// The reads that lead from the root to a leaf.
+internal fn Tree.path_to(self, leaf: Size) -> List<Setting> {
+  require leaf < @nodes.size and @nodes[leaf].state is not :branch(_)
+  claim every setting in result { setting.fits(@sizes) }
   claim every values: List<Size> {
-    if has_all(values, result) { @verdict_from(root, values) == @verdict_from(id, values) }
+    if fits(values, @sizes) {
+      has_all(values, result) == (leaf_for(@nodes, values) == leaf)
+    }
   }
 
-  var path = List<Setting>(), at = id
+  var path = List<Setting>(), at = leaf
   while at != root {
     decreases at
+    invariant at < @nodes.size and every setting in path { setting.fits(@sizes) }
     invariant every values: List<Size> {
-      if has_all(values, path) { @verdict_from(at, values) == @verdict_from(id, values) }
+      reaches(@nodes, leaf, values) == (reaches(@nodes, at, values) and has_all(values, path))
     }
 
     parent = @nodes[at].parent
@@ -59,37 +80,121 @@ internal fn Tree.path_to(self, id: Size) -> List<Setting> {
     at = parent
   }
 
+  prove every values: List<Size> {
+    if fits(values, @sizes) { has_all(values, path) == (leaf_for(@nodes, values) == leaf) }
+  } by {
+    leaf_is_reached(@nodes, @sizes, root, values)
+    same_leaf_from(@nodes, @sizes, leaf, values)
+  }
+
   path.reverse()
   path
 }
 
-// Records a run that reached an unexplored leaf, and then made some more reads. Each of those
-// becomes a branch. `region` comes in as the leaf's, and is narrowed to the run's.
-internal fn Tree.record(
-  edit self,
-  leaf: Size,
-  reads: [Setting],
-  take outcome: Outcome,
-  diagram: Diagram,
-  edit region: Region,
-) {
-  var at = leaf
-  for setting in reads {
-    first_child = @nodes.size
-    @nodes[at].state = :branch(Branch { option: setting.option, first_child })
-    for value in 0..diagram.sizes[setting.option] {
-      region.allowed[setting.option] = :only(value)
-      is_possible =
-        value == setting.value or not diagram.constrains(setting.option) or diagram.overlaps(region)
-      @nodes.push(Node { parent: at, state: if is_possible { :unexplored } else { :impossible } })
-    }
-
-    region.allowed[setting.option] = :only(setting.value)
-    at = first_child + setting.value
+// Records a run that reached an unexplored leaf. Each read that isn't on the way there becomes a
+// branch. `region` comes in as the leaf's, and is narrowed to the run's.
+internal fn Tree.record(edit self, leaf: Size, run: Run, diagram: Diagram, edit region: Region) {
+  proved require @sizes == diagram.sizes and is_open_leaf(@nodes, @sizes, leaf, region)
+  proved require fits(run.configuration, @sizes) and run.has_read_terms_of(region)
+  claim @sizes == old @sizes and region.fits(@sizes)
+  claim every values: List<Size> {
+    if fits(values, @sizes) { region.has(values) == run.stands_for(values) }
   }
 
-  @nodes[at].state = :finished(outcome)
+  // The configurations that the run stands for get its outcome, and no others are touched.
+  claim every values: List<Size> {
+    if diagram.is_valid(values) {
+      if run.stands_for(values) {
+        (old self).state_for(values) is :unexplored and @state_for(values) == :finished(run.outcome)
+      } else {
+        @state_for(values) == (old self).state_for(values)
+      }
+    }
+  }
+
+  var at = leaf
+  reads = run.reads()
+  for done, setting in reads {
+    invariant are_linked(@nodes, @sizes) and is_open_leaf(@nodes, @sizes, at, region)
+    invariant run.has_read_terms_of(region)
+    invariant every earlier in reads[..done] { region.allowed[earlier.option] is :only(_) }
+    invariant every id in 0..@frontier { id < @nodes.size and @nodes[id].state is not :unexplored }
+    invariant every values: List<Size> {
+      if diagram.is_valid(values) { state_for(@nodes, values) == state_for(old @nodes, values) }
+    }
+
+    if region.allowed[setting.option] is :anything {
+      at = split(edit @nodes, at, setting, diagram, edit region)
+    }
+  }
+
+  spec before = @nodes
+  @nodes[at].state = :finished(run.outcome)
+  prove every values: List<Size> { leaf_for(@nodes, values) == leaf_for(before, values) } by {
+    finishing_moves_nothing(before, @nodes, root, values)
+  }
+
   while @frontier < @nodes.size and @nodes[@frontier].state is not :unexplored { @frontier += 1 }
+}
+
+// Turns an unexplored leaf into a branch, and returns the child that has this setting. `region`
+// comes in as the leaf's, and is narrowed to that child's.
+fn split(
+  edit nodes: List<Node>,
+  leaf: Size,
+  setting: Setting,
+  diagram: Diagram,
+  edit region: Region,
+) -> Size {
+  proved require are_linked(nodes, diagram.sizes)
+    and is_open_leaf(nodes, diagram.sizes, leaf, region)
+  proved require setting.fits(diagram.sizes) and region.allowed[setting.option] is :anything
+  claim are_linked(nodes, diagram.sizes) and is_open_leaf(nodes, diagram.sizes, result, region)
+  claim region == (old region).with_allowed(setting.option, :only(setting.value))
+  claim is_split(old nodes, nodes, leaf, setting.option, diagram.sizes[setting.option])
+
+  // No valid configuration is written off as impossible.
+  claim every values: List<Size> {
+    if diagram.is_valid(values) { state_for(nodes, values) == state_for(old nodes, values) }
+  }
+
+  first_child = nodes.size
+  nodes[leaf].state = :branch(Branch { option: setting.option, first_child })
+  for value in 0..diagram.sizes[setting.option] {
+    invariant is_split(old nodes, nodes, leaf, setting.option, value)
+    invariant region.allowed.size == old region.allowed.size
+      and every option in 0..region.allowed.size {
+        option == setting.option or region.allowed[option] == (old region).allowed[option]
+      }
+
+    invariant setting.value >= value or nodes[first_child + setting.value].state is :unexplored
+    invariant every values: List<Size> {
+      if diagram.is_valid(values) and (old region).has(values) and values[setting.option] < value {
+        nodes[first_child + values[setting.option]].state is :unexplored
+      }
+    }
+
+    region.allowed[setting.option] = :only(value)
+    is_possible =
+      value == setting.value or not diagram.constrains(setting.option) or diagram.overlaps(region)
+    nodes.push(Node { parent: leaf, state: if is_possible { :unexplored } else { :impossible } })
+  }
+
+  prove every values: List<Size> {
+    if fits(values, diagram.sizes) {
+      leaf_for(nodes, values)
+        == if leaf_for(old nodes, values) == leaf {
+          first_child + values[setting.option]
+        } else {
+          leaf_for(old nodes, values)
+        }
+    }
+  } by {
+    splitting_moves_one_leaf(old nodes, nodes, diagram.sizes, leaf, setting.option, root, values)
+  }
+
+  region.allowed[setting.option] = :only(setting.value)
+  first_child + setting.value
 }
 
 // Whether every valid configuration in a region is known to have this verdict, when it's looked
@@ -147,21 +252,80 @@ internal fn Tree.outcome_of(self, configuration: [Size]) -> Outcome? {
 
 // The claims above are written in terms of these definitions, which are never compiled.
 
+// Where a configuration ends up, when it's looked up from a node.
+spec fn leaf_from(nodes: [Node], id: Int, configuration: [Size]) -> Int {
+  decreases nodes.size - id
+  claim if 0 <= id < nodes.size { id <= result < nodes.size }
+
+  node = nodes.get(id) else return id
+  :branch(branch) = node.state else return id
+  value = configuration.get(branch.option) else return id
+  child = branch.first_child + value
+  if id < child < nodes.size { leaf_from(nodes, child, configuration) } else { id }
+}
+
+internal spec fn leaf_for(nodes: [Node], configuration: [Size]) -> Int {
+  leaf_from(nodes, root, configuration)
+}
+
+spec fn state_from(nodes: [Node], id: Int, configuration: [Size]) -> State {
+  if nodes.get(leaf_from(nodes, id, configuration)) is some(leaf) {
+    leaf.state
+  } else {
+    :unexplored
+  }
+}
+
+spec fn state_for(nodes: [Node], configuration: [Size]) -> State {
+  state_from(nodes, root, configuration)
+}
+
+// What's recorded for a configuration.
+internal spec fn Tree.state_for(self, configuration: [Size]) -> State {
+  state_for(@nodes, configuration)
+}
+
 // The verdict that's recorded for a configuration, when it's looked up from a node.
 internal spec fn Tree.verdict_from(self, id: Int, configuration: [Size]) -> Verdict? {
-  decreases @nodes.size - id
-
-  node = @nodes.get(id) else return none
-  match node.state {
-    :unexplored | :impossible => none
+  match state_from(@nodes, id, configuration) {
     :finished(:passed) => :passing
     :finished(:failed(_)) => :failing
-    :branch(branch) => {
-      value = configuration.get(branch.option) else return none
-      child = branch.first_child + value
-      if id < child < @nodes.size { @verdict_from(child, configuration) } else { none }
-    }
+    else => none
   }
+}
+
+// Whether each branch has a row of children, and each node but the root is in its parent's row.
+spec fn are_linked(nodes: [Node], sizes: [Size]) -> Bool {
+  nodes.size > root
+    and (every id in 0..nodes.size { has_children(nodes, sizes, id) })
+    and every id in root + 1..nodes.size { has_parent(nodes, sizes, id) }
+}
+
+spec fn has_children(nodes: [Node], sizes: [Size], id: Int) -> Bool {
+  node = nodes.get(id) else return false
+  :branch(Branch { option, first_child }) = node.state else return true
+  option < sizes.size
+    and id < first_child
+    and first_child + sizes[option] <= nodes.size
+    and every child in first_child..first_child + sizes[option] { nodes[child].parent == id }
+}
+
+spec fn has_parent(nodes: [Node], sizes: [Size], id: Int) -> Bool {
+  node = nodes.get(id) else return false
+  node.parent < id
+    and nodes[node.parent].state is :branch(Branch { option, first_child })
+    and option < sizes.size
+    and first_child <= id < first_child + sizes[option]
+}
+
+// Whether a leaf is unexplored, and the region has just the configurations that lead to it.
+internal spec fn is_open_leaf(nodes: [Node], sizes: [Size], leaf: Size, region: Region) -> Bool {
+  leaf < nodes.size
+    and nodes[leaf].state is :unexplored
+    and region.allowed.size == sizes.size
+    and every values: List<Size> {
+      if fits(values, sizes) { region.has(values) == (leaf_for(nodes, values) == leaf) }
+    }
 }
 
 // Whether no valid configuration in a region has the opposite verdict.
