@@ -1,19 +1,31 @@
 // Runs a test once for each combination of values that it can read.
 import big { Nat }
+import ./configurations { all_configurations }
 import ./decisions { Decision, decision_at }
 import ./region { Region }
 import ./report { Report, report_on }
 import ./space { Space }
-import ./tracker { Setup, Tracker }
-import ./tree { Outcome, Tree, root }
+import ./tracker { Run, Setup, Tracker }
+import ./tree { Outcome, Tree, Verdict, is_open_leaf, root }
 
 pub type Exploration {
   internal readonly space: Frozen<Space>,
   internal readonly tree: Tree,
   pub readonly runs: Int,
   pub readonly counts: Counts,
+  // What each run read and returned. Only claims use it, so it isn't stored.
+  internal readonly history: ProofOnly<List<Run>> = proof_only([]),
 }
   claim @counts.total == @space.total and @tree.sizes == @space.diagram.sizes
+  claim @runs == @history.size and every run in @history { @space.is_valid(run.configuration) }
+  // Each valid configuration has one run that stands for it and that run's outcome, or else it has
+  // none and is waiting for one.
+  claim every values: List<Size> {
+    if @space.is_valid(values) { is_recorded(@tree, @history, values) }
+  }
+  claim @counts.passing.value() == known_count(@space, @history, :passing)
+  claim @counts.failing.value() == known_count(@space, @history, :failing)
+  claim @counts.unexplored.value() == unknown_count(@space, @history)
 
 // How many valid configurations are known to pass, known to fail, and neither.
 pub type Counts {
@@ -36,6 +48,8 @@ Inconsistent is Shown {
 }
 
 pub fn Exploration.new(take space: Space) -> Exploration {
+  claim identical(result.space.value, old space) and result.history.is_empty()
+
   counts = Counts {
     passing: Nat.zero(),
     failing: Nat.zero(),
@@ -48,13 +62,32 @@ pub fn Exploration.new(take space: Space) -> Exploration {
 }
 
 // Whether every valid configuration's outcome is known.
-pub fn Exploration.is_complete(self) -> Bool { @tree.next_unexplored() is none }
+pub fn Exploration.is_complete(self) -> Bool {
+  claim if result { @counts.unexplored.value() == 0 }
+
+  prove if @tree.next_unexplored() is none {
+    every values in all_configurations(@space.diagram.sizes) {
+      not (@space.is_valid(values) and verdict_in(@history, values) is none)
+    }
+  }
+
+  @tree.next_unexplored() is none
+}
 
 // Runs the test under one more combination, or returns none if there are none left. If `test`
 // itself fails, that's passed on and nothing is recorded, so the same combination is tried next.
 pub fn Exploration.run_next<E>(edit self, test: fn(edit Tracker) -> Outcome fails E) -> Outcome?
     fails E | Inconsistent {
-  claim if fails { identical(self, old self) }
+  claim identical(@space, old @space)
+  claim if fails or result is none { identical(self, old self) }
+  claim if succeeds { (result is none) == (old self).is_complete() }
+
+  // The history gains the run that was made, and the earlier ones stay as they were.
+  claim if succeeds and result is some(outcome) {
+    any Setup.run(_, _) returned run {
+      identical(@history, old @history + [run]) and run.outcome == outcome
+    }
+  }
 
   leaf = try @tree.next_unexplored()
   path = @tree.path_to(leaf)
@@ -66,11 +99,26 @@ pub fn Exploration.run_next<E>(edit self, test: fn(edit Tracker) -> Outcome fail
     fail Inconsistent { skipped: @space.catalog.options[earlier.option].name }
   }
 
-  @tree.record(leaf, run, @space.diagram, edit region)
-  @counts.settle(@space.diagram.count(region), run.outcome)
-  @runs += 1
+  @record(leaf, run, edit region)
   if @is_complete() != @counts.unexplored.is_zero() { panic("the counts agree with the tree") }
   run.outcome
+}
+
+// `region` comes in as the leaf's, and is narrowed to the run's.
+fn Exploration.record(edit self, leaf: Size, run: Run, edit region: Region) {
+  proved require is_open_leaf(@tree.nodes, @tree.sizes, leaf, region)
+  proved require @space.is_valid(run.configuration) and run.has_read_terms_of(region)
+  claim identical(@space, old @space) and identical(@history, old @history + [run])
+
+  @tree.record(leaf, run, @space.diagram, edit region)
+  prove every values in all_configurations(@space.diagram.sizes) {
+    if @space.is_valid(values) and region.has(values) { verdict_in(@history, values) is none }
+  }
+
+  proof run_settles_its_region(@space, @history, run, region)
+  @counts.settle(@space.diagram.count(region), run.outcome)
+  @runs += 1
+  @history = proof_only(@history + [run])
 }
 
 // Condenses the runs so far. The exploration can go on afterward.
@@ -85,5 +133,60 @@ fn Counts.settle(edit self, size: Nat, outcome: Outcome) {
   match outcome {
     :passed => @passing = @passing.add(size)
     :failed(_) => @failing = @failing.add(size)
+  }
+}
+
+// The claims above are written in terms of these definitions, which are never compiled.
+
+// How the first run that stands for a configuration ended, if there is one.
+internal spec fn verdict_in(history: [Run], configuration: [Size]) -> Verdict? {
+  run = history.first_where(run => run.stands_for(configuration)) else return none
+  if run.outcome is :passed { :passing } else { :failing }
+}
+
+spec fn known_count(space: Space, history: [Run], verdict: Verdict) -> Int {
+  all_configurations(space.diagram.sizes)
+    .count(values => space.is_valid(values) and verdict_in(history, values) == verdict)
+}
+
+spec fn unknown_count(space: Space, history: [Run]) -> Int {
+  all_configurations(space.diagram.sizes)
+    .count(values => space.is_valid(values) and verdict_in(history, values) is none)
+}
+
+spec fn is_recorded(tree: Tree, history: [Run], configuration: [Size]) -> Bool {
+  runs = history.count(run => run.stands_for(configuration))
+  match tree.state_for(configuration) {
+    :unexplored => runs == 0
+    :finished(outcome) => runs == 1 and every run in history {
+      if run.stands_for(configuration) { run.outcome == outcome }
+    }
+    :impossible | :branch(_) => false
+  }
+}
+
+proof fn run_settles_its_region(space: Space, history: [Run], run: Run, region: Region) {
+  require every values in all_configurations(space.diagram.sizes) {
+    if space.is_valid(values) {
+      region.has(values) == run.stands_for(values)
+        and (not region.has(values) or verdict_in(history, values) is none)
+    }
+  }
+
+  spec size = space.diagram.valid_count(region)
+  claim known_count(space, history + [run], :passing)
+    == known_count(space, history, :passing) + if run.outcome is :passed { size } else { 0 }
+  claim known_count(space, history + [run], :failing)
+    == known_count(space, history, :failing) + if run.outcome is :passed { 0 } else { size }
+  claim unknown_count(space, history + [run]) == unknown_count(space, history) - size
+
+  prove every values in all_configurations(space.diagram.sizes) {
+    space.diagram.is_valid(values) == space.is_valid(values)
+      and verdict_in(history + [run], values)
+        == if verdict_in(history, values) is none and run.stands_for(values) {
+          run.outcome.verdict()
+        } else {
+          verdict_in(history, values)
+        }
   }
 }
