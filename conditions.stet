@@ -1,10 +1,11 @@
 // Condenses the runs that had one verdict into a few short conditions.
 import big { Nat }
+import ./configurations { all_configurations }
 import ./cover { Cover }
-import ./options { Option }
+import ./options { Option, has_distinct_names }
 import ./region { Allowed, Region }
 import ./space { Space }
-import ./tree { Outcome, Tree, Verdict, root }
+import ./tree { Outcome, Tree, Verdict }
 import ./widening { Goal }
 
 // Says that an option has one of these values.
@@ -33,18 +34,23 @@ Condition is Shown {
 // Between them, the conditions cover just the valid configurations that are known to have this
 // verdict. The one that covers the most is first.
 internal fn conditions_for(verdict: Verdict, tree: Tree, space: Space) -> List<Condition> {
-  proved require tree.sizes == space.diagram.sizes
-  claim every condition in result { never_contradicts(condition.terms, verdict, tree, space) }
+  proved require tree.is_for(space.diagram)
+  claim every condition in result { condition.is_right(verdict, tree, space) }
 
   var names = TermCache { options: space.catalog.options }, conditions = List<Condition>()
   for region in take condense(Goal { tree, diagram: space.diagram, verdict }) {
-    invariant every condition in conditions {
-      never_contradicts(condition.terms, verdict, tree, space)
-    }
+    invariant names.options == space.catalog.options
+    invariant every condition in conditions { condition.is_right(verdict, tree, space) }
 
     terms = names.terms_for(region)
     example = space.diagram.find(region) else panic("a region holds the run that it grew from")
     sample = tree.outcome_of(example) else panic("all of a region has been explored")
+    prove every values in all_configurations(space.diagram.sizes) {
+      (space.is_valid(values) and all_hold(terms, space.catalog.options, values))
+        == (space.diagram.is_valid(values) and region.has(values))
+    }
+
+    prove space.is_valid(example) and all_hold(terms, space.catalog.options, example)
     conditions.push(Condition { terms, count: space.diagram.count(region), sample })
   }
 
@@ -55,6 +61,7 @@ internal fn conditions_for(verdict: Verdict, tree: Tree, space: Space) -> List<C
 // Widens each run that the earlier ones don't cover, and then drops what later ones made needless.
 fn condense(goal: Goal) -> List<Region> {
   proved require goal.tree.sizes == goal.diagram.sizes
+    and every size in goal.diagram.sizes { size > 0 }
   claim every region in result { goal.permits(region) }
 
   var cover = Cover()
@@ -74,7 +81,7 @@ fn condense(goal: Goal) -> List<Region> {
 
 // Makes each term once, since a million conditions may have the same few.
 type TermCache { options: [Option], terms: Map<(Size, Allowed), Frozen<Term>> = Map() }
-  claim every option in @options { option.has_distinct_values() }
+  claim has_distinct_names(@options) and every option in @options { option.has_distinct_values() }
   claim every key, term in @terms {
     key.0 < @options.size and stands_for(term.value, @options[key.0], key.1)
   }
@@ -83,14 +90,15 @@ fn TermCache.terms_for(edit self, region: Region) -> List<Frozen<Term>> {
   require region.allowed.size == @options.size
   claim @options == old @options
   claim every values: List<Size> {
-    if all_hold(result, @options, values) { region.has(values) }
+    if are_values_of(@options, values) { all_hold(result, @options, values) == region.has(values) }
   }
 
   var terms = List<Frozen<Term>>()
   for option, allowed in region.allowed {
     invariant every values: List<Size> {
-      if all_hold(terms, @options, values) {
-        every earlier in 0..option { region.allowed[earlier].has(values[earlier]) }
+      if are_values_of(@options, values) {
+        all_hold(terms, @options, values)
+          == every earlier in 0..option { region.allowed[earlier].has(values[earlier]) }
       }
     }
 
@@ -123,27 +131,39 @@ fn TermCache.term_for(edit self, option: Size, allowed: Allowed) -> Frozen<Term>
 
 // The claims above are written in terms of these definitions, which are never compiled.
 
-// Whether no valid configuration that meets these terms is known to have the opposite verdict.
-internal spec fn never_contradicts(
-  terms: [Frozen<Term>],
-  verdict: Verdict,
-  tree: Tree,
-  space: Space,
-) -> Bool {
-  every values: List<Size> {
-    if space.is_valid(values) and all_hold(terms, space.catalog.options, values) {
-      tree.verdict_from(root, values) is none or tree.verdict_from(root, values) == verdict
+// Whether every valid configuration that meets the condition is known to have this verdict, its
+// count is the number of those, and its sample is the outcome of one.
+spec fn Condition.is_right(self, verdict: Verdict, tree: Tree, space: Space) -> Bool {
+  (every values: List<Size> {
+    if @covers(values, space) { tree.verdict_for(values) == verdict }
+  })
+    and @is_counted(space)
+    and any values: List<Size> {
+      @covers(values, space) and tree.state_for(values) == :finished(@sample)
+    }
+}
+
+// Whether a configuration is valid and meets the condition.
+internal spec fn Condition.covers(self, configuration: [Size], space: Space) -> Bool {
+  space.is_valid(configuration) and all_hold(@terms, space.catalog.options, configuration)
+}
+
+internal spec fn Condition.is_counted(self, space: Space) -> Bool {
+  @count.value() == all_configurations(space.diagram.sizes).count(values => @covers(values, space))
+}
+
+// Whether each option has a value that's listed by every term that names the option.
+spec fn all_hold(terms: [Frozen<Term>], options: [Option], configuration: [Size]) -> Bool {
+  are_values_of(options, configuration) and every at, option in options {
+    every term in terms {
+      if term.option == option.name { term.values.has(option.values[configuration[at]]) }
     }
   }
 }
 
-// Whether a configuration gives each option a value, which every term that names the option lists.
-spec fn all_hold(terms: [Frozen<Term>], options: [Option], configuration: [Size]) -> Bool {
-  configuration.size == options.size and every at, option in options {
-    configuration[at] < option.values.size and every term in terms {
-      if term.option == option.name { term.values.has(option.values[configuration[at]]) }
-    }
-  }
+spec fn are_values_of(options: [Option], configuration: [Size]) -> Bool {
+  configuration.size == options.size
+    and every at, option in options { configuration[at] < option.values.size }
 }
 
 spec fn stands_for(term: Term, option: Option, allowed: Allowed) -> Bool {

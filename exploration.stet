@@ -122,7 +122,11 @@ fn Exploration.record(edit self, leaf: Size, run: Run, edit region: Region) {
 }
 
 // Condenses the runs so far. The exploration can go on afterward.
-pub fn Exploration.report(self) -> Report { report_on(self) }
+pub fn Exploration.report(self) -> Report {
+  claim result.is_true_of(self)
+
+  report_on(self)
+}
 
 // The decision tree of the runs so far.
 pub fn Exploration.decisions(self) -> Decision { decision_at(@tree, root, @space.catalog.options) }

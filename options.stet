@@ -34,9 +34,16 @@ OptionError is Shown {
 // Options that have been checked, and can be found by name.
 internal type Catalog { internal readonly options: List<Option>, positions: Map<Text, Size> }
   claim every option in @options { option.values.size > 0 and option.has_distinct_values() }
+  claim has_distinct_names(@options)
   claim every name, position in @positions {
     position < @options.size and @options[position].name == name
   }
+
+internal spec fn has_distinct_names(options: [Option]) -> Bool {
+  every later in 0..options.size {
+    every earlier in 0..later { options[earlier].name != options[later].name }
+  }
+}
 
 internal spec fn Option.has_distinct_values(self) -> Bool {
   every later in 0..@values.size {
@@ -47,6 +54,9 @@ internal spec fn Option.has_distinct_values(self) -> Bool {
 internal fn Catalog.new(options: [Option]) -> Catalog fails OptionError {
   var positions = Map<Text, Size>()
   for position, option in options {
+    invariant every earlier in options[..position] { positions.has(earlier.name) }
+    invariant has_distinct_names(options[..position])
+
     if positions.has(option.name) { fail :repeated_option(option.name) }
     if option.values.is_empty() { fail :no_values(option.name) }
     positions[option.name] = position

@@ -115,6 +115,7 @@ internal fn Allowed.select(size: Size, keep: fn(Size) -> Bool) -> Allowed? {
 }
 
 internal fn Allowed.of_flags(take flags: List<Bool>) -> Allowed? {
+  claim if result is some(allowed) { allowed.fits((old flags).size) }
   claim if result is some(allowed) {
     every value, flag in old flags {
       if allowed.has(value) { flag }

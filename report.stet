@@ -1,7 +1,8 @@
 // What an exploration has found so far.
 import big { Nat }
-import ./conditions { Condition, conditions_for, never_contradicts }
-import ./exploration { Counts, Exploration }
+import ./conditions { Condition, conditions_for }
+import ./exploration { Counts, Exploration, verdict_in }
+import ./tree { Verdict }
 
 pub data Report {
   runs: Int,
@@ -22,13 +23,12 @@ pub data Report {
 pub fn Report.always_passes(self) -> Bool { @counts.passing == @counts.total }
 
 internal fn report_on(exploration: Exploration) -> Report {
-  claim result.counts == exploration.counts
-  claim every condition in result.fails_when {
-    never_contradicts(condition.terms, :failing, exploration.tree, exploration.space)
-  }
+  claim result.is_true_of(exploration)
 
-  claim every condition in result.passes_when {
-    never_contradicts(condition.terms, :passing, exploration.tree, exploration.space)
+  prove every values: List<Size> {
+    if exploration.space.is_valid(values) {
+      exploration.tree.verdict_for(values) == verdict_in(exploration.history, values)
+    }
   }
 
   fails_when = conditions_for(:failing, exploration.tree, exploration.space)
@@ -102,4 +102,26 @@ fn add_names(edit lines: List<Text>, title: Str, names: [Text]) {
 
 fn configurations(count: Nat) -> Text {
   if count.to_u64() == 1 { "1 configuration" } else { "{count} configurations" }
+}
+
+// The claims above are written in terms of these definitions, which are never compiled.
+
+// What a report promises about the runs of its exploration.
+internal spec fn Report.is_true_of(self, exploration: Exploration) -> Bool {
+  @runs == exploration.runs
+    and @counts == exploration.counts
+    and describe(@fails_when, :failing, exploration)
+    and describe(@passes_when, :passing, exploration)
+}
+
+spec fn describe(conditions: [Condition], verdict: Verdict, exploration: Exploration) -> Bool {
+  every condition in conditions {
+    condition.is_counted(exploration.space)
+      and (condition.sample is :passed) == (verdict == :passing)
+      and every values: List<Size> {
+        if condition.covers(values, exploration.space) {
+          verdict_in(exploration.history, values) == verdict
+        }
+      }
+  }
 }

@@ -208,7 +208,7 @@ internal fn Tree.agrees(
   diagram: Diagram,
 ) -> Bool {
   claim region == old region
-  claim if result { @never_contradicts(id, region, verdict, diagram) }
+  claim if result { @all_have(id, region, verdict, diagram) }
 
   match @nodes[id].state {
     :impossible => true
@@ -224,7 +224,7 @@ internal fn Tree.agrees(
       for value in 0..diagram.sizes[option] {
         invariant every values: List<Size> {
           if (old region).has(values) and diagram.is_valid(values) and values[option] < value {
-            @verdict_from(id, values) is none or @verdict_from(id, values) == verdict
+            @has_verdict(id, values, verdict)
           }
         }
 
@@ -242,8 +242,13 @@ internal fn Tree.agrees(
 
 // The outcome that's known for a configuration, if any.
 internal fn Tree.outcome_of(self, configuration: [Size]) -> Outcome? {
+  claim if result is some(outcome) { @state_for(configuration) == :finished(outcome) }
+
   var at = root
   while @nodes[at].state is :branch(branch) {
+    invariant leaf_from(@nodes, at, configuration) == leaf_for(@nodes, configuration)
+      or at >= @nodes.size
+
     at = branch.first_child + configuration[branch.option]
   }
 
@@ -285,9 +290,13 @@ internal spec fn Tree.state_for(self, configuration: [Size]) -> State {
   state_for(@nodes, configuration)
 }
 
-// The verdict that's recorded for a configuration, when it's looked up from a node.
-internal spec fn Tree.verdict_from(self, id: Int, configuration: [Size]) -> Verdict? {
-  match state_from(@nodes, id, configuration) {
+// The verdict that's recorded for a configuration.
+internal spec fn Tree.verdict_for(self, configuration: [Size]) -> Verdict? {
+  verdict_of(@state_for(configuration))
+}
+
+spec fn verdict_of(state: State) -> Verdict? {
+  match state {
     :finished(:passed) => :passing
     :finished(:failed(_)) => :failing
     else => none
@@ -328,8 +337,22 @@ internal spec fn is_open_leaf(nodes: [Node], sizes: [Size], leaf: Size, region: 
     }
 }
 
-// Whether no valid configuration in a region has the opposite verdict.
-internal spec fn Tree.never_contradicts(
+// Whether the tree is of this diagram's options, and has no valid configuration down as impossible.
+internal spec fn Tree.is_for(self, diagram: Diagram) -> Bool {
+  @sizes == diagram.sizes and every values: List<Size> {
+    if diagram.is_valid(values) { @state_for(values) is not :impossible }
+  }
+}
+
+// Whether a configuration leads from a node to this verdict. An impossible leaf has every verdict,
+// since no valid configuration gets there from the root.
+internal spec fn Tree.has_verdict(self, id: Int, configuration: [Size], verdict: Verdict) -> Bool {
+  state = state_from(@nodes, id, configuration)
+  state is :impossible or verdict_of(state) == verdict
+}
+
+// Whether every valid configuration in a region does.
+internal spec fn Tree.all_have(
   self,
   id: Int,
   region: Region,
@@ -337,8 +360,6 @@ internal spec fn Tree.never_contradicts(
   diagram: Diagram,
 ) -> Bool {
   every values: List<Size> {
-    if region.has(values) and diagram.is_valid(values) {
-      @verdict_from(id, values) is none or @verdict_from(id, values) == verdict
-    }
+    if region.has(values) and diagram.is_valid(values) { @has_verdict(id, values, verdict) }
   }
 }

@@ -1,21 +1,31 @@
 // Grows the region of one run into a short condition, without taking in any other verdict.
 import ./diagram { Diagram }
-import ./region { Allowed, Region, Setting }
+import ./region { Allowed, Region, Setting, has_all }
 import ./tree { Tree, Verdict, root }
 
 // What's known, and the verdict that a region has to keep.
 internal data Goal { tree: read Tree, diagram: read Diagram, verdict: Verdict }
 
-// Whether no valid configuration in a region is known to have the opposite verdict.
+// Whether every valid configuration in a region is known to have the verdict.
 internal spec fn Goal.permits(self, region: Region) -> Bool {
-  region.allowed.size == @diagram.sizes.size
-    and @tree.never_contradicts(root, region, @verdict, @diagram)
+  region.fits(@diagram.sizes) and @tree.all_have(root, region, @verdict, @diagram)
+}
+
+// Whether the same is true of those that have these settings.
+internal spec fn Goal.permits_path(self, path: [Setting]) -> Bool {
+  (every size in @diagram.sizes { size > 0 })
+    and (every setting in path { setting.fits(@diagram.sizes) })
+    and every values: List<Size> {
+      if @diagram.is_valid(values) and has_all(values, path) {
+        @tree.has_verdict(root, values, @verdict)
+      }
+    }
 }
 
 // `path` leads to a run that had the goal's verdict. No term of the result can be dropped, and no
 // value can be added to one, unless that value would add no valid configuration.
 internal fn Goal.widen(self, path: [Setting]) -> Region {
-  claim if @permits(Region.of_settings(path, @diagram.sizes.size)) { @permits(result) }
+  claim if @permits_path(path) { @permits(result) }
 
   var start = Region.of_settings(path, @diagram.sizes.size)
   options = path.map(setting => setting.option)
@@ -74,7 +84,7 @@ fn Goal.can_drop(self, edit region: Region, option: Size) -> Bool {
     if @permits(region)
         and @diagram.is_valid(values)
         and region.with_allowed(option, :anything).has(values) {
-      @tree.verdict_from(root, values) is none or @tree.verdict_from(root, values) == @verdict
+      @tree.has_verdict(root, values, @verdict)
     }
   } by {
     prove @permits(region.with_allowed(option, :only(values[option])))
@@ -85,8 +95,11 @@ fn Goal.can_drop(self, edit region: Region, option: Size) -> Bool {
 
 // Whether the region would keep its verdict with one more value. It's left as it was.
 fn Goal.can_add(self, edit region: Region, option: Size, value: Size) -> Bool {
+  require option < @diagram.sizes.size
   claim region == old region
-  claim if result and @permits(region) { @permits(region.with_allowed(option, :only(value))) }
+  claim if result and @permits(region) and value < @diagram.sizes[option] {
+    @permits(region.with_allowed(option, :only(value)))
+  }
 
   allowed = replace(edit region.allowed[option], :only(value))
   agrees = @tree.agrees(root, edit region, @verdict, @diagram)
