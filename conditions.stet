@@ -5,7 +5,7 @@ import ./cover { Cover }
 import ./options { Option, has_distinct_names }
 import ./region { Allowed, Region }
 import ./space { Space }
-import ./tree { Outcome, Tree, Verdict }
+import ./tree { Outcome, Tree, Verdict, leaf_for }
 import ./widening { Goal }
 
 // Says that an option has one of these values.
@@ -36,9 +36,24 @@ Condition is Shown {
 internal fn conditions_for(verdict: Verdict, tree: Tree, space: Space) -> List<Condition> {
   proved require tree.is_for(space.diagram)
   claim every condition in result { condition.is_right(verdict, tree, space) }
+  claim every values: List<Size> {
+    if space.is_valid(values) and tree.verdict_for(values) == verdict {
+      any condition in result { condition.covers(values, space) }
+    }
+  }
 
   var names = TermCache { options: space.catalog.options }, conditions = List<Condition>()
-  for region in take condense(Goal { tree, diagram: space.diagram, verdict }) {
+  regions = condense(Goal { tree, diagram: space.diagram, verdict })
+  spec all = regions
+  for at, region in take regions {
+    invariant conditions.size == at and every values: List<Size> {
+      every earlier in 0..at {
+        if space.is_valid(values) and all[earlier].has(values) {
+          conditions[earlier].covers(values, space)
+        }
+      }
+    }
+
     invariant names.options == space.catalog.options
     invariant every condition in conditions { condition.is_right(verdict, tree, space) }
 
@@ -63,11 +78,24 @@ fn condense(goal: Goal) -> List<Region> {
   proved require goal.tree.sizes == goal.diagram.sizes
     and every size in goal.diagram.sizes { size > 0 }
   claim every region in result { goal.permits(region) }
+  claim every values: List<Size> {
+    if goal.diagram.is_valid(values) and goal.tree.verdict_for(values) == goal.verdict {
+      any region in result { region.has(values) }
+    }
+  }
 
   var cover = Cover()
   for id, node in goal.tree.nodes {
     invariant every kept in cover.regions {
       if kept is some(region) { goal.permits(region) }
+    }
+
+    invariant every values: List<Size> {
+      if goal.diagram.is_valid(values)
+          and goal.tree.verdict_for(values) == goal.verdict
+          and leaf_for(goal.tree.nodes, values) < id {
+        cover.has(values)
+      }
     }
 
     if not (node.state is :finished(outcome) and outcome.verdict() == goal.verdict) { continue }

@@ -41,13 +41,32 @@ internal fn Cover.add(edit self, take region: Region) {
 // finds a region that holds it, and then asks again about each piece that's outside that region.
 // allow(may-not-terminate): a piece is outside its holder, so each level has one region fewer to try
 internal fn Cover.covers(self, region: Region, diagram: Diagram) -> Bool {
+  proved require @is_for(diagram)
+  claim if result {
+    every values: List<Size> {
+      if diagram.is_valid(values) and region.has(values) { @has(values) }
+    }
+  }
+
   configuration = diagram.find(region) else return true
   holder = @find_holder(0, configuration) else return false
 
   var rest = copy region
   for option, held in holder.allowed {
+    invariant rest.allowed.size == region.allowed.size
+    invariant every later in option..region.allowed.size {
+      rest.allowed[later] == region.allowed[later]
+    }
+
+    invariant every values: List<Size> {
+      if diagram.is_valid(values) and region.has(values) and not @has(values) {
+        rest.has(values)
+          and every earlier in 0..option { holder.allowed[earlier].has(values[earlier]) }
+      }
+    }
+
     allowed = region.allowed[option]
-    if held is :anything or allowed is :only(_) { continue }
+    if held is :anything or (allowed is :only(one) and held.has(one)) { continue }
 
     size = diagram.sizes[option]
     outside =
@@ -64,6 +83,7 @@ internal fn Cover.covers(self, region: Region, diagram: Diagram) -> Bool {
 // allow(may-not-terminate): each step is for a later option
 fn Cover.find_holder(self, at: Size, configuration: [Size]) -> read Region? {
   from self
+  claim if result is some(region) { @regions.has(some(region)) }
 
   for id in @steps[at].ends {
     if @regions[id] is some(region) { return region }
@@ -80,22 +100,51 @@ fn Cover.find_holder(self, at: Size, configuration: [Size]) -> read Region? {
 // Returns enough of the regions to cover as much as all of them do, with none to spare. Those with
 // the most terms are the first to go.
 internal fn Cover.into_needed(take self, diagram: Diagram) -> List<Region> {
+  proved require @is_for(diagram)
   claim every region in result { (old @regions).has(some(region)) }
+  claim every values: List<Size> {
+    if diagram.is_valid(values) and (old self).has(values) {
+      any region in result { region.has(values) }
+    }
+  }
 
   var cover = take self
   var ids = List<Size>.filled_by(cover.regions.size, id => id)
   ids.sort_by_int(id => -(cover.regions[id]?.term_count() else panic("nothing is removed yet")))
   for id in ids {
     invariant every at, kept in cover.regions { kept is none or kept == (old @regions)[at] }
+    invariant every values: List<Size> {
+      if diagram.is_valid(values) and (old self).has(values) { cover.has(values) }
+    }
 
     region = cover.regions[id].take() else panic("each region is tried once")
     if not cover.covers(region, diagram) { cover.regions[id] = region }
   }
 
   var needed = List<Region>()
-  for region in take cover.regions {
+  spec left = cover.regions
+  for at, region in take cover.regions {
+    invariant every earlier in left[..at] {
+      if earlier is some(kept) { needed.has(kept) }
+    }
+
+    invariant every kept in needed { left.has(some(kept)) }
+
     if take region is some(kept) { needed.push(kept) }
   }
 
   needed
+}
+
+// The claims above are written in terms of these definitions, which are never compiled.
+
+// Whether one of the regions has a configuration.
+internal spec fn Cover.has(self, configuration: [Size]) -> Bool {
+  any kept in @regions { kept is some(region) and region.has(configuration) }
+}
+
+spec fn Cover.is_for(self, diagram: Diagram) -> Bool {
+  every kept in @regions {
+    if kept is some(region) { region.allowed.size == diagram.sizes.size }
+  }
 }

@@ -1,4 +1,5 @@
 // Sets of configurations that are described one option at a time.
+import ./configurations { fits }
 
 // The values that an option may have. `among` has a flag for each value.
 internal type Allowed = anything | only(Size) | among(List<Bool>)
@@ -51,6 +52,12 @@ internal spec fn Allowed.fits(self, size: Size) -> Bool {
     :anything => size > 0
     :only(one) => one < size
     :among(flags) => flags.size == size and flags.has(true)
+  }
+}
+
+internal spec fn Region.is_within(self, other: Region, sizes: [Size]) -> Bool {
+  every values: List<Size> {
+    if fits(values, sizes) and @has(values) { other.has(values) }
   }
 }
 
@@ -116,11 +123,7 @@ internal fn Allowed.select(size: Size, keep: fn(Size) -> Bool) -> Allowed? {
 
 internal fn Allowed.of_flags(take flags: List<Bool>) -> Allowed? {
   claim if result is some(allowed) { allowed.fits((old flags).size) }
-  claim if result is some(allowed) {
-    every value, flag in old flags {
-      if allowed.has(value) { flag }
-    }
-  }
+  claim every value, flag in old flags { flag == (result is some(allowed) and allowed.has(value)) }
 
   first = try flags.find(true)
   count = flags.count(flag => flag)

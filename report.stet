@@ -114,14 +114,16 @@ internal spec fn Report.is_true_of(self, exploration: Exploration) -> Bool {
     and describe(@passes_when, :passing, exploration)
 }
 
+// Whether the conditions cover all of the valid configurations whose run had this verdict, and no
+// others, and each has the right count and a sample with that verdict.
 spec fn describe(conditions: [Condition], verdict: Verdict, exploration: Exploration) -> Bool {
-  every condition in conditions {
+  (every condition in conditions {
     condition.is_counted(exploration.space)
       and (condition.sample is :passed) == (verdict == :passing)
-      and every values: List<Size> {
-        if condition.covers(values, exploration.space) {
-          verdict_in(exploration.history, values) == verdict
-        }
-      }
-  }
+  })
+    and every values: List<Size> {
+      (any condition in conditions { condition.covers(values, exploration.space) })
+        == (exploration.space.is_valid(values)
+          and verdict_in(exploration.history, values) == verdict)
+    }
 }

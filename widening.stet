@@ -1,4 +1,5 @@
 // Grows the region of one run into a short condition, without taking in any other verdict.
+import ./configurations { fits }
 import ./diagram { Diagram }
 import ./region { Allowed, Region, Setting, has_all }
 import ./tree { Tree, Verdict, root }
@@ -26,6 +27,9 @@ internal spec fn Goal.permits_path(self, path: [Setting]) -> Bool {
 // value can be added to one, unless that value would add no valid configuration.
 internal fn Goal.widen(self, path: [Setting]) -> Region {
   claim if @permits_path(path) { @permits(result) }
+  claim every values: List<Size> {
+    if fits(values, @diagram.sizes) and has_all(values, path) { result.has(values) }
+  }
 
   var start = Region.of_settings(path, @diagram.sizes.size)
   options = path.map(setting => setting.option)
@@ -55,6 +59,7 @@ fn Goal.is_better(self, region: Region, than: Region) -> Bool {
 
 fn Goal.without_needless_terms(self, start: Region, options: [Size]) -> Region {
   claim if @permits(start) { @permits(result) }
+  claim start.is_within(result, @diagram.sizes)
 
   var region = copy start
   for option in options {
@@ -110,6 +115,7 @@ fn Goal.can_add(self, edit region: Region, option: Size, value: Size) -> Bool {
 // Adds values to the terms that remain, and returns whether it added any.
 fn Goal.add_values(self, edit region: Region, options: [Size]) -> Bool {
   claim if @permits(old region) { @permits(region) }
+  claim (old region).is_within(region, @diagram.sizes)
 
   var has_grown = false
   for option in options {
@@ -121,6 +127,7 @@ fn Goal.add_values(self, edit region: Region, options: [Size]) -> Bool {
     spec before = region
     for value in 0..size {
       invariant region == before and flags.size == size
+      invariant every each, flag in flags { flag or not before.allowed[option].has(each) }
       invariant if @permits(before) {
         every each, flag in flags {
           if flag { @permits(before.with_allowed(option, :only(each))) }
