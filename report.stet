@@ -1,7 +1,10 @@
 // What an exploration has found so far.
 import big { Nat }
+import ./configurations { all_configurations, each_is_listed_once }
 import ./conditions { Condition, conditions_for }
 import ./exploration { Counts, Exploration, verdict_in }
+import ./options { Option }
+import ./space { Space }
 import ./tree { Verdict }
 
 pub data Report {
@@ -41,19 +44,26 @@ internal fn report_on(exploration: Exploration) -> Report {
   }
 
   named = options_in(fails_when).union(options_in(passes_when))
+  never_mattered = names.filter(name => not named.has(name))
+  proof unnamed_options_make_no_difference(fails_when, passes_when, never_mattered, exploration)
+  proof full_count_is_everything(exploration)
   Report {
     runs: exploration.runs,
     counts: exploration.counts,
     fails_when,
     passes_when,
-    never_mattered: names.filter(name => not named.has(name)),
+    never_mattered,
     never_read: names.filter(name => not consulted.has(name)),
   }
 }
 
 fn options_in(conditions: [Condition]) -> Set<Text> {
+  claim every name: Text { result.has(name) == name_option(conditions, name) }
+
   var names = Set<Text>()
-  for condition in conditions {
+  for at, condition in conditions {
+    invariant every name: Text { names.has(name) == name_option(conditions[..at], name) }
+
     for term in condition.terms { names.add(term.option) }
   }
 
@@ -112,6 +122,9 @@ internal spec fn Report.is_true_of(self, exploration: Exploration) -> Bool {
     and @counts == exploration.counts
     and describe(@fails_when, :failing, exploration)
     and describe(@passes_when, :passing, exploration)
+    and @lists_unnamed(exploration.space.catalog.options)
+    and make_no_difference(@never_mattered, exploration)
+    and (not @always_passes() or all_pass(exploration))
 }
 
 // Whether the conditions cover all of the valid configurations whose run had this verdict, and no
@@ -126,4 +139,81 @@ spec fn describe(conditions: [Condition], verdict: Verdict, exploration: Explora
         == (exploration.space.is_valid(values)
           and verdict_in(exploration.history, values) == verdict)
     }
+}
+
+spec fn name_option(conditions: [Condition], name: Str) -> Bool {
+  any condition in conditions {
+    any term in condition.terms { term.option == name }
+  }
+}
+
+// Whether `never_mattered` has just those options that no condition names.
+spec fn Report.lists_unnamed(self, options: [Option]) -> Bool {
+  every option in options {
+    @never_mattered.has(option.name)
+      == not (name_option(@fails_when, option.name) or name_option(@passes_when, option.name))
+  }
+}
+
+// Whether two valid configurations that only differ in these options are always both known to pass,
+// both known to fail, or both unexplored.
+spec fn make_no_difference(names: [Text], exploration: Exploration) -> Bool {
+  every a: List<Size> {
+    every b: List<Size> {
+      if only_differ_in(names, a, b, exploration.space) {
+        verdict_in(exploration.history, a) == verdict_in(exploration.history, b)
+      }
+    }
+  }
+}
+
+spec fn only_differ_in(names: [Text], a: [Size], b: [Size], space: Space) -> Bool {
+  space.is_valid(a)
+    and space.is_valid(b)
+    and every at, option in space.catalog.options { a[at] == b[at] or names.has(option.name) }
+}
+
+spec fn all_pass(exploration: Exploration) -> Bool {
+  every values: List<Size> {
+    if exploration.space.is_valid(values) { verdict_in(exploration.history, values) == :passing }
+  }
+}
+
+proof fn unnamed_options_make_no_difference(
+  fails_when: [Condition],
+  passes_when: [Condition],
+  names: [Text],
+  exploration: Exploration,
+) {
+  require describe(fails_when, :failing, exploration)
+    and describe(passes_when, :passing, exploration)
+  require every name in names {
+    not name_option(fails_when, name) and not name_option(passes_when, name)
+  }
+
+  claim make_no_difference(names, exploration)
+
+  space = exploration.space
+  prove every a: List<Size> {
+    every b: List<Size> {
+      if only_differ_in(names, a, b, space) {
+        (every condition in fails_when { condition.covers(a, space) == condition.covers(b, space) })
+          and every condition in passes_when {
+            condition.covers(a, space) == condition.covers(b, space)
+          }
+      }
+    }
+  }
+}
+
+proof fn full_count_is_everything(exploration: Exploration) {
+  claim if exploration.counts.passing == exploration.counts.total { all_pass(exploration) }
+
+  prove every values: List<Size> {
+    if exploration.space.is_valid(values) {
+      all_configurations(exploration.space.diagram.sizes).has(values)
+    }
+  } by {
+    each_is_listed_once(values, exploration.space.diagram.sizes)
+  }
 }
