@@ -52,6 +52,8 @@ internal spec fn Option.has_distinct_values(self) -> Bool {
 }
 
 internal fn Catalog.new(options: [Option]) -> Catalog fails OptionError {
+  claim if succeeds { result.options == options }
+
   var positions = Map<Text, Size>()
   for position, option in options {
     invariant every earlier in options[..position] { positions.has(earlier.name) }

@@ -1,5 +1,5 @@
 // Constraints on which combinations of values are valid.
-import ./options { Catalog, OptionError }
+import ./options { Catalog, Option, OptionError }
 
 // A statement about options. `Rule.equals("db", "postgres")` names an option and a value, and the
 // other cases say how many of a list of rules hold.
@@ -29,6 +29,20 @@ pub fn Rule.requires(take self, take other: Rule) -> Rule { :any_of([@negated(),
 // This rule and the other never hold together.
 pub fn Rule.excludes(take self, take other: Rule) -> Rule { :at_most(1, [self, other]) }
 
+// This defines what a constraint means. A configuration has the position of each option's value.
+internal spec fn Rule.is_met_by(self, configuration: [Size], options: [Option]) -> Bool {
+  match self {
+    :equals(name, value) => any at, option in options {
+      option.name == name
+        and configuration.get(at) is some(chosen)
+        and option.values.get(chosen) == value
+    }
+    :all_of(parts) => parts.count(part => part.is_met_by(configuration, options)) == parts.size
+    :any_of(parts) => parts.count(part => part.is_met_by(configuration, options)) > 0
+    :at_most(limit, parts) => parts.count(part => part.is_met_by(configuration, options)) <= limit
+  }
+}
+
 // A rule whose names have been replaced by positions.
 internal type Formula =
   | equals(Size, Size)
@@ -37,18 +51,37 @@ internal type Formula =
   | at_most(Size, List<Formula>)
 
 internal fn resolve(rule: Rule, catalog: Catalog) -> Formula fails OptionError {
+  claim if succeeds {
+    every values: List<Size> {
+      result.is_met_by(values) == rule.is_met_by(values, catalog.options)
+    }
+  }
+
   match rule {
     :equals(name, value) => {
       option = catalog.find_option(name)
       :equals(option, catalog.find_value(option, value))
     }
-    :all_of(parts) => :all_of(parts.map(part => resolve(part, catalog)))
-    :any_of(parts) => :any_of(parts.map(part => resolve(part, catalog)))
-    :at_most(limit, parts) => :at_most(limit, parts.map(part => resolve(part, catalog)))
+    :all_of(parts) => :all_of(resolve_each(parts, catalog))
+    :any_of(parts) => :any_of(resolve_each(parts, catalog))
+    :at_most(limit, parts) => :at_most(limit, resolve_each(parts, catalog))
   }
 }
 
-// This defines what a constraint means. A configuration has a value for each option.
+internal fn resolve_each(rules: [Rule], catalog: Catalog) -> List<Formula> fails OptionError {
+  claim if succeeds {
+    result.size == rules.size and every values: List<Size> {
+      result.count(formula => formula.is_met_by(values))
+        == rules.count(rule => rule.is_met_by(values, catalog.options))
+    }
+  }
+
+  var formulas = List<Formula>()
+  for rule in rules { formulas.push(resolve(rule, catalog)) }
+  formulas
+}
+
+// The same meaning, by positions.
 internal spec fn Formula.is_met_by(self, configuration: [Size]) -> Bool {
   match self {
     :equals(option, value) => option < configuration.size and configuration[option] == value

@@ -1,10 +1,10 @@
 // The options and their constraints, checked and ready to explore.
 import big { Nat }
-import ./configurations { all_configurations, fits }
+import ./configurations { all_configurations, each_is_listed_once, fits }
 import ./diagram { Diagram }
 import ./options { Catalog, Option, OptionError }
 import ./region { Region }
-import ./rules { Formula, Rule, resolve }
+import ./rules { Formula, Rule, resolve_each }
 
 pub type Space {
   internal readonly catalog: Catalog,
@@ -35,10 +35,32 @@ Contradiction is Shown {
 // A configuration is valid if all of the constraints hold in it.
 pub fn Space.new(options: [Option], constraints: [Rule] = []) -> Space
     fails OptionError | Contradiction {
+  claim if succeeds {
+    result.catalog.options == options and every values: List<Size> {
+      result.is_valid(values) == is_allowed(values, options, constraints)
+    }
+  }
+
+  claim if fails Contradiction(_) {
+    every values: List<Size> { not is_allowed(values, options, constraints) }
+  }
+
   catalog = Catalog.new(options)
-  formula = Formula.all_of(constraints.map(rule => resolve(rule, catalog)))
+  formula = Formula.all_of(resolve_each(constraints, catalog))
   diagram = Diagram.new(formula, catalog.sizes())
   total = diagram.count(Region.everything(options.size))
+  prove every values: List<Size> {
+    if diagram.is_valid(values) { all_configurations(diagram.sizes).has(values) }
+  } by {
+    each_is_listed_once(values, diagram.sizes)
+  }
+
   if total.is_zero() { fail Contradiction {} }
   Space { catalog, constraints: formula, diagram, total }
+}
+
+// What a valid configuration is, in terms of what the caller declared.
+spec fn is_allowed(configuration: [Size], options: [Option], constraints: [Rule]) -> Bool {
+  fits(configuration, options.map(option => option.values.size))
+    and every rule in constraints { rule.is_met_by(configuration, options) }
 }
