@@ -52,6 +52,18 @@ pub fn explore<E>(
   max_runs: Size? = none,
   test: fn(edit Tracker) -> Outcome fails E,
 ) -> Report fails E | Inconsistent {
+  // It only stops early when it's told to, and the report is true of the runs that it made.
+  claim if succeeds {
+    (result.counts.unexplored.value() == 0 or result.runs == max_runs)
+      and (max_runs is none or result.runs <= (max_runs else 0))
+  }
+
+  claim if succeeds {
+    any Exploration.report(search) returned _ {
+      identical(search.space.value, old configurations) and result.is_true_of(search)
+    }
+  }
+
   var search = Exploration(configurations)
   while not search.is_complete() and search.runs != max_runs { _ = search.run_next(test) }
   search.report()

@@ -1,6 +1,10 @@
 // Laws that are about more than one function. Nothing here is compiled into a program.
-import ./options { Option }
+import ./exploration { Exploration, Inconsistent, verdict_in }
+import ./options { Option, OptionError }
 import ./rules { Rule }
+import ./space { Space }
+import ./tracker { Run }
+import ./tree { Outcome }
 
 pub proof fn rules_combine_as_named(a: Rule, b: Rule, values: [Size], options: [Option]) {
   spec first = a.is_met_by(values, options)
@@ -18,4 +22,94 @@ pub proof fn exactly_one_counts(rules: List<Rule>, values: [Size], options: [Opt
 pub proof fn one_of_takes_any(name: Str, listed: [Str], values: [Size], options: [Option]) {
   claim Rule.one_of(name, listed).is_met_by(values, options)
     == any value in listed { Rule.equals(name, value).is_met_by(values, options) }
+}
+
+// Follows a run from the test's side. It reads any list of options, and this returns the values
+// that it saw. Its outcome is then recorded for the valid configurations that have those values,
+// which had none before, and nothing else changes.
+pub fn run_that_reads(edit exploration: Exploration, names: [Text], outcome: Outcome) -> List<Text>?
+    fails OptionError | Inconsistent {
+  claim if succeeds and result is some(seen) {
+    every values: List<Size> {
+      if exploration.space.is_valid(values) {
+        if gives_all(exploration.space, values, names, seen) {
+          verdict_in((old exploration).history, values) is none
+            and verdict_in(exploration.history, values) == outcome.verdict()
+        } else {
+          verdict_in(exploration.history, values) == verdict_in((old exploration).history, values)
+        }
+      }
+    }
+  }
+
+  var seen = List<Text>()
+  _ = try exploration.run_next((edit tracker) => {
+    spec setup = tracker.setup
+    for at, name in names {
+      invariant identical(tracker.setup, setup)
+      invariant gives_all(setup.space, setup.configuration, names[..at], seen)
+      invariant every option: Size {
+        tracker.notes.has(option) == is_named(setup.space, option, names[..at])
+      }
+
+      seen.push(tracker.get(name))
+    }
+
+    outcome
+  })
+
+  spec run = exploration.history[exploration.history.size - 1]
+  spec space = exploration.space
+  prove identical(exploration.history, (old exploration).history + [run]) and run.outcome == outcome
+  prove gives_all(space, run.configuration, names, seen)
+  prove every option: Size { run.consulted.has(option) == is_named(space, option, names) }
+  prove every values: List<Size> {
+    if space.is_valid(values) {
+      run.stands_for(values) == gives_all(space, values, names, seen)
+    }
+  } by {
+    stands_for_what_was_seen(run, space, names, seen, values)
+  }
+
+  seen
+}
+
+spec fn is_named(space: Space, option: Size, names: [Text]) -> Bool {
+  any name in names { space.catalog.position_of(name) == option }
+}
+
+spec fn gives_all(space: Space, configuration: [Size], names: [Text], seen: [Text]) -> Bool {
+  seen.size == names.size
+    and every at, name in names { gives(space, configuration, name, seen[at]) }
+}
+
+spec fn gives(space: Space, configuration: [Size], name: Str, value: Str) -> Bool {
+  option = space.catalog.position_of(name) else return false
+  at = configuration.get(option) else return false
+  space.catalog.options[option].values.get(at) == value
+}
+
+proof fn stands_for_what_was_seen(
+  run: Run,
+  space: Space,
+  names: [Text],
+  seen: [Text],
+  values: [Size],
+) {
+  require space.is_valid(values) and gives_all(space, run.configuration, names, seen)
+  require every option: Size { run.consulted.has(option) == is_named(space, option, names) }
+  claim run.stands_for(values) == gives_all(space, values, names, seen)
+
+  prove every at, name in names {
+    space.catalog.position_of(name) is some(option)
+      and run.consulted.has(option)
+      and gives(space, values, name, seen[at])
+        == (values.get(option) == run.configuration.get(option))
+  } by {
+    prove gives(space, run.configuration, name, seen[at])
+    if space.catalog.position_of(name) is some(option) {
+      prove is_named(space, option, names)
+      prove space.catalog.options[option].has_distinct_values()
+    }
+  }
 }
