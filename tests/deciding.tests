@@ -1,14 +1,22 @@
 import optiontrace { Decision, Exploration, Option, Rule, Space }
 import random
-import ./model { Configuration, Subject, random_solvable_problem, random_subject, switches }
+import ./model { Configuration, Run, Subject, random_solvable_problem, random_subject, switches }
 
-// `reaching` has the valid configurations that lead to this decision, by way of `depth` reads.
-fn expect_tree(decision: Decision, reaching: [Configuration], depth: Int, subject: Subject) {
+// `reaching` has the valid configurations that lead to this decision, by way of `depth` reads, and
+// `made` has the runs so far.
+fn expect_tree(
+  decision: Decision,
+  reaching: [Configuration],
+  depth: Int,
+  subject: Subject,
+  made: [Run],
+) {
   expect not reaching.is_empty()
   runs = reaching.map(configuration => subject.run_under(configuration))
   match decision {
-    :unexplored => panic("the exploration is complete")
-    :finished(outcome) => expect runs.all(run => run.reads.size == depth and run.outcome == outcome)
+    :unexplored => expect runs.all(run => not made.has(run))
+    :finished(outcome) =>
+      expect runs.all(run => run.reads.size == depth and run.outcome == outcome and made.has(run))
     :read_option(name, arms) => {
       expect runs.all(run => run.reads.keys()[depth] == name)
       expect reaching.all(each => arms.count(arm => each.get(name) == arm.value) == 1)
@@ -18,6 +26,7 @@ fn expect_tree(decision: Decision, reaching: [Configuration], depth: Int, subjec
           reaching.filter(each => each.get(name) == arm.value),
           depth + 1,
           subject,
+          made,
         )
       }
     }
@@ -30,11 +39,22 @@ test "each valid configuration leads through its own reads to its own outcome" (
     problem = random_solvable_problem(edit rng)
     subject = random_subject(edit rng, problem.options)
     var exploration = Exploration(Space(problem.options, problem.constraints))
+    var made = List<Run>()
+    valid = problem.valid_configurations()
     while not exploration.is_complete() {
-      _ = exploration.run_next((edit tracker) => subject.run(name => tracker.get(name)).outcome)
+      // The first few trees have the most that's unexplored, and are the quickest to check.
+      if made.size <= 4 {
+        expect_tree(exploration.decisions(), valid, 0, subject, made)
+      }
+
+      _ = exploration.run_next((edit tracker) => {
+        made.push(subject.run(name => tracker.get(name)))
+        made[made.size - 1].outcome
+      })
     }
 
-    expect_tree(exploration.decisions(), problem.valid_configurations(), 0, subject)
+    expect valid.all(configuration => made.has(subject.run_under(configuration)))
+    expect_tree(exploration.decisions(), valid, 0, subject, made)
   }
 }
 

@@ -3,7 +3,7 @@ import random
 import runtime
 import sim
 import tasks
-import ./model { count, switches }
+import ./model { count, random_solvable_problem, random_subject, switches }
 
 fn crash_with_both() -> Outcome {
   if Tracked.is_on("s1") and Tracked.equals("s2", "on") { panic("boom") }
@@ -96,4 +96,24 @@ test "a provider that was swapped with another run's is refused" {
   sim.allow_panics(1)
   expect tasks.isolated(() => swap_providers()) fails tasks.StopReport { .. }
   expect (try runtime.last_stop()).message.contains("swapped for another")
+}
+
+// No proof follows a read through the port all the way into the report.
+test "it makes no difference which reads go through the port" (seed: u64) {
+  var rng = random.new(seed)
+  for _ in 0..5 {
+    problem = random_solvable_problem(edit rng)
+    subject = random_subject(edit rng, problem.options)
+    space = Space(problem.options, problem.constraints)
+    direct = explore(space, test: (edit tracker) => subject.run(name => tracker.get(name)).outcome)
+    mixed = explore(
+      space,
+      test: (edit tracker) => subject.run(name => {
+        if rng.below(3) == 0 { return tracker.get(name) }
+        share(edit tracker, (edit lent) => with Tracked = edit lent { Tracked.get(name) })
+      }).outcome,
+    )
+
+    expect mixed == direct
+  }
 }
