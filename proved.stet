@@ -1,6 +1,7 @@
 // Laws that are about more than one function. Nothing here is compiled into a program.
 import ./exploration { Exploration, Inconsistent, verdict_in }
 import ./options { Option, OptionError }
+import ./optiontrace { Report, Tracked, explore, share }
 import ./rules { Rule }
 import ./space { Space }
 import ./tracker { Run }
@@ -22,6 +23,41 @@ pub proof fn exactly_one_counts(rules: List<Rule>, values: [Size], options: [Opt
 pub proof fn one_of_takes_any(name: Str, listed: [Str], values: [Size], options: [Option]) {
   claim Rule.one_of(name, listed).is_met_by(values, options)
     == any value in listed { Rule.equals(name, value).is_met_by(values, options) }
+}
+
+// A claim on a function that takes a test is only proved for the tests that it's passed. So this
+// one does whatever a port says, and nothing is known of the port.
+pub port Script {
+  next_step() -> Step
+}
+
+pub type Step = get(Text) | equals(Text, Text) | is_on(Text) | lend | stop(Outcome)
+
+pub fn explore_any_script(space: Space, max_runs: Size?) -> Report fails OptionError | Inconsistent
+    uses Script {
+  explore(space, max_runs, (edit tracker) => {
+    loop {
+      match Script.next_step() {
+        :get(name) => _ = tracker.get(name)
+        :equals(name, value) => _ = tracker.equals(name, value)
+        :is_on(name) => _ = tracker.is_on(name)
+        :lend =>
+          share(edit tracker, (edit lent) => with Tracked = edit lent { read_through_port() })
+        :stop(outcome) => return outcome
+      }
+    }
+  })
+}
+
+fn read_through_port() fails OptionError {
+  loop {
+    match Script.next_step() {
+      :get(name) => _ = Tracked.get(name)
+      :equals(name, value) => _ = Tracked.equals(name, value)
+      :is_on(name) => _ = Tracked.is_on(name)
+      :lend | :stop(_) => return
+    }
+  }
 }
 
 // Follows a run from the test's side. It reads any list of options, and this returns the values
