@@ -1,4 +1,6 @@
 // Runs a test once for each combination of values that it can read.
+part proofs/exploration
+
 import big { Nat }
 import ./configurations { all_configurations }
 import ./decisions { Decision, decision_at }
@@ -166,31 +168,5 @@ spec fn is_recorded(tree: Tree, history: [Run], configuration: [Size]) -> Bool {
       if run.stands_for(configuration) { run.outcome == outcome }
     }
     :impossible | :branch(_) => false
-  }
-}
-
-proof fn run_settles_its_region(space: Space, history: [Run], run: Run, region: Region) {
-  require every values in all_configurations(space.diagram.sizes) {
-    if space.is_valid(values) {
-      region.has(values) == run.stands_for(values)
-        and (not region.has(values) or verdict_in(history, values) is none)
-    }
-  }
-
-  spec size = space.diagram.valid_count(region)
-  claim known_count(space, history + [run], :passing)
-    == known_count(space, history, :passing) + if run.outcome is :passed { size } else { 0 }
-  claim known_count(space, history + [run], :failing)
-    == known_count(space, history, :failing) + if run.outcome is :passed { 0 } else { size }
-  claim unknown_count(space, history + [run]) == unknown_count(space, history) - size
-
-  prove every values in all_configurations(space.diagram.sizes) {
-    space.diagram.is_valid(values) == space.is_valid(values)
-      and verdict_in(history + [run], values)
-        == if verdict_in(history, values) is none and run.stands_for(values) {
-          run.outcome.verdict()
-        } else {
-          verdict_in(history, values)
-        }
   }
 }

@@ -1,4 +1,6 @@
 // What an exploration has found so far.
+part proofs/report
+
 import big { Nat }
 import ./configurations { all_configurations, each_is_listed_once }
 import ./conditions { Condition, conditions_for }
@@ -176,44 +178,5 @@ spec fn only_differ_in(names: [Text], a: [Size], b: [Size], space: Space) -> Boo
 spec fn all_pass(exploration: Exploration) -> Bool {
   every values: List<Size> {
     if exploration.space.is_valid(values) { verdict_in(exploration.history, values) == :passing }
-  }
-}
-
-proof fn unnamed_options_make_no_difference(
-  fails_when: [Condition],
-  passes_when: [Condition],
-  names: [Text],
-  exploration: Exploration,
-) {
-  require describe(fails_when, :failing, exploration)
-    and describe(passes_when, :passing, exploration)
-  require every name in names {
-    not name_option(fails_when, name) and not name_option(passes_when, name)
-  }
-
-  claim make_no_difference(names, exploration)
-
-  space = exploration.space
-  prove every a: List<Size> {
-    every b: List<Size> {
-      if only_differ_in(names, a, b, space) {
-        (every condition in fails_when { condition.covers(a, space) == condition.covers(b, space) })
-          and every condition in passes_when {
-            condition.covers(a, space) == condition.covers(b, space)
-          }
-      }
-    }
-  }
-}
-
-proof fn full_count_is_everything(exploration: Exploration) {
-  claim if exploration.counts.passing == exploration.counts.total { all_pass(exploration) }
-
-  prove every values: List<Size> {
-    if exploration.space.is_valid(values) {
-      all_configurations(exploration.space.diagram.sizes).has(values)
-    }
-  } by {
-    each_is_listed_once(values, exploration.space.diagram.sizes)
   }
 }

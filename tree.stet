@@ -84,7 +84,7 @@ internal fn Tree.path_to(self, leaf: Size) -> List<Setting> {
     if fits(values, @sizes) { has_all(values, path) == (leaf_for(@nodes, values) == leaf) }
   } by {
     leaf_is_reached(@nodes, @sizes, root, values)
-    same_leaf_from(@nodes, @sizes, leaf, values)
+    same_leaf_from(@nodes, leaf, values)
   }
 
   path.reverse()

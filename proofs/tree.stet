@@ -31,13 +31,11 @@ proof fn leaf_is_reached(nodes: [Node], sizes: [Size], id: Size, values: [Size])
   }
 }
 
-proof fn same_leaf_from(nodes: [Node], sizes: [Size], id: Size, values: [Size]) {
+proof fn same_leaf_from(nodes: [Node], id: Size, values: [Size]) {
   decreases id
   claim if reaches(nodes, id, values) { leaf_for(nodes, values) == leaf_from(nodes, id, values) }
 
-  if id != root and reaches(nodes, id, values) {
-    same_leaf_from(nodes, sizes, nodes[id].parent, values)
-  }
+  if id != root and reaches(nodes, id, values) { same_leaf_from(nodes, nodes[id].parent, values) }
 }
 
 // Whether the only change is that a leaf has become a branch, with `count` new leaves so far.
