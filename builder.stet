@@ -13,8 +13,6 @@ fn build(formula: Formula, sizes: [Size], order: [Size], budget: Int) -> Diagram
 
   var levels = List<Size?>.filled(sizes.size, none)
   for level, option in order {
-    invariant levels.size == sizes.size and lists_levels(order[..level], levels)
-
     if level >= sizes.size or levels[option] is not none { panic("an order has no option twice") }
     levels[option] = level
   }

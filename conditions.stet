@@ -54,7 +54,6 @@ internal fn conditions_for(verdict: Verdict, tree: Tree, space: Space) -> List<C
       }
     }
 
-    invariant names.options == space.catalog.options
     invariant every condition in conditions { condition.is_right(verdict, tree, space) }
 
     terms = names.terms_for(region)

@@ -53,11 +53,6 @@ internal fn Cover.covers(self, region: Region, diagram: Diagram) -> Bool {
 
   var rest = copy region
   for option, held in holder.allowed {
-    invariant rest.allowed.size == region.allowed.size
-    invariant every later in option..region.allowed.size {
-      rest.allowed[later] == region.allowed[later]
-    }
-
     invariant every values: List<Size> {
       if diagram.is_valid(values) and region.has(values) and not @has(values) {
         rest.has(values)
@@ -127,8 +122,6 @@ internal fn Cover.into_needed(take self, diagram: Diagram) -> List<Region> {
     invariant every earlier in left[..at] {
       if earlier is some(kept) { needed.has(kept) }
     }
-
-    invariant every kept in needed { left.has(some(kept)) }
 
     if take region is some(kept) { needed.push(kept) }
   }

@@ -130,12 +130,7 @@ internal fn Diagram.find(self, region: Region) -> List<Size>? {
   if not @search(@root, region, edit dead_ends, edit path) { return none }
 
   var configuration = region.allowed.map(allowed => allowed.first())
-  for at, setting in path {
-    invariant configuration.size == region.allowed.size and has_all(configuration, path[..at])
-    invariant if region.fits(@sizes) { region.has(configuration) and fits(configuration, @sizes) }
-
-    configuration[setting.option] = setting.value
-  }
+  for setting in path { configuration[setting.option] = setting.value }
 
   configuration
 }
@@ -163,7 +158,6 @@ fn Diagram.search(
 
   option = @nodes[id].option
   for value, child in @nodes[id].children {
-    invariant path.is_empty()
     invariant every tried in 0..value {
       if region.allowed[option].has(tried) {
         is_dead_end(@nodes, @nodes[id].children[tried], region)

@@ -57,7 +57,6 @@ internal fn Catalog.new(options: [Option]) -> Catalog fails OptionError {
   var positions = Map<Text, Size>()
   for position, option in options {
     invariant every earlier in options[..position] { positions.has(earlier.name) }
-    invariant has_distinct_names(options[..position])
 
     if positions.has(option.name) { fail :repeated_option(option.name) }
     if option.values.is_empty() { fail :no_values(option.name) }

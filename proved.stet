@@ -141,11 +141,5 @@ proof fn stands_for_what_was_seen(
       and run.consulted.has(option)
       and gives(space, values, name, seen[at])
         == (values.get(option) == run.configuration.get(option))
-  } by {
-    prove gives(space, run.configuration, name, seen[at])
-    if space.catalog.position_of(name) is some(option) {
-      prove is_named(space, option, names)
-      prove space.catalog.options[option].has_distinct_values()
-    }
   }
 }

@@ -93,16 +93,7 @@ internal fn Region.of_settings(settings: [Setting], option_count: Size) -> Regio
   }
 
   var region = Region.everything(option_count)
-  for at, setting in settings {
-    invariant region.allowed.size == option_count
-    invariant every earlier in settings[..at] {
-      earlier.option < option_count and region.allowed[earlier.option] == :only(earlier.value)
-    }
-
-    invariant every option, allowed in region.allowed {
-      allowed is :anything or any earlier in settings[..at] { earlier.option == option }
-    }
-
+  for setting in settings {
     if region.allowed[setting.option] is not :anything { panic("an option is only set once") }
     region.allowed[setting.option] = :only(setting.value)
   }

@@ -69,7 +69,6 @@ internal fn Tree.path_to(self, leaf: Size) -> List<Setting> {
   var path = List<Setting>(), at = leaf
   while at != root {
     decreases at
-    invariant at < @nodes.size and every setting in path { setting.fits(@sizes) }
     invariant every values: List<Size> {
       reaches(@nodes, leaf, values) == (reaches(@nodes, at, values) and has_all(values, path))
     }

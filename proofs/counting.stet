@@ -156,12 +156,6 @@ proof fn Diagram.only_free_choices_remain(self, part: Region, region: Region, en
       choices_are_counted(part, end - 1, @sizes[end - 1])
     }
 
-    prove if @levels[end - 1] is none {
-      every value in 0..@sizes[end - 1] {
-        allows(part, end - 1, value) == allows(region, end - 1, value)
-      }
-    }
-
     prove choice_count(part, end - 1, @sizes[end - 1])
       == if @levels[end - 1] is none { choice_count(region, end - 1, @sizes[end - 1]) } else { 1 }
   }

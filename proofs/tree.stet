@@ -24,8 +24,6 @@ proof fn leaf_is_reached(nodes: [Node], sizes: [Size], id: Size, values: [Size])
   claim reaches(nodes, leaf_from(nodes, id, values), values)
   claim nodes[leaf_from(nodes, id, values)].state is not :branch(_)
 
-  prove has_children(nodes, sizes, id)
-
   if nodes[id].state is :branch(branch) {
     leaf_is_reached(nodes, sizes, branch.first_child + values[branch.option], values)
   }
@@ -71,8 +69,6 @@ proof fn splitting_moves_one_leaf(
     } else {
       leaf_from(before, id, values)
     }
-
-  prove has_children(before, sizes, id)
 
   if before[id].state is :branch(branch) {
     splitting_moves_one_leaf(
