@@ -87,18 +87,33 @@ With twenty switches, the package adds 1 to 3 µs to each run. With 2,000 option
 Counting valid configurations is hard in general. Chains, trees and groups of constraints are quick with thousands of options, but many options that are tangled together at random can take time and memory that grow exponentially. Declaring related options next to each other helps.
 
 ## What's proved, checked and tested
-**Proved,** for every call that returns:
-- A failure condition never includes a valid configuration that the decision tree records as passing, nor a passing condition one that it records as failing. That each run is recorded in the right place is only tested.
-- Every read through a tracker answers from one configuration, which never changes during the run.
-- The diagram that's used for counting and searching accepts exactly the configurations that meet the constraints, once their names have been looked up. That lookup, and helpers such as `requires`, are only tested.
-- The passing, failing and unexplored counts add up to the space's `total`, since each run moves its share out of the unexplored count. That each of those numbers is right is only tested.
+A run *stands for* the configurations that have all the values that it read. The package believes that your test would end the same way in each of them, and nothing can check that.
 
-**Checked as it runs,** where a bug in the package would cause a panic and not a wrong answer:
-- Before each run, its configuration is checked against the constraints themselves, so a forbidden one never reaches your test.
-- After each run, the unexplored count is checked to be zero just when no combination is left.
+**Proved,** for any options and constraints, and a test that makes any series of reads:
+- The valid configurations are just those that meet your rules, including the ones made by `requires`, `excludes`, `negated`, `one_of` and `exactly_one`. `Contradiction` means that there are none.
+- Each run is given one valid configuration, and every read answers from it, through the tracker or through `Tracked`.
+- Each read that answers notes its own option and no other. No note is dropped, and `share` adds the provider's notes to the tracker's whether its body returns or fails.
+- A run's outcome is recorded for just the valid configurations that it stands for. No earlier run stood for any of them, and no later run changes them. A run that breaks off or is refused changes nothing.
+- When an exploration is complete, some run stands for each valid configuration. `explore` only returns before that if it has made `max_runs` runs, and it never makes more.
+- The total is the number of valid configurations. The passing, failing and unexplored counts are the numbers that a passing run, a failing run and no run stands for, and they add up to the total.
+- A valid configuration meets some condition in `fails_when` if and only if a failing run stands for it, and the same goes for `passes_when`. Each condition's count is exact, and its sample has its verdict.
+- `never_mattered` lists every option that no condition names, and no other option. Two valid configurations that only differ in those both pass, both fail or are both unexplored, though their messages may differ.
+- If `always_passes()` is true, a passing run stands for each valid configuration.
 
-**Only tested,** on random small problems, against a model that lists every configuration (tests/model.tests):
-- The counts are exact after every run, and each combination that the test can read is run once.
-- The decision tree matches the runs.
-- The conditions cover all that's known and nothing that's unexplored, are counted exactly and have nothing to spare.
-- Changing options that never mattered never changes a known outcome.
+**Where the proofs stop:**
+- They cover the calls that return. They don't show that a call ends or doesn't panic, or that good options and a repeatable test are never refused.
+- Reads through the tracker are followed all the way from the test to what's recorded (proved.stet). Reads through `Tracked` are proved a step at a time, and the whole path is only tested.
+- They rely on the claims of `big` and the standard library.
+
+**Refused by the compiler** (test/misuse.sh): swapping a tracker with another run's, and copying a tracker or the provider that `share` lends.
+
+**Checked as it runs,** with a panic and not a wrong answer:
+- `share` checks that the provider which it gets back is for the same space and configuration. It can't tell two such providers apart, so if you swap those of two nested runs that have both in common, you can lose reads.
+- Each combination that's waiting for a run has a valid configuration, and the unexplored count is zero just when none is waiting.
+- The order that the diagram is built in has each constrained option once. The proof of the counts relies on that check.
+- Before each run, its configuration is checked against the constraints again.
+
+**Only tested,** mostly on random small problems, against a model that lists every configuration (tests/model.tests):
+- Good options and a repeatable test are accepted, the test is called once in each run, and the exploration ends.
+- No condition or term can be left out, and no useful value added. Without constraints, `never_mattered` has every option that makes no difference.
+- `never_read`, the tree that `decisions()` returns, the order of runs and conditions, and all that's printed.
