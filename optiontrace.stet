@@ -54,9 +54,10 @@ pub fn explore<E>(
 ) -> Report fails E | Inconsistent {
   // It only stops early when it's told to, and the report is true of the runs that it made.
   claim if succeeds {
-    (result.counts.unexplored.value() == 0 or result.runs == max_runs)
-      and (max_runs is none or result.runs <= (max_runs else 0))
+    result.counts.unexplored.value() == 0 or result.runs == max_runs
   }
+
+  claim if succeeds and max_runs is some(limit) { result.runs <= limit }
 
   claim if succeeds {
     any Exploration.report(search) returned _ {
@@ -65,7 +66,13 @@ pub fn explore<E>(
   }
 
   var search = Exploration(configurations)
-  while not search.is_complete() and search.runs != max_runs { _ = search.run_next(test) }
+  while not search.is_complete() and search.runs != max_runs {
+    // Without this the proof is found only by a long search.
+    invariant if max_runs is some(limit) { search.runs <= limit }
+
+    _ = search.run_next(test)
+  }
+
   search.report()
 }
 
