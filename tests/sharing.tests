@@ -1,4 +1,4 @@
-import optiontrace { Outcome, Rule, Space, Tracked, explore, share }
+import optiontrace { Outcome, Report, Rule, Space, Tracked, explore, share }
 import random
 import runtime
 import sim
@@ -95,6 +95,26 @@ fn swap_providers() {
 test "a provider that was swapped with another run's is refused" {
   sim.allow_panics(1)
   expect tasks.isolated(() => swap_providers()) fails tasks.StopReport { .. }
+  expect (try runtime.last_stop()).message.contains("swapped for another")
+}
+
+// Fails when s0 is on, and swaps away the provider that it read that from.
+fn swap_with_twin() -> Report {
+  space = Space(switches(1))
+  explore(space, test: (edit outer) => share(edit outer, (edit first) => {
+    is_on = with Tracked = edit first { Tracked.is_on("s0") }
+    _ = explore(space, max_runs: 1, test: (edit inner) => share(edit inner, (edit second) => {
+      swap(edit first, edit second)
+      Outcome.passed
+    }))
+
+    if is_on { Outcome.failed("") } else { :passed }
+  }))
+}
+
+test "it's refused even if that run has the same space and configuration" {
+  sim.allow_panics(1)
+  expect tasks.isolated(() => swap_with_twin().always_passes()) fails tasks.StopReport { .. }
   expect (try runtime.last_stop()).message.contains("swapped for another")
 }
 
