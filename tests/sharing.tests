@@ -1,4 +1,4 @@
-import optiontrace { Outcome, Report, Rule, Space, Tracked, explore, share }
+import optiontrace { Decision, Exploration, Outcome, Report, Rule, Space, Tracked, explore, share }
 import random
 import runtime
 import sim
@@ -116,6 +116,62 @@ test "it's refused even if that run has the same space and configuration" {
   sim.allow_panics(1)
   expect tasks.isolated(() => swap_with_twin().always_passes()) fails tasks.StopReport { .. }
   expect (try runtime.last_stop()).message.contains("swapped for another")
+}
+
+type Switch = Int where 0 <= it < 4
+
+// What a test can do with the providers of two nested runs.
+type Move = read_first(Switch) | read_second(Switch) | trade
+
+// The options that were recorded for an exploration's only run, in order.
+fn recorded_reads(decision: Decision) -> List<Text> {
+  :read_option(name, arms) = decision else return []
+  [name] + arms.flat_map(arm => recorded_reads(arm.then))
+}
+
+// Returns the reads that were recorded for the outer run, and then those for the inner one.
+fn make_moves(moves: [Move], inner_rules: [Rule]) -> List<List<Text>> {
+  var outer = Exploration(Space(switches(4))), inner = Exploration(Space(switches(4), inner_rules))
+  _ = outer.run_next((edit around) => share(edit around, (edit first) => {
+    _ = inner.run_next((edit within) => share(edit within, (edit second) => {
+      for move in moves {
+        match move {
+          :read_first(at) => _ = with Tracked = edit first { Tracked.get("s{at}") }
+          :read_second(at) => _ = with Tracked = edit second { Tracked.get("s{at}") }
+          :trade => swap(edit first, edit second)
+        }
+      }
+
+      Outcome.passed
+    }))
+
+    Outcome.passed
+  }))
+
+  [recorded_reads(outer.decisions()), recorded_reads(inner.decisions())]
+}
+
+test "a run is recorded with just the reads of the provider that it lent, or not at all" (
+  moves: List<Move>,
+  is_same_space: Bool,
+) {
+  var reads: List<List<Text>> = [[], []], first_is_of = 0
+  for move in moves {
+    match move {
+      :read_first(at) => reads[first_is_of].push_unique("s{at}")
+      :read_second(at) => reads[1 - first_is_of].push_unique("s{at}")
+      :trade => first_is_of = 1 - first_is_of
+    }
+  }
+
+  rules: List<Rule> = if is_same_space { [] } else { [Rule.on("s0")] }
+  if first_is_of == 0 {
+    expect make_moves(moves, rules) == reads
+  } else {
+    sim.allow_panics(1)
+    expect tasks.isolated(() => make_moves(moves, rules)) fails tasks.StopReport { .. }
+    expect (try runtime.last_stop()).message.contains("swapped for another")
+  }
 }
 
 // No proof follows a read through the port all the way into the report.
