@@ -20,7 +20,7 @@
 - Any read of an option branches on all of its values, even `equals`, which only asks about one.
 - A rerun may make its reads in another order.
 - A test may run an exploration of its own. Swapping the two runs' trackers doesn't compile, and nor does copying a tracker or what `share` lends.
-- `share` panics if what it lent was swapped for that of a run with another space or configuration.
+- `share` panics if what it lent was swapped for another run's.
 - A run that breaks off, or is refused as inconsistent, records nothing, and its combination is tried next.
 - Failures with different messages can share a condition. Its sample is one of them.
 - Conditions are listed with the one that covers the most first. Terms, values and options are listed in their declared order.

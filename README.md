@@ -80,6 +80,7 @@ fn main() {
   Console.print("Fails when {report.fails_when[0]}")  // Fails when cache=on
 }
 ```
+A program that calls `share` needs the line `may use tasks` under this package's entry in its package.stet. The package only uses that to give each provider a key of its own.
 
 ## Speed
 With twenty switches, the package adds 1 to 3 µs to each run. With 2,000 options that are all constrained, it adds about 1 ms. A report with a few conditions takes under a second, even after a million runs. The slowest that we found takes about a minute: a majority vote of twenty switches, which has 350,000 conditions. slow/large.stet times these.
@@ -108,7 +109,7 @@ A run *stands for* the configurations that have all the values that it read. The
 **Refused by the compiler** (test/misuse.sh): swapping a tracker with another run's, and copying a tracker or the provider that `share` lends.
 
 **Checked as it runs,** with a panic and not a wrong answer:
-- `share` checks that the provider which it gets back is for the same space and configuration. It can't tell two such providers apart, so if you swap those of two nested runs that have both in common, you can lose reads.
+- `share` checks that the provider which it gets back is the one that it lent.
 - Each combination that's waiting for a run has a valid configuration, and the unexplored count is zero just when none is waiting.
 - The order that the diagram is built in has each constrained option once. The proof of the counts relies on that check.
 - Before each run, its configuration is checked against the constraints again.

@@ -4,6 +4,7 @@
 pub module
 
 import big
+import tasks
 import ./conditions
 import ./decisions
 import ./exploration
@@ -83,9 +84,12 @@ pub port Tracked {
   is_on(name: Str) -> Bool fails OptionError
 }
 
-// A shared type can't borrow, so it has a copy of the run's setup.
-pub shared type SharedTracker { setup: tracking.Setup, notes: tracking.Notes }
-  claim every method { identical(@setup, old @setup) and @notes.has_all(old @notes) }
+// A shared type can't borrow, so it has a copy of the run's setup, and the compiler can't stop it
+// from being swapped. Two runs may have equal setups, so it also has a key that no other has.
+pub shared type SharedTracker { key: tasks.Notify, setup: tracking.Setup, notes: tracking.Notes }
+  claim every method {
+    @key == old @key and identical(@setup, old @setup) and @notes.has_all(old @notes)
+  }
 
 pub SharedTracker is Tracked {
   fn get(edit self, name: Str) -> Text fails OptionError {
@@ -116,30 +120,32 @@ pub SharedTracker is Tracked {
 // Lends `body` a provider of Tracked, as in `share(edit tracker, (edit lent) => with Tracked = edit
 // lent { … })`. Other tasks can use it, and their reads count even if they then panic.
 pub fn share<R: Owned, E>(edit tracker: Tracker, body: fn(edit SharedTracker) -> R fails E) -> R
-    fails E {
+    fails E uses tasks {
   claim identical(tracker.setup, old tracker.setup) and tracker.notes.has_all(old tracker.notes)
 
   // What was read through the provider counts, whether `body` returns or fails.
-  claim any take_back(_, lent) returned _ { tracker.notes.has_all(lent.notes) }
+  claim any take_back(_, lent, _) returned _ { tracker.notes.has_all(lent.notes) }
 
-  var lent = SharedTracker { setup: tracker.setup, notes: tracking.Notes() }
+  key = tasks.Notify.new()
+  var lent = SharedTracker { key, setup: tracker.setup, notes: tracking.Notes() }
   answer = body(edit lent) catch e {
-    take_back(edit tracker, lent)
+    take_back(edit tracker, lent, key)
     fail e
   }
 
-  take_back(edit tracker, lent)
+  take_back(edit tracker, lent, key)
   answer
 }
 
 // This panics and doesn't fail, since a test could catch a failure and have its run recorded.
-fn take_back(edit tracker: Tracker, take lent: SharedTracker) {
+fn take_back(edit tracker: Tracker, take lent: SharedTracker, key: tasks.Notify) {
   claim identical(tracker.setup, old tracker.setup) and tracker.setup == old lent.setup
   claim every option: Size {
     tracker.notes.has(option) == ((old tracker.notes).has(option) or (old lent.notes).has(option))
   }
 
-  if lent.setup != tracker.setup {
+  // The key is enough, but no proof can see that it is, so the claim needs the setups compared too.
+  if lent.key != key or lent.setup != tracker.setup {
     panic("the provider that `share` lent was swapped for another")
   }
 

@@ -34,7 +34,7 @@ pub port Script {
 pub type Step = get(Text) | equals(Text, Text) | is_on(Text) | lend | stop(Outcome)
 
 pub fn explore_any_script(space: Space, max_runs: Size?) -> Report fails OptionError | Inconsistent
-    uses Script {
+    uses Script, tasks {
   explore(space, max_runs, (edit tracker) => {
     loop {
       match Script.next_step() {
