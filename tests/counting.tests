@@ -1,5 +1,6 @@
-import optiontrace { Contradiction, Option, Rule, Space }
+import optiontrace { Contradiction, Count, Option, Rule, Space }
 import random
+import tasks
 import ./model { count, random_problem, switches }
 
 test "the total is the number of valid configurations" (seed: u64) {
@@ -45,9 +46,22 @@ fn refusal(options: [Option], constraints: [Rule]) -> Text? {
   none
 }
 
-// In each of the next tests, the diagram would have billions of nodes in the declared order.
-
 fn requires(a: Int, b: Int) -> Rule { Rule.on("s{a}").requires(Rule.on("s{b}")) }
+
+// The total for some switches. It fails if that takes far more memory than it should.
+fn modest_total(size: Size, constraints: [Rule]) -> Count {
+  tasks.isolated(
+    limits: tasks.Limits { memory: 64 << 20 },
+    () => Space.new(switches(size), constraints).total,
+  )
+}
+
+test "thousands of switches that all require the first" {
+  expect modest_total(3000, List.filled_by(2999, at => requires(at + 1, 0)))
+    == Space.new(switches(2999)).total.add(count(1))
+}
+
+// In each of the next tests, the diagram would have billions of nodes in the declared order.
 
 test "options that are declared far from their partners" {
   some_are_on = Rule.any_of(List.filled_by(35, at => Rule.on("s{at}")))
