@@ -1,0 +1,41 @@
+// These count the builder's steps, so they don't depend on how fast the machine is.
+import random { Rng }
+
+// Whether the diagram of some switches is built in about as many steps for each.
+fn is_quick(formula: Formula, order: [Size], steps_each: Int) -> Bool {
+  _ = build(
+    formula,
+    List.filled(order.size, 2),
+    order,
+    steps_each * order.size,
+  ) catch OverBudget {} {
+    return false
+  }
+
+  true
+}
+
+fn on(option: Size) -> Formula { :equals(option, 1) }
+
+// 600 switches, of which the first two and the last are master switches.
+const in_turn: List<Size> = List.filled_by(600, option => option)
+
+fn some_masters(edit rng: Rng) -> List<Formula> {
+  [0, 1, 599].filter(_ => rng.below(2) == 0).map(option => on(option))
+}
+
+test "rules about the same few switches are quick, in whatever order they're listed" (seed: u64) {
+  var rng = random.new(seed), rules = List<Formula>()
+  for option in 2..599 { rules.push(:any_of(some_masters(edit rng) + [on(option)])) }
+  rng.shuffle(edit rules)
+  expect is_quick(:all_of(rules), in_turn, steps_each: 50)
+}
+
+test "so is a group whose members all mention the same few" (seed: u64) {
+  var rng = random.new(seed), members = List<Formula>()
+  masters = some_masters(edit rng)
+  for option in 2..599 { members.push(:all_of(masters + [on(option)])) }
+  rng.shuffle(edit members)
+  expect is_quick(:any_of(members), in_turn, steps_each: 50)
+  expect is_quick(:at_most(rng.below(3), members), in_turn, steps_each: 50)
+}
