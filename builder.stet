@@ -87,8 +87,20 @@ fn Builder.compile_each(edit self, formulas: [Formula]) -> List<Size> {
   var ids = List<Size>()
   for formula in formulas { ids.push(@compile(formula)) }
 
-  ids.sort_by(id => -@level(id))
+  ids.sort_with((a, b) => @is_lower(a, than: b))
   ids
+}
+
+// Nodes that start with the same option, as rules about one master switch do, are compared by what
+// they ask next.
+fn Builder.is_lower(self, id: Size, than: Size) -> Bool {
+  var a = id, b = than
+  while a > accepted and @level(a) == @level(b) { (a, b) = (@highest_child(a), @highest_child(b)) }
+  @level(a) > @level(b)
+}
+
+fn Builder.highest_child(self, id: Size) -> Size {
+  @nodes[id].children.min_by(child => @level(child)) else panic("every option has a value")
 }
 
 fn Builder.all_of(edit self, parts: [Size]) -> Size {
@@ -103,18 +115,44 @@ fn Builder.all_of(edit self, parts: [Size]) -> Size {
     }
   }
 
-  var all = accepted
+  // Parts that start with the same option may each reach far down. So they're joined to each other
+  // first, and what's below them is only rebuilt once.
+  var all = accepted, start = 0
   for at, part in parts {
+    invariant @extends(old self) and start <= at and all < @nodes.size
+    invariant at < parts.size or start == at
     invariant every values: List<Size> {
       if fits(values, @sizes) {
-        accepts(@nodes, all, values) == (accepting(old @nodes, parts[..at], values) == at)
+        accepts(@nodes, all, values) == (accepting(old @nodes, parts[..start], values) == start)
       }
     }
 
-    all = @choose(part, all, rejected)
+    if parts.get(at + 1) is some(next) and @level(next) == @level(part) { continue }
+    all = @choose(@all_by_halves(parts[start..at + 1]), all, rejected)
+    start = at + 1
   }
 
   all
+}
+
+// Unlike joining them one at a time, this costs about the same in any order.
+fn Builder.all_by_halves(edit self, parts: [Size]) -> Size {
+  proved require every part in parts { part < @nodes.size }
+  decreases parts.size
+  claim @extends(old self)
+  claim if succeeds { result < @nodes.size }
+  claim if succeeds {
+    every values: List<Size> {
+      if fits(values, @sizes) {
+        accepts(@nodes, result, values) == (accepting(old @nodes, parts, values) == parts.size)
+      }
+    }
+  }
+
+  if parts.size <= 1 { return parts.first() else accepted }
+  lower = @all_by_halves(parts[..parts.size / 2])
+  upper = @all_by_halves(parts[parts.size / 2..])
+  @choose(upper, lower, rejected)
 }
 
 fn Builder.any_of(edit self, parts: [Size]) -> Size {
