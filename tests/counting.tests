@@ -87,3 +87,13 @@ test "a row of switches that exclude their neighbors, and each require another" 
   for _ in 0..39 { (off, on) = (2 * (off + on), off) }
   expect space.total == count(off + on)
 }
+
+test "such a tree and such a row together" {
+  tree = List.filled_by(126, at => requires(at + 1, at / 2))
+  row = List.filled_by(39, at => Rule.on("s{127 + at}").excludes(Rule.on("s{128 + at}")))
+    + List.filled_by(40, at => requires(127 + at, 167 + at))
+
+  // They have no switch in common, so each only leaves the other's switches free.
+  expect modest_total(207, tree + row).mul(modest_total(207, []))
+    == modest_total(207, tree).mul(modest_total(207, row))
+}
