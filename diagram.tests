@@ -39,3 +39,45 @@ test "so is a group whose members all mention the same few" (seed: u64) {
   expect is_quick(:any_of(members), in_turn, steps_each: 50)
   expect is_quick(:at_most(rng.below(3), members), in_turn, steps_each: 50)
 }
+
+type Shape = chain | star | bush | wild_tree | comb | ladder | groups
+
+// The earlier switches that each one of a shape shares a rule with.
+fn Shape.partners(self, at: Int, edit rng: Rng) -> List<Int> {
+  match self {
+    :chain => [at - 1]
+    :star => [0]
+    :bush => [(at - 1) / 2]
+    :wild_tree => [rng.below(at)]
+    :comb => [(at - 1) / 2 * 2]
+    :ladder => if at % 2 == 1 and at > 1 { [at - 1, at - 2] } else { [max(at - 2, 0)] }
+    :groups => if at % 5 == 0 { List.filled_by(5, back => at - 1 - back) } else { [] }
+  }
+}
+
+test "any mixture of chains, trees and groups has a quick order" (seed: u64) {
+  var rng = random.new(seed), rules = List<Formula>()
+  var declared = copy in_turn
+  if rng.below(2) == 0 { rng.shuffle(edit declared) }
+
+  // Each hundred switches have a shape of their own, and may hang from an earlier switch.
+  for start in 0..declared.size by 100 {
+    shape = Shape.all[rng.below(Shape.all.size)]
+    for at in 0..100 {
+      partners: List<Int> = if at > 0 {
+        shape.partners(at, edit rng).map(partner => start + partner)
+      } else if start > 0 and rng.below(2) == 0 {
+        [rng.below(start)]
+      } else {
+        []
+      }
+
+      members = (partners + [start + at]).map(place => on(declared[place]))
+      rules.push(:at_most(1, members))
+    }
+  }
+
+  rng.shuffle(edit rules)
+  orders = candidate_orders(:all_of(rules), declared.size)
+  expect orders.any(order => is_quick(:all_of(rules), order, steps_each: 100))
+}
