@@ -1,6 +1,7 @@
 // Orders in which the diagram might ask about options. Any order gives the same answers, but a
 // diagram has to remember each constraint that's half read, and can double in size for each. So
 // these orders try, in different ways, to keep options close together if they share a constraint.
+import ./branches { branch_order }
 import ./rules { Formula }
 
 // Depth first suits constraints that form a tree, and breadth first those that form a strip.
@@ -17,6 +18,7 @@ internal fn candidate_orders(formula: Formula, option_count: Size) -> List<List<
     orders.push_unique(search_order(groups, option_count, search))
   }
 
+  if branch_order(formula, option_count) is some(order) { orders.push_unique(order) }
   orders
 }
 
