@@ -84,3 +84,14 @@ test "a tree reads as text, without its impossible arms" {
 
   expect "{exploration.decisions()}".ends_with("\n  db=mysql: failed")
 }
+
+// The text of the tree for a test that reads just this switch.
+fn text_after_reading(name: Str) -> Text {
+  var exploration = Exploration(Space([Option.switch(name)]))
+  _ = exploration.run_next((edit tracker) => :failed(tracker.get(name)))
+  "{exploration.decisions()}"
+}
+
+test "a name keeps its leading space" {
+  expect text_after_reading(" a") == " a=off: failed (off)\n a=on: unexplored"
+}
