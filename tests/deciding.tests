@@ -95,3 +95,7 @@ fn text_after_reading(name: Str) -> Text {
 test "a name keeps its leading space" {
   expect text_after_reading(" a") == " a=off: failed (off)\n a=on: unexplored"
 }
+
+test "every line has the name as it was declared" (name: Text) {
+  expect text_after_reading(name) == "{name}=off: failed (off)\n{name}=on: unexplored"
+}
