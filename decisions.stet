@@ -32,7 +32,7 @@ Decision is Shown {
   fn text(self) -> Text {
     var out = ""
     write(self, 0, edit out)
-    out.trim_start()
+    out.trim_prefix(if self is :read_option(_, _) { "\n" } else { " " })
   }
 }
 
