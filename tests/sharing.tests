@@ -193,3 +193,31 @@ test "it makes no difference which reads go through the port" (seed: u64) {
     expect mixed == direct
   }
 }
+
+// A later read may depend on an earlier one, so the notes have to keep their order.
+test "nor does it if the first few reads are direct, and one provider takes the rest" (seed: u64) {
+  var rng = random.new(seed)
+  for _ in 0..5 {
+    problem = random_solvable_problem(edit rng)
+    subject = random_subject(edit rng, problem.options)
+    direct_reads = rng.below(3)
+    var direct = Exploration(Space(problem.options, problem.constraints)), mixed = copy direct
+    while not direct.is_complete() {
+      var names = List<Text>()
+      _ = direct.run_next((edit tracker) => {
+        run = subject.run(name => tracker.get(name))
+        names = run.reads.keys()
+        run.outcome
+      })
+
+      _ = mixed.run_next((edit tracker) => {
+        for name in names.first_items(direct_reads) { _ = tracker.get(name) }
+        share(edit tracker, (edit lent) => with Tracked = edit lent {
+          tasks.isolated(() => subject.run(name => Tracked.get(name)).outcome)
+        })
+      })
+    }
+
+    expect mixed.decisions() == direct.decisions() and mixed.counts == direct.counts
+  }
+}
