@@ -2,7 +2,7 @@
 
 ## Open questions about the spec
 - **May a condition include unexplored configurations?** The spec only rules out those known to pass. We rule out unexplored ones too, so a condition is never a guess. The price is longer conditions when an exploration is stopped early.
-- **What does "never mattered" mean under constraints?** If two options always change together, neither changes the outcome by itself, yet one of them is the cause. We list the options that no condition names. All of those can be changed at once without changing a known outcome. Of options that are tied together, the one that's named may only stand in for the real cause.
+- **What does "never mattered" mean under constraints?** If two options always change together, neither changes the outcome by itself, yet one of them is the cause. We list the options that no condition names. All of those can be changed at once without changing a known outcome. Of options that are tied together, the one that's named may only stand in for the real cause, which is then listed as never having mattered. Now and then both are named, and neither is listed. The alternative is to list only options that can't be the cause, which would leave out every tied option that the test read.
 
 ## Rules that must always hold
 1. My test is never run with a combination that my constraints forbid.

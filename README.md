@@ -57,7 +57,7 @@ A `Report` prints as above, and has these parts:
 - `always_passes()`, which is the thing to assert. An empty `fails_when` may only mean that you stopped early.
 
 ## What a test has to do
-- **Get every option from the tracker, on every run, and depend on nothing else that changes.** A run stands for all of the configurations that agree with what it read. If a rerun skips a read that it should repeat, as it would with a cached value, the call fails with `Inconsistent`. A flaky outcome isn't noticed, since each combination is run once.
+- **Get every option from the tracker, on every run, and depend on nothing else that changes.** A run stands for all of the configurations that agree with what it read. If a rerun skips a read that it should repeat, as it would with a cached value, the call fails with `Inconsistent`. That takes a rerun which changes the skipped option, so a cache goes unnoticed if you stop early or the constraints allow no such rerun. Nor is a flaky outcome noticed, since each combination is run once.
 - **Return `:passed` or `:failed(message)`.** If the test itself fails, as a read of a misspelled option does, that's passed on to you and isn't counted. To count an error as a failure, catch it and return `:failed("{e}")`.
 
 To read options without passing the tracker around, or from several tasks, use the `Tracked` port. Its reads survive a panic, so this is also how to count one as a failure:
@@ -83,9 +83,9 @@ fn main() {
 A program that calls `share` needs the line `may use tasks` under this package's entry in its package.stet. The package only uses that to give each provider a key of its own.
 
 ## Speed
-With twenty switches, the package adds 1 to 3 µs to each run. With 2,000 options that are all constrained, it adds about 1 ms. A report with a few conditions takes under a second, even after a million runs. The slowest that we found takes about a minute: a majority vote of twenty switches, which has 350,000 conditions. slow/large.stet times these.
+With twenty switches, the package adds 1 to 3 µs to each run. With 2,000 options that are all constrained, of which the test reads ten, it adds about 1 ms. For such tests, a report with a few conditions takes under a second, even after a million runs. The slowest that we found takes about a minute: a majority vote of twenty switches, which has 350,000 conditions. slow/large.stet times these. Each read of a constrained option costs a search, so a test that reads all of a chain of 1,000 takes 7 ms a run, and 4 s for its report.
 
-Counting valid configurations is hard in general. Chains, trees and groups of constraints are quick with thousands of options, but many options that are tangled together at random can take time and memory that grow exponentially. Declaring related options next to each other helps.
+Counting valid configurations is hard in general. Chains, trees and groups of constraints are quick with thousands of options, alone or mixed, but many options that are tangled together at random can take time and memory that grow exponentially. Declaring related options next to each other helps. Give `any_of` and `all_of` a whole list, since a rule that's wrapped once for each of 3,000 options takes seconds.
 
 ## What's proved, checked and tested
 A run *stands for* the configurations that have all the values that it read. The package believes that your test would end the same way in each of them, and nothing can check that.
@@ -103,7 +103,7 @@ A run *stands for* the configurations that have all the values that it read. The
 
 **Where the proofs stop:**
 - They cover the calls that return. They don't show that a call ends or doesn't panic, or that good options and a repeatable test are never refused.
-- Reads through the tracker are followed all the way from the test to what's recorded (proved.stet). Reads through `Tracked` are proved a step at a time, and the whole path is only tested.
+- Reads by `tracker.get` in `run_next` are followed all the way from the test to what's recorded (proved.stet). Reads by `equals`, `is_on` and `Tracked`, and those in `explore`, are proved a step at a time, and the whole path is only tested.
 - They rely on the claims of `big` and the standard library.
 
 **Refused by the compiler** (test/misuse.sh): swapping a tracker with another run's, and copying a tracker or the provider that `share` lends.
@@ -115,6 +115,9 @@ A run *stands for* the configurations that have all the values that it read. The
 - Before each run, its configuration is checked against the constraints again.
 
 **Only tested,** mostly on random small problems, against a model that lists every configuration (tests/model.tests):
+- `Option.switch`, `Option.choice`, `Rule.on` and `Rule.off` make what their names say.
+- Reads are recorded in the order that they were first made.
+- Chains, trees and groups of constraints take few steps to count (diagram.tests).
 - Good options and a repeatable test are accepted, the test is called once in each run, and the exploration ends.
 - No condition or term can be left out, and no useful value added. Without constraints, `never_mattered` has every option that makes no difference.
 - `never_read`, the tree that `decisions()` returns, the order of runs and conditions, and all that's printed.
