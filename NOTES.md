@@ -1,17 +1,19 @@
 # Notes
 
 ## Open questions about the spec
-- **May a condition include unexplored configurations?** The spec only rules out those known to pass. We rule out unexplored ones too, so a condition is never a guess. The price is longer conditions when an exploration is stopped early.
-- **What does "never mattered" mean under constraints?** If two options always change together, neither changes the outcome by itself, yet one of them is the cause. We list the options that no condition names. All of those can be changed at once without changing a known outcome. Of options that are tied together, the one that's named may only stand in for the real cause, which is then listed as never having mattered. Now and then both are named, and neither is listed. The alternative is to list only options that can't be the cause, which would leave out every tied option that the test read.
+None.
 
 ## Rules that must always hold
-1. My test is never run with a combination that my constraints forbid.
+1. My test is never run or replayed with a combination that my constraints forbid.
 2. An option keeps one value throughout a run.
 3. The passing, failing and unexplored counts are exact, and add up to the valid total.
 4. A failure condition never includes a configuration that's known to pass, nor a passing condition one that's known to fail.
 5. No failure goes missing: every configuration that's known to fail is in some failure condition.
-6. My test is run once for each combination that it can read, and no more.
-7. An option that's said never to have mattered can't change a known outcome.
+6. An exploration runs my test once for each combination that it can read, and no more.
+7. An option that's said never to have mattered can't change a known outcome, or its kind.
+8. Every configuration that's known to fail is in exactly one kind, so the kinds' counts add up to the failing count.
+9. No condition includes a configuration that's unexplored, and no kind's condition includes one that passes or fails another way.
+10. Replaying a kind's line gives a repeatable test its example's message again.
 
 ## Other rules
 - Options are refused if two share a name, or if one has no values or the same value twice. Names and values are compared exactly.
@@ -22,6 +24,15 @@
 - A test may run an exploration of its own. Swapping the two runs' trackers doesn't compile, and nor does copying a tracker or what `share` lends.
 - `share` panics if what it lent was swapped for another run's.
 - A run that breaks off, or is refused as inconsistent, records nothing, and its combination is tried next.
-- Failures with different messages can share a condition. Its sample is one of them.
+- Failures of different kinds can share an overall condition. Its sample is one of them.
+- Failures are one kind if their names are exactly equal. A name is the message, or what the caller's naming makes of it.
+- The kind with the most configurations comes first, and a tie goes to the earlier example. A kind's example is the earliest run that failed that way.
+- An option never mattered if no condition names it, whether overall or a kind's. Of options that the constraints tie together, a report may name either, and now and then both.
 - Conditions are listed with the one that covers the most first. Terms, values and options are listed in their declared order.
 - In the decision tree, a value that the constraints rule out has no arm.
+- A report prints ten kinds at most. If there are more, it prints the "Fails:" list before them, and a line for the rest after them.
+- A kind prints its example's message, after "Example:", only if that differs from its name. A label that's followed by nothing has no trailing space.
+- In a report, each later line of a message or a kind's name begins with four spaces and "| ". Every line feed starts a line, even one at the very end.
+- A replay line percent-encodes each name and value, so it's one line of plain ASCII. Reading one ignores ASCII whitespace around names and values, and only needs `%`, `,`, `=` and such whitespace to be encoded.
+- A replay fills in the options that were left out as the first run does. If the constraints let either of two have its first value but not both, the package picks one, the same each time.
+- A replay is refused before the test is called. A malformed line is reported first, then the first pair that's unknown or repeats an option, and then values that no valid configuration has together.
