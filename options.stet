@@ -94,3 +94,8 @@ internal fn Catalog.find_value(self, option: Size, value: Str) -> Size fails Opt
 
 // How many values each option has.
 internal fn Catalog.sizes(self) -> List<Size> { @options.map(option => option.values.size) }
+
+// Each option's name, with that of the value which a configuration gives it.
+internal fn Catalog.pairs_for(self, configuration: [Size]) -> List<(Text, Text)> {
+  List.filled_by(@options.size, at => (@options[at].name, @options[at].values[configuration[at]]))
+}

@@ -9,6 +9,7 @@ import ./conditions
 import ./decisions
 import ./exploration
 import ./options
+import ./replay as replaying
 import ./report
 import ./rules
 import ./space
@@ -35,6 +36,9 @@ pub type Term = conditions.Term
 pub type Decision = decisions.Decision
 pub type Arm = decisions.Arm
 
+// One run under values that you chose.
+pub type Replay = replaying.Replay
+
 // A number of configurations. It has no limit, since 64 switches would overflow an Int.
 pub type Count = big.Nat
 
@@ -42,6 +46,7 @@ pub type Count = big.Nat
 pub type OptionError = options.OptionError
 pub type Contradiction = space.Contradiction
 pub type Inconsistent = exploration.Inconsistent
+pub type ReplayError = replaying.ReplayError
 
 // Runs a test under every combination of values that it can read, or until it has been run
 // `max_runs` times. To stop for another reason, or to go on later, use an Exploration.
@@ -75,6 +80,16 @@ pub fn explore<E>(
   }
 
   search.report()
+}
+
+// Runs a test once, under these pairs of option and value. The other options get their first values
+// where the constraints allow it. If the test itself fails, then so does this call.
+pub fn replay<E>(
+  take configurations: Space,
+  pairs: [(Text, Text)],
+  test: fn(edit Tracker) -> Outcome fails E,
+) -> Replay fails E | ReplayError {
+  replaying.run_once(Frozen.of(configurations), pairs, test)
 }
 
 // Lets code read options without being passed the tracker.

@@ -26,6 +26,15 @@ pub fn with_value(take configuration: Configuration, name: Str, value: Str) -> C
   changed
 }
 
+// Whether a configuration has all of these values.
+pub fn has_values(configuration: Configuration, pairs: [(Text, Text)]) -> Bool {
+  pairs.all(((name, value)) => configuration.get(name) == value)
+}
+
+pub fn pairs_in(configuration: Configuration) -> List<(Text, Text)> {
+  configuration.map((name, value) => (name, value))
+}
+
 fn holds(rule: Rule, configuration: Configuration) -> Bool {
   match rule {
     :equals(name, value) => configuration.get(name) == value

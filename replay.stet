@@ -1,0 +1,64 @@
+// Runs a test once, under values that the caller chooses.
+import ./options { Catalog }
+import ./region { Region }
+import ./space { Space }
+import ./tracker { Setup, Tracker }
+import ./tree { Outcome }
+
+pub data Replay {
+  outcome: Outcome,
+  // Every option with its value, in their declared order.
+  configuration: List<(Text, Text)>,
+  // The options that the test read, in the order of their first reads.
+  reads: List<Text>,
+}
+
+// Why a replay was refused. An unknown name isn't reported as an OptionError, since the test's own
+// reads can fail with one of those, and a caller has to be able to tell the two apart.
+pub type ReplayError =
+  | unknown_option(Text)
+  | unknown_value(Text, Text)
+  | given_twice(Text)
+  | no_valid_configuration
+
+ReplayError is Shown {
+  fn text(self) -> Text {
+    match self {
+      :unknown_option(name) => "there's no option named {name}"
+      :unknown_value(name, value) => "the option {name} has no value {value}"
+      :given_twice(name) => "the option {name} is given twice"
+      :no_valid_configuration => "no valid configuration has these values together"
+    }
+  }
+}
+
+internal fn run_once<E>(
+  space: Frozen<Space>,
+  pairs: [(Text, Text)],
+  test: fn(edit Tracker) -> Outcome fails E,
+) -> Replay fails E | ReplayError {
+  run = setup_for(pairs, space).run(test)
+  Replay {
+    outcome: run.outcome,
+    configuration: space.catalog.pairs_for(run.configuration),
+    reads: run.consulted.map(option => space.catalog.options[option].name),
+  }
+}
+
+fn setup_for(pairs: [(Text, Text)], space: Frozen<Space>) -> Setup fails ReplayError {
+  region = region_for(pairs, space.catalog)
+  if not space.diagram.overlaps(region) { fail :no_valid_configuration }
+  Setup(space, region)
+}
+
+fn region_for(pairs: [(Text, Text)], catalog: Catalog) -> Region fails ReplayError {
+  var region = Region.everything(catalog.options.size)
+  for (name, value) in pairs {
+    option = catalog.find_option(name) catch _ { fail :unknown_option(name) }
+    chosen = catalog.find_value(option, value) catch _ { fail :unknown_value(name, value) }
+    if region.allowed[option] is not :anything { fail :given_twice(name) }
+    region.allowed[option] = :only(chosen)
+  }
+
+  region
+}
