@@ -8,6 +8,7 @@ import tasks
 import ./conditions
 import ./decisions
 import ./exploration
+import ./lines { read_line }
 import ./options
 import ./replay as replaying
 import ./report
@@ -90,6 +91,15 @@ pub fn replay<E>(
   test: fn(edit Tracker) -> Outcome fails E,
 ) -> Replay fails E | ReplayError {
   replaying.run_once(Frozen.of(configurations), pairs, test)
+}
+
+// The same, for a replay line from a report, such as `cache=on, batch=off`.
+pub fn replay_line<E>(
+  take configurations: Space,
+  line: Str,
+  test: fn(edit Tracker) -> Outcome fails E,
+) -> Replay fails E | ReplayError {
+  replay(configurations, read_line(line), test)
 }
 
 // Lets code read options without being passed the tracker.

@@ -16,6 +16,7 @@ pub data Replay {
 // Why a replay was refused. An unknown name isn't reported as an OptionError, since the test's own
 // reads can fail with one of those, and a caller has to be able to tell the two apart.
 pub type ReplayError =
+  | malformed_line(Text)
   | unknown_option(Text)
   | unknown_value(Text, Text)
   | given_twice(Text)
@@ -24,6 +25,8 @@ pub type ReplayError =
 ReplayError is Shown {
   fn text(self) -> Text {
     match self {
+      :malformed_line(part) =>
+        "the replay line is malformed: \"{part}\" can't be read as option=value"
       :unknown_option(name) => "there's no option named {name}"
       :unknown_value(name, value) => "the option {name} has no value {value}"
       :given_twice(name) => "the option {name} is given twice"

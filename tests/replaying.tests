@@ -1,5 +1,6 @@
 import optiontrace {
-  Option, OptionError, Outcome, Replay, ReplayError, Rule, Space, Tracked, Tracker, replay, share,
+  Option, OptionError, Outcome, Replay, ReplayError, Rule, Space, Tracked, Tracker, replay,
+  replay_line, share,
 }
 import random
 import ./model { has_values, pairs_in, random_solvable_problem, random_subject, with_value }
@@ -51,6 +52,26 @@ test "bad pairs are refused before the test is called" {
   forbidden: List<(Text, Text)> = [("http2", "on"), ("tls", "off")]
   expect replay(space, forbidden, never_called) fails :no_valid_configuration
 }
+
+test "a line is replayed as its pairs are" {
+  expect replay_line(web_options(), "http2=on", resets) == reset
+  expect replay_line(web_options(), "", resets) == all_off
+  expect replay_line(web_options(), "http2=on", resets_through_port) == reset
+  expect replay_line(web_options(), "", resets_through_port) == all_off
+}
+
+test "bad lines are refused before the test is called" {
+  space = web_options()
+  expect replay_line(space, "http2", never_called) fails :malformed_line("http2")
+  expect replay_line(space, "htp2=on, tls", never_called) fails :malformed_line("tls")
+  expect replay_line(space, "htp2=on", never_called) fails :unknown_option("htp2")
+  expect replay_line(space, "http2=yes", never_called) fails :unknown_value("http2", "yes")
+  expect replay_line(space, "http2=on, http2=on", never_called) fails :given_twice("http2")
+  expect replay_line(space, "http2=on, tls=off", never_called) fails :no_valid_configuration
+}
+
+expect "{ReplayError.malformed_line("a")}"
+  == `the replay line is malformed: "a" can't be read as option=value`
 
 expect "{ReplayError.unknown_option("a")}" == "there's no option named a"
 expect "{ReplayError.unknown_value("a", "b")}" == "the option a has no value b"
