@@ -1,11 +1,11 @@
-// Condenses the runs that had one verdict into a few short conditions.
+// Condenses some of the runs into a few short conditions.
 import big { Nat }
 import ./configurations { all_configurations }
 import ./cover { Cover }
 import ./options { Option, has_distinct_names }
 import ./region { Allowed, Region }
 import ./space { Space }
-import ./tree { Outcome, Tree, Verdict, leaf_for }
+import ./tree { Outcome, Tree }
 import ./widening { Goal }
 
 // Says that an option has one of these values.
@@ -31,19 +31,67 @@ Condition is Shown {
   }
 }
 
-// Between them, the conditions cover just the valid configurations that are known to have this
-// verdict. The one that covers the most is first.
-internal fn conditions_for(verdict: Verdict, tree: Tree, space: Space) -> List<Condition> {
+// Keeps what a report's lists of conditions share. There may be a list for each of a million runs,
+// so making one mustn't take a step for each node of the tree.
+internal type Condenser {
+  internal readonly tree: read Tree,
+  internal readonly space: read Space,
+  names: TermCache,
+  // A flag for each node, which is only set while conditions are being made for it.
+  chosen: List<Bool>,
+}
+  claim @tree.is_for(@space.diagram) and @names.options == @space.catalog.options
+  claim @chosen.size == @tree.nodes.size and every flag in @chosen { not flag }
+  claim every method {
+    identical(@tree, old @tree) and identical(@space, old @space)
+  }
+
+internal fn Condenser.new(tree: Tree, space: Space) -> Condenser {
   proved require tree.is_for(space.diagram)
-  claim every condition in result { condition.is_right(verdict, tree, space) }
-  claim every values: List<Size> {
-    if space.is_valid(values) and tree.verdict_for(values) == verdict {
-      any condition in result { condition.covers(values, space) }
+
+  names = TermCache { options: space.catalog.options }
+  Condenser { tree, space, names, chosen: List.filled(tree.nodes.size, false) }
+}
+
+// Between them, the conditions cover just the valid configurations that lead to these leaves. The
+// one that covers the most is first.
+internal fn Condenser.conditions_for(edit self, leaves: [Size]) -> List<Condition> {
+  proved require @tree.are_finished(leaves)
+  claim describe_leaves(result, leaves, @tree, @space)
+
+  set_flags(edit @chosen, leaves, true)
+  regions = condense(Goal { tree: @tree, diagram: @space.diagram, chosen: @chosen }, leaves)
+  set_flags(edit @chosen, leaves, false)
+  conditions_of(regions, proof_only(leaves), @tree, @space, edit @names)
+}
+
+fn set_flags(edit flags: List<Bool>, ids: [Size], to: Bool) {
+  claim flags.size == old flags.size
+  claim every id, flag in flags {
+    flag == if ids.has(id) { to } else { (old flags)[id] }
+  }
+
+  for id in ids { flags[id] = to }
+}
+
+fn conditions_of(
+  take regions: List<Region>,
+  leaves: ProofOnly<[Size]>,
+  tree: Tree,
+  space: Space,
+  edit names: TermCache,
+) -> List<Condition> {
+  proved require names.options == space.catalog.options
+  proved require every region in regions { region.fits(space.diagram.sizes) }
+  proved require every values: List<Size> {
+    if space.is_valid(values) {
+      tree.ends_in(leaves, values) == any region in regions { region.has(values) }
     }
   }
 
-  var names = TermCache { options: space.catalog.options }, conditions = List<Condition>()
-  regions = condense(Goal { tree, diagram: space.diagram, verdict })
+  claim names.options == old names.options and describe_leaves(result, leaves, tree, space)
+
+  var conditions = List<Condition>()
   spec all = regions
   for at, region in take regions {
     invariant conditions.size == at and every values: List<Size> {
@@ -54,7 +102,7 @@ internal fn conditions_for(verdict: Verdict, tree: Tree, space: Space) -> List<C
       }
     }
 
-    invariant every condition in conditions { condition.is_right(verdict, tree, space) }
+    invariant every condition in conditions { condition.is_right(leaves, tree, space) }
 
     terms = names.terms_for(region)
     example = space.diagram.find(region) else panic("a region holds the run that it grew from")
@@ -73,32 +121,30 @@ internal fn conditions_for(verdict: Verdict, tree: Tree, space: Space) -> List<C
 }
 
 // Widens each run that the earlier ones don't cover, and then drops what later ones made needless.
-fn condense(goal: Goal) -> List<Region> {
+fn condense(goal: Goal, leaves: [Size]) -> List<Region> {
   proved require goal.tree.sizes == goal.diagram.sizes
     and every size in goal.diagram.sizes { size > 0 }
+  proved require every leaf in leaves { goal.chosen.get(leaf) == true }
   claim every region in result { goal.permits(region) }
   claim every values: List<Size> {
-    if goal.diagram.is_valid(values) and goal.tree.verdict_for(values) == goal.verdict {
+    if goal.diagram.is_valid(values) and goal.tree.ends_in(leaves, values) {
       any region in result { region.has(values) }
     }
   }
 
   var cover = Cover()
-  for id, node in goal.tree.nodes {
+  for done, leaf in leaves {
     invariant every kept in cover.regions {
       if kept is some(region) { goal.permits(region) }
     }
 
     invariant every values: List<Size> {
-      if goal.diagram.is_valid(values)
-          and goal.tree.verdict_for(values) == goal.verdict
-          and leaf_for(goal.tree.nodes, values) < id {
+      if goal.diagram.is_valid(values) and goal.tree.ends_in(leaves[..done], values) {
         cover.has(values)
       }
     }
 
-    if not (node.state is :finished(outcome) and outcome.verdict() == goal.verdict) { continue }
-    path = goal.tree.path_to(id)
+    path = goal.tree.path_to(leaf)
     if cover.covers(Region.of_settings(path, goal.diagram.sizes.size), goal.diagram) { continue }
     cover.add(goal.widen(path))
   }
@@ -158,11 +204,26 @@ fn TermCache.term_for(edit self, option: Size, allowed: Allowed) -> Frozen<Term>
 
 // The claims above are written in terms of these definitions, which are never compiled.
 
-// Whether every valid configuration that meets the condition is known to have this verdict, its
-// count is the number of those, and its sample is the outcome of one.
-spec fn Condition.is_right(self, verdict: Verdict, tree: Tree, space: Space) -> Bool {
+// Whether each condition is right, and no valid configuration that leads to the leaves is left out.
+internal spec fn describe_leaves(
+  conditions: [Condition],
+  leaves: [Size],
+  tree: Tree,
+  space: Space,
+) -> Bool {
+  (every condition in conditions { condition.is_right(leaves, tree, space) })
+    and every values: List<Size> {
+      if space.is_valid(values) and tree.ends_in(leaves, values) {
+        any condition in conditions { condition.covers(values, space) }
+      }
+    }
+}
+
+// Whether every valid configuration that meets the condition leads to one of the leaves, its count
+// is the number of those, and its sample is the outcome of one.
+spec fn Condition.is_right(self, leaves: [Size], tree: Tree, space: Space) -> Bool {
   (every values: List<Size> {
-    if @covers(values, space) { tree.verdict_for(values) == verdict }
+    if @covers(values, space) { tree.ends_in(leaves, values) }
   })
     and @is_counted(space)
     and any values: List<Size> {

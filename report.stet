@@ -3,7 +3,7 @@ part proofs/report
 
 import big { Nat }
 import ./configurations { all_configurations, each_is_listed_once }
-import ./conditions { Condition, conditions_for }
+import ./conditions { Condenser, Condition }
 import ./exploration { Counts, Exploration, verdict_in }
 import ./options { Option }
 import ./space { Space }
@@ -36,8 +36,9 @@ internal fn report_on(exploration: Exploration) -> Report {
     }
   }
 
-  fails_when = conditions_for(:failing, exploration.tree, exploration.space)
-  passes_when = conditions_for(:passing, exploration.tree, exploration.space)
+  var condenser = Condenser(exploration.tree, exploration.space)
+  fails_when = condenser.conditions_for(exploration.tree.leaves_with(:failing))
+  passes_when = condenser.conditions_for(exploration.tree.leaves_with(:passing))
   names = exploration.space.catalog.options.map(option => option.name)
 
   var consulted = Set<Text>()

@@ -196,26 +196,27 @@ fn split(
   first_child + setting.value
 }
 
-// Whether every valid configuration in a region is known to have this verdict, when it's looked
-// up from a node. The region is narrowed on the way down, and is put back afterward.
+// Whether every valid configuration in a region leads from a node to a leaf that's flagged in
+// `chosen`. The region is narrowed on the way down, and is put back afterward.
 // allow(may-not-terminate): a path reads each option once at most
 internal fn Tree.agrees(
   self,
   id: Size,
   edit region: Region,
-  verdict: Verdict,
+  chosen: [Bool],
   diagram: Diagram,
 ) -> Bool {
+  require id < @nodes.size
   claim region == old region
-  claim if result { @all_have(id, region, verdict, diagram) }
+  claim if result { @all_lead_to(id, region, chosen, diagram) }
 
   match @nodes[id].state {
     :impossible => true
     :unexplored => not diagram.overlaps(region)
-    :finished(outcome) => outcome.verdict() == verdict or not diagram.overlaps(region)
+    :finished(_) => chosen[id] or not diagram.overlaps(region)
     :branch(Branch { option, first_child }) => {
       if region.allowed[option] is :only(value) {
-        return @agrees(first_child + value, edit region, verdict, diagram)
+        return @agrees(first_child + value, edit region, chosen, diagram)
       }
 
       allowed = replace(edit region.allowed[option], :anything)
@@ -223,13 +224,13 @@ internal fn Tree.agrees(
       for value in 0..diagram.sizes[option] {
         invariant every values: List<Size> {
           if (old region).has(values) and diagram.is_valid(values) and values[option] < value {
-            @has_verdict(id, values, verdict)
+            @leads_to(id, values, chosen)
           }
         }
 
         if not allowed.has(value) { continue }
         region.allowed[option] = :only(value)
-        all_agree = @agrees(first_child + value, edit region, verdict, diagram)
+        all_agree = @agrees(first_child + value, edit region, chosen, diagram)
         if not all_agree { break }
       }
 
@@ -237,6 +238,24 @@ internal fn Tree.agrees(
       all_agree
     }
   }
+}
+
+// The leaves of the runs that had this verdict.
+internal fn Tree.leaves_with(self, verdict: Verdict) -> List<Size> {
+  claim every leaf in result {
+    leaf < @nodes.size and verdict_of(@nodes[leaf].state) == verdict
+  }
+
+  claim every id, node in @nodes {
+    if verdict_of(node.state) == verdict { result.has(id) }
+  }
+
+  var leaves = List<Size>()
+  for id, node in @nodes {
+    if node.state is :finished(outcome) and outcome.verdict() == verdict { leaves.push(id) }
+  }
+
+  leaves
 }
 
 // The outcome that's known for a configuration, if any.
@@ -343,22 +362,32 @@ internal spec fn Tree.is_for(self, diagram: Diagram) -> Bool {
   }
 }
 
-// Whether a configuration leads from a node to this verdict. An impossible leaf has every verdict,
+// Whether a configuration leads from a node to a chosen leaf. An impossible leaf counts as one,
 // since no valid configuration gets there from the root.
-internal spec fn Tree.has_verdict(self, id: Int, configuration: [Size], verdict: Verdict) -> Bool {
-  state = state_from(@nodes, id, configuration)
-  state is :impossible or verdict_of(state) == verdict
+internal spec fn Tree.leads_to(self, id: Int, configuration: [Size], chosen: [Bool]) -> Bool {
+  state_from(@nodes, id, configuration) is :impossible
+    or chosen.get(leaf_from(@nodes, id, configuration)) == true
 }
 
 // Whether every valid configuration in a region does.
-internal spec fn Tree.all_have(
+internal spec fn Tree.all_lead_to(
   self,
   id: Int,
   region: Region,
-  verdict: Verdict,
+  chosen: [Bool],
   diagram: Diagram,
 ) -> Bool {
   every values: List<Size> {
-    if region.has(values) and diagram.is_valid(values) { @has_verdict(id, values, verdict) }
+    if region.has(values) and diagram.is_valid(values) { @leads_to(id, values, chosen) }
   }
+}
+
+// Whether a run ended at each of these nodes.
+internal spec fn Tree.are_finished(self, leaves: [Size]) -> Bool {
+  every leaf in leaves { leaf < @nodes.size and @nodes[leaf].state is :finished(_) }
+}
+
+// Whether a configuration leads from the root to one of these leaves.
+internal spec fn Tree.ends_in(self, leaves: [Size], configuration: [Size]) -> Bool {
+  any leaf in leaves { leaf == leaf_for(@nodes, configuration) }
 }

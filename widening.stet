@@ -1,15 +1,15 @@
-// Grows the region of one run into a short condition, without taking in any other verdict.
+// Grows the region of one run into a short condition, without leaving the runs that were chosen.
 import ./configurations { fits }
 import ./diagram { Diagram }
 import ./region { Allowed, Region, Setting, has_all }
-import ./tree { Tree, Verdict, root }
+import ./tree { Tree, root }
 
-// What's known, and the verdict that a region has to keep.
-internal data Goal { tree: read Tree, diagram: read Diagram, verdict: Verdict }
+// What's known, and a flag for each node, which is set for the leaves that a region may lead to.
+internal data Goal { tree: read Tree, diagram: read Diagram, chosen: [Bool] }
 
-// Whether every valid configuration in a region is known to have the verdict.
+// Whether every valid configuration in a region leads to a chosen leaf.
 internal spec fn Goal.permits(self, region: Region) -> Bool {
-  region.fits(@diagram.sizes) and @tree.all_have(root, region, @verdict, @diagram)
+  region.fits(@diagram.sizes) and @tree.all_lead_to(root, region, @chosen, @diagram)
 }
 
 // Whether the same is true of those that have these settings.
@@ -18,12 +18,12 @@ internal spec fn Goal.permits_path(self, path: [Setting]) -> Bool {
     and (every setting in path { setting.fits(@diagram.sizes) })
     and every values: List<Size> {
       if @diagram.is_valid(values) and has_all(values, path) {
-        @tree.has_verdict(root, values, @verdict)
+        @tree.leads_to(root, values, @chosen)
       }
     }
 }
 
-// `path` leads to a run that had the goal's verdict. No term of the result can be dropped, and no
+// `path` leads to a chosen leaf. No term of the result can be dropped, and no
 // value can be added to one, unless that value would add no valid configuration.
 internal fn Goal.widen(self, path: [Setting]) -> Region {
   claim if @permits_path(path) { @permits(result) }
@@ -89,7 +89,7 @@ fn Goal.can_drop(self, edit region: Region, option: Size) -> Bool {
     if @permits(region)
         and @diagram.is_valid(values)
         and region.with_allowed(option, :anything).has(values) {
-      @tree.has_verdict(root, values, @verdict)
+      @tree.leads_to(root, values, @chosen)
     }
   } by {
     prove @permits(region.with_allowed(option, :only(values[option])))
@@ -98,7 +98,7 @@ fn Goal.can_drop(self, edit region: Region, option: Size) -> Bool {
   true
 }
 
-// Whether the region would keep its verdict with one more value. It's left as it was.
+// Whether the region would keep to the chosen leaves with one more value. It's left as it was.
 fn Goal.can_add(self, edit region: Region, option: Size, value: Size) -> Bool {
   require option < @diagram.sizes.size
   claim region == old region
@@ -107,7 +107,7 @@ fn Goal.can_add(self, edit region: Region, option: Size, value: Size) -> Bool {
   }
 
   allowed = replace(edit region.allowed[option], :only(value))
-  agrees = @tree.agrees(root, edit region, @verdict, @diagram)
+  agrees = @tree.agrees(root, edit region, @chosen, @diagram)
   region.allowed[option] = allowed
   agrees
 }

@@ -22,7 +22,8 @@ fn widened(
     })
   }
 
-  goal = Goal { tree: exploration.tree, diagram: exploration.space.diagram, verdict: :failing }
+  chosen = exploration.tree.nodes.map(node => node.state is :finished(:failed(_)))
+  goal = Goal { tree: exploration.tree, diagram: exploration.space.diagram, chosen }
   goal.widen(List.filled_by(3, option => Setting { option, value: values[option] })).allowed
 }
 
