@@ -4,6 +4,7 @@ part proofs/exploration
 import big { Nat }
 import ./configurations { all_configurations }
 import ./decisions { Decision, decision_at }
+import ./optiontrace { whole_message }
 import ./region { Region }
 import ./report { Report, report_on }
 import ./space { Space }
@@ -123,11 +124,12 @@ fn Exploration.record(edit self, leaf: Size, run: Run, edit region: Region) {
   @history = proof_only(@history + [run])
 }
 
-// Condenses the runs so far. The exploration can go on afterward.
-pub fn Exploration.report(self) -> Report {
+// Condenses the runs so far. The exploration can go on afterward. Failures are of one kind if
+// `name_of` gives their messages the same name.
+pub fn Exploration.report(self, name_of: pure fn(Str) -> Text = whole_message) -> Report {
   claim result.is_true_of(self)
 
-  report_on(self)
+  report_on(self, name_of)
 }
 
 // The decision tree of the runs so far.

@@ -95,7 +95,12 @@ internal fn Catalog.find_value(self, option: Size, value: Str) -> Size fails Opt
 // How many values each option has.
 internal fn Catalog.sizes(self) -> List<Size> { @options.map(option => option.values.size) }
 
-// Each option's name, with that of the value which a configuration gives it.
+// An option and one of its values, by their names.
+internal fn Catalog.pair_for(self, option: Size, value: Size) -> (Text, Text) {
+  (@options[option].name, @options[option].values[value])
+}
+
+// A whole configuration, by its names.
 internal fn Catalog.pairs_for(self, configuration: [Size]) -> List<(Text, Text)> {
-  List.filled_by(@options.size, at => (@options[at].name, @options[at].values[configuration[at]]))
+  List.filled_by(@options.size, option => @pair_for(option, configuration[option]))
 }

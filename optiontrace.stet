@@ -8,6 +8,7 @@ import tasks
 import ./conditions
 import ./decisions
 import ./exploration
+import ./kinds
 import ./lines { read_line }
 import ./options
 import ./replay as replaying
@@ -34,6 +35,8 @@ pub type Counts = exploration.Counts
 pub type Report = report.Report
 pub type Condition = conditions.Condition
 pub type Term = conditions.Term
+pub type Kind = kinds.Kind
+pub type Example = kinds.Example
 pub type Decision = decisions.Decision
 pub type Arm = decisions.Arm
 
@@ -54,10 +57,13 @@ pub type ReplayError = replaying.ReplayError
 //
 // The test reports what it finds by returning an Outcome. If it fails instead, as a read of a
 // misspelled option does, then so does this call.
+//
+// Failures are of one kind if `name_of` gives their messages the same name.
 pub fn explore<E>(
   take configurations: Space,
   max_runs: Size? = none,
   test: fn(edit Tracker) -> Outcome fails E,
+  name_of: pure fn(Str) -> Text = whole_message,
 ) -> Report fails E | Inconsistent {
   // It only stops early when it's told to, and the report is true of the runs that it made.
   claim if succeeds {
@@ -67,7 +73,7 @@ pub fn explore<E>(
   claim if succeeds and max_runs is some(limit) { result.runs <= limit }
 
   claim if succeeds {
-    any Exploration.report(search) returned _ {
+    any Exploration.report(search, _) returned _ {
       identical(search.space.value, old configurations) and result.is_true_of(search)
     }
   }
@@ -80,8 +86,11 @@ pub fn explore<E>(
     _ = search.run_next(test)
   }
 
-  search.report()
+  search.report(name_of)
 }
+
+// Names a failure by its whole message. A report does this unless you give it another naming.
+pub fn whole_message(message: Str) -> Text { message }
 
 // Runs a test once, under these pairs of option and value. The other options get their first values
 // where the constraints allow it. If the test itself fails, then so does this call.

@@ -5,6 +5,7 @@ import big { Nat }
 import ./configurations { all_configurations, each_is_listed_once }
 import ./conditions { Condenser, Condition }
 import ./exploration { Counts, Exploration, verdict_in }
+import ./kinds { Kind, kinds_of }
 import ./options { Option }
 import ./space { Space }
 import ./tree { Verdict }
@@ -16,8 +17,11 @@ pub data Report {
   fails_when: List<Condition>,
   // A valid configuration is known to pass if and only if one of these holds in it.
   passes_when: List<Condition>,
-  // The options that no condition names. Changing any number of them never changes a known outcome,
-  // as long as the configuration stays valid. They may yet matter in what's unexplored.
+  // Each known failure is in one of these. The one with the most configurations is first.
+  kinds: List<Kind>,
+  // The options that no condition names, here or in a kind. Changing any number of them never
+  // changes a known outcome or its kind, as long as the configuration stays valid. They may yet
+  // matter in what's unexplored.
   never_mattered: List<Text>,
   // Those of them that no run even read.
   never_read: List<Text>,
@@ -27,7 +31,7 @@ pub data Report {
 // show that, since a failure may be unexplored.
 pub fn Report.always_passes(self) -> Bool { @counts.passing == @counts.total }
 
-internal fn report_on(exploration: Exploration) -> Report {
+internal fn report_on(exploration: Exploration, name_of: pure fn(Str) -> Text) -> Report {
   claim result.is_true_of(exploration)
 
   prove every values: List<Size> {
@@ -39,6 +43,7 @@ internal fn report_on(exploration: Exploration) -> Report {
   var condenser = Condenser(exploration.tree, exploration.space)
   fails_when = condenser.conditions_for(exploration.tree.leaves_with(:failing))
   passes_when = condenser.conditions_for(exploration.tree.leaves_with(:passing))
+  kinds = kinds_of(edit condenser, fails_when, exploration.counts.failing, name_of)
   names = exploration.space.catalog.options.map(option => option.name)
 
   var consulted = Set<Text>()
@@ -46,7 +51,9 @@ internal fn report_on(exploration: Exploration) -> Report {
     if node.state is :branch(branch) { consulted.add(names[branch.option]) }
   }
 
-  named = options_in(fails_when).union(options_in(passes_when))
+  var named = options_in(fails_when).union(options_in(passes_when))
+  for kind in kinds { named.add_all(options_in(kind.conditions)) }
+
   never_mattered = names.filter(name => not named.has(name))
   proof unnamed_options_make_no_difference(fails_when, passes_when, never_mattered, exploration)
   proof full_count_is_everything(exploration)
@@ -55,6 +62,7 @@ internal fn report_on(exploration: Exploration) -> Report {
     counts: exploration.counts,
     fails_when,
     passes_when,
+    kinds,
     never_mattered,
     never_read: names.filter(name => not consulted.has(name)),
   }

@@ -30,6 +30,8 @@ internal type Tree {
   // How many values each option has.
   internal readonly sizes: List<Size>,
   internal readonly nodes: List<Node>,
+  // The leaf where each run ended, in the order of the runs.
+  internal readonly ends: List<Size> = [],
   // The first node that's unexplored, or the number of nodes if none is.
   frontier: Size,
 }
@@ -129,6 +131,7 @@ internal fn Tree.record(edit self, leaf: Size, run: Run, diagram: Diagram, edit 
 
   spec before = @nodes
   @nodes[at].state = :finished(run.outcome)
+  @ends.push(at)
   prove every values: List<Size> { leaf_for(@nodes, values) == leaf_for(before, values) } by {
     finishing_moves_nothing(before, @nodes, root, values)
   }

@@ -1,23 +1,56 @@
-import optiontrace { Condition, Option, Outcome, Report, Rule, Space, Term, Tracker, explore }
+import optiontrace {
+  Condition, Option, Outcome, Report, Rule, Space, Term, Tracker, explore, replay_line,
+}
 import random
-import ./model { Configuration, Problem, count, random_solvable_problem, random_subject, switches }
+import ./model {
+  Configuration, Problem, count, has_values, pairs_in, random_solvable_problem, random_subject,
+  switches,
+}
 
 // A valid configuration, with its outcome if some run read only values that it has.
 data Case { configuration: Configuration, known: Outcome? }
 
-data Trial { problem: Problem, runs: List<model.Run>, cases: List<Case>, report: Report }
+// A subject's messages are "trigger 0", "trigger 1" and "trigger 2".
+type Naming = whole | odd_or_even | all_alike
+
+fn Naming.apply(self, message: Str) -> Text {
+  match self {
+    :whole => message
+    :odd_or_even => if message.ends_with("1") { "odd" } else { "even" }
+    :all_alike => "any"
+  }
+}
+
+fn Naming.kind_of(self, outcome: Outcome?) -> Text? {
+  if outcome is some(:failed(message)) { @apply(message) } else { none }
+}
+
+data Trial {
+  problem: Problem,
+  subject: model.Subject,
+  runs: List<model.Run>,
+  cases: List<Case>,
+  naming: Naming,
+  report: Report,
+}
 
 // Explores a random problem, and sometimes stops early.
 fn random_trial(edit rng: random.Rng) -> Trial {
   problem = random_solvable_problem(edit rng)
   subject = random_subject(edit rng, problem.options)
   max_runs: Size? = if rng.below(3) == 0 { rng.below(8) } else { none }
+  naming = Naming.all[rng.below(3)]
 
   var runs = List<model.Run>()
-  report = explore(Space(problem.options, problem.constraints), max_runs, (edit tracker) => {
-    runs.push(subject.run(name => tracker.get(name)))
-    runs[runs.size - 1].outcome
-  })
+  report = explore(
+    Space(problem.options, problem.constraints),
+    max_runs,
+    (edit tracker) => {
+      runs.push(subject.run(name => tracker.get(name)))
+      runs[runs.size - 1].outcome
+    },
+    name_of: message => naming.apply(message),
+  )
 
   expect report.runs == runs.size
   cases = problem.valid_configurations().map(configuration => {
@@ -25,7 +58,7 @@ fn random_trial(edit rng: random.Rng) -> Trial {
     Case { configuration, known: if runs.has(run) { run.outcome } else { none } }
   })
 
-  Trial { problem, runs, cases, report }
+  Trial { problem, subject, runs, cases, naming, report }
 }
 
 fn terms_of(condition: Condition) -> List<Term> { condition.terms.map(term => term.value) }
@@ -38,19 +71,44 @@ fn Case.is_known_to(self, pass: Bool) -> Bool {
   @known is some(outcome) and (outcome == :passed) == pass
 }
 
-fn Trial.conditions(self, pass: Bool) -> [Condition] {
-  if pass { @report.passes_when } else { @report.fails_when }
+// Some of a report's conditions, and the cases that they should cover.
+data Group { conditions: List<Condition>, members: List<Case> }
+
+// There's one for failing, one for passing and one for each kind.
+fn Trial.groups(self) -> List<Group> {
+  var groups: List<Group> = [
+    Group {
+      conditions: @report.fails_when,
+      members: @cases.filter(case => case.is_known_to(pass: false)),
+    },
+    Group {
+      conditions: @report.passes_when,
+      members: @cases.filter(case => case.is_known_to(pass: true)),
+    },
+  ]
+
+  for kind in @report.kinds {
+    groups.push(Group { conditions: kind.conditions, members: @failing_as(kind.name) })
+  }
+
+  groups
 }
 
-test "the conditions cover just what's known to pass or to fail, and are counted" (seed: u64) {
+fn Trial.failing_as(self, name: Str) -> List<Case> {
+  @cases.filter(case => @naming.kind_of(case.known) == name)
+}
+
+test "conditions cover just what's known to pass, fail or be of a kind, and are counted" (
+  seed: u64,
+) {
   var rng = random.new(seed)
   for _ in 0..5 {
     trial = random_trial(edit rng)
-    for pass in [false, true] {
-      conditions = trial.conditions(pass)
+    for group in trial.groups() {
+      conditions = group.conditions
       for case in trial.cases {
         expect conditions.any(condition => case.meets(terms_of(condition)))
-          == case.is_known_to(pass)
+          == group.members.has(case)
       }
 
       for at, condition in conditions {
@@ -67,8 +125,8 @@ test "no condition or term can be dropped, and no useful value added" (seed: u64
   var rng = random.new(seed)
   for _ in 0..5 {
     trial = random_trial(edit rng)
-    for pass in [false, true] {
-      conditions = trial.conditions(pass).map(terms_of)
+    for group in trial.groups() {
+      conditions = group.conditions.map(terms_of)
       for terms in conditions {
         expect trial.cases.any(
           case => case.meets(terms) and conditions.count(each => case.meets(each)) == 1
@@ -78,7 +136,7 @@ test "no condition or term can be dropped, and no useful value added" (seed: u64
           outside = trial.cases.filter(case => case.meets(others) and not case.meets([term]))
           expect not outside.is_empty()
           for _, gained in outside.group_by(case => case.configuration.get(term.option) else "") {
-            expect gained.any(case => not case.is_known_to(pass))
+            expect gained.any(case => not group.members.has(case))
           }
         }
       }
@@ -86,29 +144,80 @@ test "no condition or term can be dropped, and no useful value added" (seed: u64
   }
 }
 
-test "options that never mattered can all change without changing an outcome" (seed: u64) {
+test "each name has one kind, with its count, and the largest or earliest is first" (seed: u64) {
   var rng = random.new(seed)
   for _ in 0..5 {
-    Trial { problem, runs, cases, report } = random_trial(edit rng)
-    names = problem.options.map(option => option.name)
-    expect report.never_read == names.filter(name => runs.all(run => not run.reads.has(name)))
-    expect report.never_read.all(name => report.never_mattered.has(name))
-    expect report.always_passes() == cases.all(case => case.is_known_to(pass: true))
-    expect decide_the_outcome(names.filter(name => not report.never_mattered.has(name)), cases)
+    trial = random_trial(edit rng)
+    names = Set.of(trial.runs.filter_map(run => trial.naming.kind_of(run.outcome))).keys()
+    expect trial.report.kinds.map(kind => (kind.name, kind.count))
+      == names
+        .sorted_by(name => -trial.failing_as(name).size)
+        .map(name => (name, count(trial.failing_as(name).size)))
 
-    // Without constraints no option can stand in for another, so the list has to be complete.
-    if problem.constraints.is_empty() {
-      expect report.never_mattered
-        == names.filter(name => decide_the_outcome(names.filter(other => other != name), cases))
+    var sum = count(0)
+    for kind in trial.report.kinds { sum = sum.add(kind.count) }
+    expect sum == trial.report.counts.failing
+  }
+}
+
+test "a kind's example is its earliest run, and its line replays that run" (seed: u64) {
+  var rng = random.new(seed)
+  for _ in 0..5 {
+    Trial { problem, subject, runs, cases, naming, report } = random_trial(edit rng)
+    space = Space(problem.options, problem.constraints)
+    for kind in report.kinds {
+      example = kind.example
+      run = runs.first_where(each => naming.kind_of(each.outcome) == kind.name)
+        else panic("no such run")
+      expect run.outcome == :failed(example.message)
+      expect cases.any(case => pairs_in(case.configuration) == example.configuration)
+      expect has_values(Map.of_pairs(example.configuration), pairs_in(run.reads))
+
+      consulted = example.configuration.filter(((name, _)) => run.reads.has(name))
+      expect example.line == consulted.map(((name, value)) => "{name}={value}").join(", ")
+
+      replayed = replay_line(space, example.line, (edit tracker) => {
+        subject.run(name => tracker.get(name)).outcome
+      })
+
+      expect replayed.outcome == run.outcome and replayed.reads == run.reads.keys()
+      expect replayed.configuration == example.configuration
     }
   }
 }
 
-// Whether cases that agree on these options always agree on passing, failing or being unexplored.
-fn decide_the_outcome(names: [Text], cases: [Case]) -> Bool {
+test "options that never mattered can all change without changing an outcome or its kind" (
+  seed: u64,
+) {
+  var rng = random.new(seed)
+  for _ in 0..5 {
+    Trial { problem, runs, cases, naming, report, .. } = random_trial(edit rng)
+    names = problem.options.map(option => option.name)
+    expect report.never_read == names.filter(name => runs.all(run => not run.reads.has(name)))
+    expect report.never_read.all(name => report.never_mattered.has(name))
+    expect report.always_passes() == cases.all(case => case.is_known_to(pass: true))
+    expect decide_the_outcome(
+      names.filter(name => not report.never_mattered.has(name)),
+      cases,
+      naming,
+    )
+
+    // Without constraints no option can stand in for another, so the list has to be complete.
+    if problem.constraints.is_empty() {
+      expect report.never_mattered == names.filter(
+        name => decide_the_outcome(names.filter(other => other != name), cases, naming)
+      )
+    }
+  }
+}
+
+// Whether cases that agree on these options always agree on passing, failing or being unexplored,
+// and on their kind.
+fn decide_the_outcome(names: [Text], cases: [Case], naming: Naming) -> Bool {
   groups = cases.group_by(case => names.map(name => copy (case.configuration.get(name) else "")))
   groups.all((_, alike) => alike.all(case => {
     [false, true].all(pass => case.is_known_to(pass) == alike[0].is_known_to(pass))
+      and naming.kind_of(case.known) == naming.kind_of(alike[0].known)
   }))
 }
 
