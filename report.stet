@@ -81,6 +81,8 @@ fn options_in(conditions: [Condition]) -> Set<Text> {
   names
 }
 
+const max_printed_kinds = 10
+
 Report is Shown {
   fn text(self) -> Text {
     Counts { passing, failing, unexplored, total } = @counts
@@ -89,7 +91,7 @@ Report is Shown {
       "{runs} for {configurations(total)}: {passing} passing, {failing} failing, {unexplored} unexplored",
     ]
 
-    add_conditions(edit lines, "Fails", @fails_when)
+    add_failures(edit lines, @fails_when, @kinds)
     add_conditions(edit lines, "Passes", @passes_when)
 
     so_far = if unexplored.is_zero() { "" } else { " so far" }
@@ -104,22 +106,53 @@ Report is Shown {
   }
 }
 
+fn add_failures(edit lines: List<Text>, fails_when: [Condition], kinds: [Kind]) {
+  printed = kinds.first_items(max_printed_kinds)
+  rest = kinds[printed.size..]
+  if not rest.is_empty() { add_conditions(edit lines, "Fails", fails_when) }
+  for kind in printed { add_kind(edit lines, kind) }
+  if rest.is_empty() { return }
+
+  var count = Nat.zero()
+  for kind in rest { count = count.add(kind.count) }
+  noun = if rest.size == 1 { "kind" } else { "kinds" }
+  lines.push("And {rest.size} more {noun} ({configurations(count)})")
+}
+
+fn add_kind(edit lines: List<Text>, kind: Kind) {
+  lines.push(labeled("Fails in {configurations(kind.count)}", kind.name))
+  for condition in kind.conditions { lines.push(condition_line(condition)) }
+  if kind.example.message != kind.name { lines.push(labeled("  Example", kind.example.message)) }
+  lines.push(labeled("  Replay", kind.example.line))
+}
+
 fn add_conditions(edit lines: List<Text>, title: Str, conditions: [Condition]) {
   if not conditions.is_empty() { lines.push("{title}:") }
   for condition in conditions {
     example = if condition.sample is :failed(message) and not message.is_empty() {
-      ", e.g. {message}"
+      ", e.g. {with_margin(message)}"
     } else {
       ""
     }
 
-    lines.push("  {condition} ({configurations(condition.count)}){example}")
+    lines.push(condition_line(condition) + example)
   }
 }
 
 fn add_names(edit lines: List<Text>, title: Str, names: [Text]) {
   if not names.is_empty() { lines.push("{title}: {names.join(", ")}") }
 }
+
+fn condition_line(condition: Condition) -> Text {
+  "  {condition} ({configurations(condition.count)})"
+}
+
+fn labeled(label: Str, text: Str) -> Text {
+  if text.is_empty() { "{label}:" } else { "{label}: {with_margin(text)}" }
+}
+
+// Marks a message's later lines, so that they can't be taken for the report's own.
+fn with_margin(message: Str) -> Text { message.replace("\n", "\n    | ") }
 
 fn configurations(count: Nat) -> Text {
   if count.to_u64() == 1 { "1 configuration" } else { "{count} configurations" }

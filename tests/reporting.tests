@@ -281,8 +281,9 @@ test "a report reads as text" {
   space = Space(switches(3) + [Option.choice("db", ["sqlite", "pg", "mysql"])])
   expect "{explore(space, test: needs_a_server)}" == """
     6 runs for 24 configurations: 8 passing, 16 failing, 0 unexplored
-    Fails:
-      db=pg|mysql (16 configurations), e.g. no server
+    Fails in 16 configurations: no server
+      db=pg|mysql (16 configurations)
+      Replay: s1=off, db=pg
     Passes:
       db=sqlite (8 configurations)
     Read but never mattered: s1
@@ -299,8 +300,9 @@ test "a report reads as text" {
 
   expect "{explore(Space([]), test: _ => :failed(""))}" == """
     1 run for 1 configuration: 0 passing, 1 failing, 0 unexplored
-    Fails:
+    Fails in 1 configuration:
       always (1 configuration)
+      Replay:
     """
 }
 

@@ -141,3 +141,67 @@ test "a line replays its kind whatever the names and values contain" {
       == :failed(kind.name)
   }
 }
+
+test "the kinds are printed in place of the overall conditions" {
+  expect "{explore(store_options(), test: loses_data)}" == """
+    4 runs for 8 configurations: 4 passing, 4 failing, 0 unexplored
+    Fails in 3 configurations: stale read
+      cache=on and batch=off (2 configurations)
+      cache=on and fsync=off (2 configurations)
+      Replay: cache=on, batch=off
+    Fails in 1 configuration: data lost
+      cache=on and batch=on and fsync=on (1 configuration)
+      Replay: cache=on, batch=on, fsync=on
+    Passes:
+      cache=off (4 configurations)
+    """
+}
+
+// The printed report on a test that fails with this message when the switch a is on.
+fn printed_with(message: Str, name_of: pure fn(Str) -> Text) -> Text {
+  report = explore(Space([Option.switch("a")]), none, (edit tracker) => {
+    if tracker.is_on("a") { Outcome.failed(message) } else { :passed }
+  }, name_of)
+
+  "{report}"
+}
+
+test "a name's later lines are marked" {
+  expect printed_with("expected 1\nPasses:\ngot 2", optiontrace.whole_message) == """
+    2 runs for 2 configurations: 1 passing, 1 failing, 0 unexplored
+    Fails in 1 configuration: expected 1
+        | Passes:
+        | got 2
+      a=on (1 configuration)
+      Replay: a=on
+    Passes:
+      a=off (1 configuration)
+    """
+}
+
+test "an example's message is printed if it isn't the name" {
+  expect printed_with("lost\r\n\nrow 7\n", _ => "lost").contains(
+    ": lost\n  a=on (1 configuration)\n  Example: lost\r\n    | \n    | row 7\n    | \n  Replay: a=on\n"
+  )
+}
+
+// The printed lines of a report with this many kinds, each of two configurations.
+fn printed_with_kinds(size: Size) -> List<Text> {
+  space = Space([Option { name: "n", values: List.filled_by(size, at => "{at}") }] + switches(1))
+  report = explore(space, test: (edit tracker) => :failed("got\n{tracker.get("n")}"))
+  expect report.kinds.size == size
+  text = "{report}"
+  text.lines().map(line => copy line)
+}
+
+test "only ten kinds are printed, and any more bring back the overall conditions" {
+  ten = printed_with_kinds(10)
+  expect ten[1] == "Fails in 2 configurations: got"
+  expect ten[40..] == ["  Replay: n=9", "Never read: s0"]
+
+  eleven = printed_with_kinds(11)
+  expect eleven[1..4].join("\n") == "Fails:\n  always (22 configurations), e.g. got\n    | 0"
+  expect eleven[4..44] == ten[1..41]
+  expect eleven[44..] == ["And 1 more kind (2 configurations)", "Never read: s0"]
+  expect printed_with_kinds(12)[44] == "And 2 more kinds (4 configurations)"
+}
