@@ -127,7 +127,7 @@ fn Exploration.record(edit self, leaf: Size, run: Run, edit region: Region) {
 // Condenses the runs so far. The exploration can go on afterward. Failures are of one kind if
 // `name_of` gives their messages the same name.
 pub fn Exploration.report(self, name_of: pure fn(Str) -> Text = whole_message) -> Report {
-  claim result.is_true_of(self)
+  claim result.is_true_of(self, name_of)
 
   report_on(self, name_of)
 }

@@ -104,3 +104,16 @@ internal fn Catalog.pair_for(self, option: Size, value: Size) -> (Text, Text) {
 internal fn Catalog.pairs_for(self, configuration: [Size]) -> List<(Text, Text)> {
   List.filled_by(@options.size, option => @pair_for(option, configuration[option]))
 }
+
+// Whether a configuration gives the option with this name the value with that one.
+internal spec fn Catalog.gives(self, configuration: [Size], pair: (Text, Text)) -> Bool {
+  any at, option in @options {
+    option.name == pair.0
+      and configuration.get(at) is some(value)
+      and option.values.get(value) == pair.1
+  }
+}
+
+internal spec fn Catalog.gives_all(self, configuration: [Size], pairs: [(Text, Text)]) -> Bool {
+  every pair in pairs { @gives(configuration, pair) }
+}

@@ -74,7 +74,7 @@ pub fn explore<E>(
 
   claim if succeeds {
     any Exploration.report(search, _) returned _ {
-      identical(search.space.value, old configurations) and result.is_true_of(search)
+      identical(search.space.value, old configurations) and result.is_true_of(search, name_of)
     }
   }
 
@@ -99,6 +99,8 @@ pub fn replay<E>(
   pairs: [(Text, Text)],
   test: fn(edit Tracker) -> Outcome fails E,
 ) -> Replay fails E | ReplayError {
+  claim if succeeds { result.is_valid_for(pairs, old configurations) }
+
   replaying.run_once(Frozen.of(configurations), pairs, test)
 }
 

@@ -1,7 +1,7 @@
 // Laws that are about more than one function. Nothing here is compiled into a program.
 import ./exploration { Exploration, Inconsistent, verdict_in }
 import ./options { Option, OptionError }
-import ./optiontrace { Report, Tracked, explore, share }
+import ./optiontrace { Replay, ReplayError, Report, Tracked, Tracker, explore, replay, share }
 import ./rules { Rule }
 import ./space { Space }
 import ./tracker { Run }
@@ -33,20 +33,36 @@ pub port Script {
 
 pub type Step = get(Text) | equals(Text, Text) | is_on(Text) | lend | stop(Outcome)
 
+// Nor is anything known of this naming, except that it gives equal messages equal names.
+pub port Naming {
+  name_of(message: Str) pure -> Text
+}
+
 pub fn explore_any_script(space: Space, max_runs: Size?) -> Report fails OptionError | Inconsistent
-    uses Script, tasks {
-  explore(space, max_runs, (edit tracker) => {
-    loop {
-      match Script.next_step() {
-        :get(name) => _ = tracker.get(name)
-        :equals(name, value) => _ = tracker.equals(name, value)
-        :is_on(name) => _ = tracker.is_on(name)
-        :lend =>
-          share(edit tracker, (edit lent) => with Tracked = edit lent { read_through_port() })
-        :stop(outcome) => return outcome
-      }
+    uses Script, Naming, tasks {
+  explore(
+    space,
+    max_runs,
+    (edit tracker) => follow_script(edit tracker),
+    message => Naming.name_of(message),
+  )
+}
+
+pub fn replay_any_script(space: Space, pairs: [(Text, Text)]) -> Replay
+    fails OptionError | ReplayError uses Script, tasks {
+  replay(space, pairs, (edit tracker) => follow_script(edit tracker))
+}
+
+fn follow_script(edit tracker: Tracker) -> Outcome fails OptionError {
+  loop {
+    match Script.next_step() {
+      :get(name) => _ = tracker.get(name)
+      :equals(name, value) => _ = tracker.equals(name, value)
+      :is_on(name) => _ = tracker.is_on(name)
+      :lend => share(edit tracker, (edit lent) => with Tracked = edit lent { read_through_port() })
+      :stop(outcome) => return outcome
     }
-  })
+  }
 }
 
 fn read_through_port() fails OptionError {

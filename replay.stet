@@ -40,6 +40,8 @@ internal fn run_once<E>(
   pairs: [(Text, Text)],
   test: fn(edit Tracker) -> Outcome fails E,
 ) -> Replay fails E | ReplayError {
+  claim if succeeds { result.is_valid_for(pairs, space) }
+
   run = setup_for(pairs, space).run(test)
   Replay {
     outcome: run.outcome,
@@ -49,14 +51,29 @@ internal fn run_once<E>(
 }
 
 fn setup_for(pairs: [(Text, Text)], space: Frozen<Space>) -> Setup fails ReplayError {
+  claim if succeeds {
+    identical(result.space, space) and space.catalog.gives_all(result.configuration, pairs)
+  }
+
+  claim if fails :no_valid_configuration {
+    every values: List<Size> {
+      not (space.is_valid(values) and space.catalog.gives_all(values, pairs))
+    }
+  }
+
   region = region_for(pairs, space.catalog)
   if not space.diagram.overlaps(region) { fail :no_valid_configuration }
   Setup(space, region)
 }
 
 fn region_for(pairs: [(Text, Text)], catalog: Catalog) -> Region fails ReplayError {
+  claim never fails :no_valid_configuration
+  claim if succeeds { has_just(result, pairs, catalog) }
+
   var region = Region.everything(catalog.options.size)
-  for (name, value) in pairs {
+  for done, (name, value) in pairs {
+    invariant has_just(region, pairs[..done], catalog)
+
     option = catalog.find_option(name) catch _ { fail :unknown_option(name) }
     chosen = catalog.find_value(option, value) catch _ { fail :unknown_value(name, value) }
     if region.allowed[option] is not :anything { fail :given_twice(name) }
@@ -64,4 +81,27 @@ fn region_for(pairs: [(Text, Text)], catalog: Catalog) -> Region fails ReplayErr
   }
 
   region
+}
+
+// The claims above are written in terms of these definitions, which are never compiled.
+
+// Whether its configuration is a valid one that has all of these pairs.
+internal spec fn Replay.is_valid_for(self, pairs: [(Text, Text)], space: Space) -> Bool {
+  any values: List<Size> {
+    space.is_valid(values)
+      and space.catalog.gives_all(values, pairs)
+      and @configuration.size == values.size
+      and every at, option in space.catalog.options {
+        @configuration[at].0 == option.name and @configuration[at].1 == option.values[values[at]]
+      }
+  }
+}
+
+// Whether a region has the configurations that have all of these pairs, and no others.
+spec fn has_just(region: Region, pairs: [(Text, Text)], catalog: Catalog) -> Bool {
+  region.fits(catalog.options.map(option => option.values.size)) and every values: List<Size> {
+    if values.size == catalog.options.size {
+      region.has(values) == catalog.gives_all(values, pairs)
+    }
+  }
 }

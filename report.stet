@@ -5,7 +5,7 @@ import big { Nat }
 import ./configurations { all_configurations, each_is_listed_once }
 import ./conditions { Condenser, Condition }
 import ./exploration { Counts, Exploration, verdict_in }
-import ./kinds { Kind, kinds_of }
+import ./kinds { Kind, are_kinds_of, counts_add_up, kinds_of }
 import ./options { Option }
 import ./space { Space }
 import ./tree { Verdict }
@@ -32,7 +32,7 @@ pub data Report {
 pub fn Report.always_passes(self) -> Bool { @counts.passing == @counts.total }
 
 internal fn report_on(exploration: Exploration, name_of: pure fn(Str) -> Text) -> Report {
-  claim result.is_true_of(exploration)
+  claim result.is_true_of(exploration, name_of)
 
   prove every values: List<Size> {
     if exploration.space.is_valid(values) {
@@ -43,6 +43,8 @@ internal fn report_on(exploration: Exploration, name_of: pure fn(Str) -> Text) -
   var condenser = Condenser(exploration.tree, exploration.space)
   fails_when = condenser.conditions_for(exploration.tree.leaves_with(:failing))
   passes_when = condenser.conditions_for(exploration.tree.leaves_with(:passing))
+  prove describe(fails_when, :failing, exploration)
+  prove describe(passes_when, :passing, exploration)
   kinds = kinds_of(edit condenser, fails_when, exploration.counts.failing, name_of)
   names = exploration.space.catalog.options.map(option => option.name)
 
@@ -51,10 +53,10 @@ internal fn report_on(exploration: Exploration, name_of: pure fn(Str) -> Text) -
     if node.state is :branch(branch) { consulted.add(names[branch.option]) }
   }
 
-  var named = options_in(fails_when).union(options_in(passes_when))
-  for kind in kinds { named.add_all(options_in(kind.conditions)) }
-
+  named = named_options(fails_when, passes_when, kinds)
   never_mattered = names.filter(name => not named.has(name))
+  proof counts_add_up(kinds, exploration.tree, exploration.space, name_of)
+  proof unnamed_options_change_no_kind(kinds, never_mattered, exploration.space)
   proof unnamed_options_make_no_difference(fails_when, passes_when, never_mattered, exploration)
   proof full_count_is_everything(exploration)
   Report {
@@ -66,6 +68,23 @@ internal fn report_on(exploration: Exploration, name_of: pure fn(Str) -> Text) -
     never_mattered,
     never_read: names.filter(name => not consulted.has(name)),
   }
+}
+
+fn named_options(fails_when: [Condition], passes_when: [Condition], kinds: [Kind]) -> Set<Text> {
+  claim every name: Text {
+    result.has(name) == is_named(name, fails_when, passes_when, kinds)
+  }
+
+  var names = options_in(fails_when).union(options_in(passes_when))
+  for at, kind in kinds {
+    invariant every name: Text {
+      names.has(name) == is_named(name, fails_when, passes_when, kinds[..at])
+    }
+
+    names.add_all(options_in(kind.conditions))
+  }
+
+  names
 }
 
 fn options_in(conditions: [Condition]) -> Set<Text> {
@@ -161,13 +180,20 @@ fn configurations(count: Nat) -> Text {
 // The claims above are written in terms of these definitions, which are never compiled.
 
 // What a report promises about the runs of its exploration.
-internal spec fn Report.is_true_of(self, exploration: Exploration) -> Bool {
+internal spec fn Report.is_true_of(
+  self,
+  exploration: Exploration,
+  name_of: fn(Str) -> Text,
+) -> Bool {
   @runs == exploration.runs
     and @counts == exploration.counts
     and describe(@fails_when, :failing, exploration)
     and describe(@passes_when, :passing, exploration)
+    and are_kinds_of(@kinds, exploration.tree, exploration.space, name_of)
+    and @kinds.sum(kind => kind.count.value()) == @counts.failing.value()
     and @lists_unnamed(exploration.space.catalog.options)
     and make_no_difference(@never_mattered, exploration)
+    and change_no_kind(@never_mattered, @kinds, exploration.space)
     and (not @always_passes() or all_pass(exploration))
 }
 
@@ -191,11 +217,21 @@ spec fn name_option(conditions: [Condition], name: Str) -> Bool {
   }
 }
 
+spec fn is_named(
+  name: Str,
+  fails_when: [Condition],
+  passes_when: [Condition],
+  kinds: [Kind],
+) -> Bool {
+  name_option(fails_when, name)
+    or name_option(passes_when, name)
+    or any kind in kinds { name_option(kind.conditions, name) }
+}
+
 // Whether `never_mattered` has just those options that no condition names.
 spec fn Report.lists_unnamed(self, options: [Option]) -> Bool {
   every option in options {
-    @never_mattered.has(option.name)
-      == not (name_option(@fails_when, option.name) or name_option(@passes_when, option.name))
+    @never_mattered.has(option.name) == not is_named(option.name, @fails_when, @passes_when, @kinds)
   }
 }
 
@@ -206,6 +242,17 @@ spec fn make_no_difference(names: [Text], exploration: Exploration) -> Bool {
     every b: List<Size> {
       if only_differ_in(names, a, b, exploration.space) {
         verdict_in(exploration.history, a) == verdict_in(exploration.history, b)
+      }
+    }
+  }
+}
+
+// Whether two such configurations are always of the same kind too.
+spec fn change_no_kind(names: [Text], kinds: [Kind], space: Space) -> Bool {
+  every a: List<Size> {
+    every b: List<Size> {
+      if only_differ_in(names, a, b, space) {
+        every kind in kinds { kind.covers(a, space) == kind.covers(b, space) }
       }
     }
   }

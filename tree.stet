@@ -39,6 +39,7 @@ internal type Tree {
   claim @frontier == @nodes.size
     or (@frontier < @nodes.size and @nodes[@frontier].state is :unexplored)
   claim every id in 0..@frontier { id < @nodes.size and @nodes[id].state is not :unexplored }
+  claim lists_finished(@ends, @nodes)
 
 internal fn Tree.new(sizes: [Size]) -> Tree {
   claim result.sizes == sizes
@@ -117,7 +118,7 @@ internal fn Tree.record(edit self, leaf: Size, run: Run, diagram: Diagram, edit 
   reads = run.reads()
   for done, setting in reads {
     invariant are_linked(@nodes, @sizes) and is_open_leaf(@nodes, @sizes, at, region)
-    invariant run.has_read_terms_of(region)
+    invariant run.has_read_terms_of(region) and lists_finished(@ends, @nodes)
     invariant every earlier in reads[..done] { region.allowed[earlier.option] is :only(_) }
     invariant every id in 0..@frontier { id < @nodes.size and @nodes[id].state is not :unexplored }
     invariant every values: List<Size> {
@@ -346,6 +347,21 @@ spec fn has_parent(nodes: [Node], sizes: [Size], id: Int) -> Bool {
     and nodes[node.parent].state is :branch(Branch { option, first_child })
     and option < sizes.size
     and first_child <= id < first_child + sizes[option]
+}
+
+// Whether the list has each finished leaf once, and nothing else.
+spec fn lists_finished(ends: [Size], nodes: [Node]) -> Bool {
+  are_distinct(ends)
+    and (every leaf in ends { leaf < nodes.size and nodes[leaf].state is :finished(_) })
+    and every id, node in nodes {
+      if node.state is :finished(_) { ends.has(id) }
+    }
+}
+
+internal spec fn are_distinct(leaves: [Size]) -> Bool {
+  every later in 0..leaves.size {
+    every earlier in 0..later { leaves[earlier] != leaves[later] }
+  }
 }
 
 // Whether a leaf is unexplored, and the region has just the configurations that lead to it.
