@@ -1,6 +1,8 @@
 // Times the package on its hardest inputs, and checks the answers. Give it the name of one case, or
 // nothing to run them all.
-import optiontrace { Count, Exploration, Option, Outcome, Report, Rule, Space, Tracker }
+import optiontrace {
+  Count, Exploration, Option, Outcome, Report, Rule, Space, Tracker, explore, replay_line,
+}
 
 type Case =
   | parity
@@ -12,6 +14,7 @@ type Case =
   | deep
   | many_values
   | stopped_early
+  | many_kinds
 
 fn names(size: Size) -> List<Text> { List.filled_by(size, at => "s{at}") }
 
@@ -24,6 +27,10 @@ fn read_all(edit tracker: Tracker, all: [Text]) -> u64 {
   var bits: u64 = 0
   for name in all { bits = (bits <<% 1) | u64(Int(tracker.is_on(name))) }
   bits
+}
+
+fn fail_with_bits(edit tracker: Tracker, all: [Text]) -> Outcome {
+  :failed("{read_all(edit tracker, all)}")
 }
 
 fn scramble(bits: u64) -> u64 {
@@ -125,6 +132,19 @@ fn is_right(case: Case) -> Bool {
         is_broken: (edit tracker) => (read_all(edit tracker, all) & 1) == 1,
       )
       report.counts.passing.add(report.counts.failing) == Count.from_u64(10_000)
+    }
+    :many_kinds => {
+      start = Clock.monotonic()
+      report = explore(switches(20), test: (edit tracker) => fail_with_bits(edit tracker, twenty))
+      Console.print("  {report.kinds.size} runs and kinds in {Clock.monotonic() - start}")
+      report.kinds.size == 1 << 20 and report.kinds.last_items(1000).all(kind => {
+        replayed = replay_line(
+          switches(20),
+          kind.example.line,
+          (edit tracker) => fail_with_bits(edit tracker, twenty),
+        )
+        replayed.outcome == :failed(kind.name)
+      })
     }
   }
 }
