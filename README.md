@@ -28,8 +28,9 @@ fn main() {
 ```
 ```text
 8 runs for 18 configurations: 10 passing, 8 failing, 0 unexplored
-Fails:
-  tls=on and db=sqlite|mysql (8 configurations), e.g. no certificate
+Fails in 8 configurations: no certificate
+  tls=on and db=sqlite|mysql (8 configurations)
+  Replay: tls=on, verbose=off, db=sqlite
 Passes:
   tls=off (6 configurations)
   db=postgres (6 configurations)
@@ -48,13 +49,35 @@ demo/main.stet is a longer example, which finds two bugs among 786,432 configura
 | Read an option in a test | `tracker.is_on(name)`, `tracker.equals(name, value)`, `tracker.get(name)` |
 | Run the test, and get a `Report` | `explore(space, test: …)`, with `max_runs: n` to stop early |
 | Go one run at a time | `Exploration.new(space)`, then `run_next(test)`, `is_complete()`, `counts` and `report()` |
+| Say which failures are alike | `name_of: message => …`, in `explore` or `report` |
+| Run the test once | `replay(space, pairs, test)` or `replay_line(space, line, test)` |
 | See the decision tree | `exploration.decisions()`, which you can match on or print |
 
 A `Report` prints as above, and has these parts:
 - `runs`, and `counts.passing`, `.failing`, `.unexplored` and `.total`. A count is a `big.Nat`, so it can't overflow.
 - `fails_when` and `passes_when`, which are lists of conditions. Each has its `terms`, the `count` of valid configurations that it covers and a `sample` outcome. Conditions can overlap, so their counts needn't add up to the total. They never include what's unexplored. No term or condition can be left out, though a shorter list may exist.
-- `never_mattered`, the options that no condition names, and `never_read`, those of them that no run read.
+- `kinds`, which sorts the failures by name, with the largest kind first. Each has its `name`, its exact `count`, its own `conditions` and an `example` from its earliest run, with that run's `message`, whole `configuration` and replay `line`. If there are more than ten, `fails_when` is printed with just the first ten, but `kinds` has them all.
+- `never_mattered`, the options that no condition names, even a kind's, and `never_read`, those of them that no run read. **Where constraints tie options together, one that's listed as never having mattered may be the real cause.** If a and b always change together, the report may name either.
 - `always_passes()`, which is the thing to assert. An empty `fails_when` may only mean that you stopped early.
+
+## From a report to a replay
+To debug a failure, copy what follows `Replay:` in the report, and run the same test under it:
+```stet
+replayed = replay_line(space, "tls=on, verbose=off, db=sqlite", login_test)
+// replayed.outcome is :failed("no certificate")
+// replayed.configuration is [("tls", "on"), ("http2", "off"), ("verbose", "off"), ("db", "sqlite")]
+// replayed.reads is ["verbose", "tls", "db"]
+```
+In code, that line is `report.kinds[0].example.line`. To choose values yourself, write `replay(space, [("http2", "on")], login_test)`. Options that you leave out get their first values where the constraints allow it, so that turns tls on too. A replay needs no exploration, and changes none.
+
+Names and values in a line are percent-encoded, apart from ASCII letters, digits and `-._~`. So `mode=a%2C%20b` gives mode the value "a, b", and `mode=` gives it the empty text.
+
+Bad input fails with a `ReplayError` before the test is called: `:malformed_line`, `:unknown_option`, `:unknown_value`, `:given_twice` or `:no_valid_configuration`. The test's own errors are passed on as they are.
+
+A kind's name is its failures' message. If your messages hold details that vary, give a pure function that turns a message into a name. This makes one kind of "timeout after 31 ms" and "timeout after 45 ms", and runs no test:
+```stet
+report = exploration.report(name_of: message => message.cut(' ').0)
+```
 
 ## What a test has to do
 - **Get every option from the tracker, on every run, and depend on nothing else that changes.** A run stands for all of the configurations that agree with what it read. If a rerun skips a read that it should repeat, as it would with a cached value, the call fails with `Inconsistent`. That takes a rerun which changes the skipped option, so a cache goes unnoticed if you stop early or the constraints allow no such rerun. Nor is a flaky outcome noticed, since each combination is run once.
@@ -85,12 +108,14 @@ A program that calls `share` needs the line `may use tasks` under this package's
 ## Speed
 With twenty switches, the package adds 1 to 3 µs to each run. With 2,000 options that are all constrained, of which the test reads ten, it adds about 1 ms. For such tests, a report with a few conditions takes under a second, even after a million runs. The slowest that we found takes about a minute: a majority vote of twenty switches, which has 350,000 conditions. slow/large.stet times these. Each read of a constrained option costs a search, so a test that reads all of a chain of 1,000 takes 7 ms a run, and 4 s for its report.
 
+Each kind has its own conditions and a whole configuration, so many kinds cost more. With 14 switches, 16,383 take 0.1 s. With twenty, a million take about 10 s and 3 GB, which a naming avoids.
+
 Counting valid configurations is hard in general. Chains, trees and groups of constraints are quick with thousands of options, alone or mixed, but many options that are tangled together at random can take time and memory that grow exponentially. Declaring related options next to each other helps. Give `any_of` and `all_of` a whole list, since a rule that's wrapped once for each of 3,000 options takes seconds.
 
 ## What's proved, checked and tested
 A run *stands for* the configurations that have all the values that it read. The package believes that your test would end the same way in each of them, and nothing can check that.
 
-**Proved,** for any options and constraints, and a test that makes any series of reads:
+**Proved,** for any options, constraints and naming, and a test that makes any series of reads:
 - The valid configurations are just those that meet your rules, including the ones made by `requires`, `excludes`, `negated`, `one_of` and `exactly_one`. `Contradiction` means that there are none.
 - Each run is given one valid configuration, and every read answers from it, through the tracker or through `Tracked`.
 - Each read that answers notes its own option and no other. No note is dropped, and `share` adds the provider's notes to the tracker's whether its body returns or fails.
@@ -98,12 +123,16 @@ A run *stands for* the configurations that have all the values that it read. The
 - When an exploration is complete, some run stands for each valid configuration. `explore` only returns before that if it has made `max_runs` runs, and it never makes more.
 - The total is the number of valid configurations. The passing, failing and unexplored counts are the numbers that a passing run, a failing run and no run stands for, and they add up to the total.
 - A valid configuration meets some condition in `fails_when` if and only if a failing run stands for it, and the same goes for `passes_when`. Each condition's count is exact, and its sample has its verdict.
-- `never_mattered` lists every option that no condition names, and no other option. Two valid configurations that only differ in those both pass, both fail or are both unexplored, though their messages may differ.
+- A valid configuration meets one of a kind's conditions if and only if the run that stands for it failed with a message of that name. Each known failure is in exactly one kind. The counts of a kind and of its conditions are exact, and the kinds' counts add up to the failing count.
+- `never_mattered` lists every option that no condition names, and no other option. Two valid configurations that only differ in those both pass, both fail with the same kind or are both unexplored.
 - If `always_passes()` is true, a passing run stands for each valid configuration.
+- A replay never gives your test an invalid configuration. The one that `replay` returns is valid, and has all the values that you chose. `:no_valid_configuration` means that there's no such configuration.
+- A replay line is one line of printable ASCII, and reads back as the pairs that it was written from.
 
 **Where the proofs stop:**
 - They cover the calls that return. They don't show that a call ends or doesn't panic, or that good options and a repeatable test are never refused.
 - Reads by `tracker.get` in `run_next` are followed all the way from the test to what's recorded (proved.stet). Reads by `equals`, `is_on` and `Tracked`, and those in `explore`, are proved a step at a time, and the whole path is only tested.
+- That a kind's line gives its example's message again is also proved a step at a time: the line reads back, a replay has the line's values, and the example's run stands for any valid configuration that has them. The whole path is only tested.
 - They rely on the claims of `big` and the standard library.
 
 **Refused by the compiler** (test/misuse.sh): swapping a tracker with another run's, and copying a tracker or the provider that `share` lends.
@@ -120,4 +149,6 @@ A run *stands for* the configurations that have all the values that it read. The
 - Chains, trees and groups of constraints take few steps to count (diagram.tests).
 - Good options and a repeatable test are accepted, the test is called once in each run, and the exploration ends.
 - No condition or term can be left out, and no useful value added. Without constraints, `never_mattered` has every option that makes no difference.
-- `never_read`, the tree that `decisions()` returns, the order of runs and conditions, and all that's printed.
+- No kind is empty. Its example has the message and the configuration of its earliest run, and a line with just what that run read, in declared order.
+- A replay accepts good input, refuses bad input with the right error before the test is called, fills in first values, and returns the test's outcome and reads.
+- `never_read`, the tree that `decisions()` returns, the order of runs, conditions and kinds, and all that's printed.
