@@ -65,6 +65,7 @@ internal fn kinds_of(
 
     example = example_at(leaves[0], condenser.tree, condenser.space)
     kind = if groups.size == 1 {
+      // Its conditions are the overall ones, and can take most of a report's time to work out.
       proof only_group_has_every_failure(groups, name, tree, space, name_of)
       Kind { name, count: failing, conditions: fails_when, example }
     } else {
@@ -153,14 +154,7 @@ fn reads_at(leaf: Size, tree: Tree, space: Space) -> List<(Text, Text)> {
   }
 
   reads = tree.path_to(leaf).sorted_by(setting => setting.option)
-  pairs = reads.map(setting => space.catalog.pair_for(setting.option, setting.value))
-  prove every values: List<Size> {
-    every at, setting in reads {
-      if space.catalog.gives(values, pairs[at]) { values.get(setting.option) == setting.value }
-    }
-  }
-
-  pairs
+  reads.map(setting => space.catalog.pair_for(setting.option, setting.value))
 }
 
 // The claims above are written in terms of these definitions, which are never compiled.

@@ -9,8 +9,6 @@ internal fn write_line(pairs: [(Text, Text)]) -> Text {
 
   var line = ""
   for at, pair in pairs {
-    invariant line == line_for(pairs[..at])
-
     if at > 0 { line.add(", ") }
     line.add(write_pair(pair))
   }

@@ -72,13 +72,6 @@ proof fn repeat_is_counted(kinds: [Kind], earlier: Int, later: Int, name: Text) 
   claim if kinds[earlier].name == name and kinds[later].name == name {
     kinds.count(kind => kind.name == name) > 1
   }
-
-  count_join(kinds[..later], kinds[later..], kind => kind.name == name)
-  count_range(kinds[..later], kind => kind.name == name)
-  count_range(kinds[later..], kind => kind.name == name)
-  prove identical(kinds[..later] + kinds[later..], kinds)
-  prove kinds[..later][earlier].name == kinds[earlier].name
-    and kinds[later..][0].name == kinds[later].name
 }
 
 spec fn any_covers(kinds: [Kind], configuration: [Size], space: Space) -> Bool {

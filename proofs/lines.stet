@@ -26,13 +26,10 @@ proof fn part_is_cut(part: [u8], pair: (Text, Text)) {
   name = pair.0.bytes.url_coded()
   value = pair.1.bytes.url_coded()
   url_coded_plain(pair.0.bytes)
-  url_coded_plain(pair.1.bytes)
   cut_join(name, '=', value)
   cut_join([' '] + name, '=', value)
   trim_keeps_word(name)
-  trim_keeps_word(value)
   decoding_undoes_encoding(pair.0.bytes)
-  decoding_undoes_encoding(pair.1.bytes)
 }
 
 proof fn decoding_undoes_encoding(bytes: [u8]) {
@@ -53,7 +50,6 @@ proof fn line_splits(pairs: [(Text, Text)]) {
   if pairs.last() is some(last) {
     others = pairs[..pairs.size - 1]
     line_splits(others)
-    parts_one(text_for(last), ',')
     parts_join(line_for(others), ',', [' '] + text_for(last))
   }
 }

@@ -34,18 +34,6 @@ proof fn unnamed_options_change_no_kind(kinds: [Kind], names: [Text], space: Spa
   }
 
   claim change_no_kind(names, kinds, space)
-
-  prove every a: List<Size> {
-    every b: List<Size> {
-      if only_differ_in(names, a, b, space) {
-        every kind in kinds {
-          every condition in kind.conditions {
-            condition.covers(a, space) == condition.covers(b, space)
-          }
-        }
-      }
-    }
-  }
 }
 
 proof fn full_count_is_everything(exploration: Exploration) {
