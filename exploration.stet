@@ -6,6 +6,7 @@ import ./configurations { all_configurations }
 import ./decisions { Decision, decision_at }
 import ./optiontrace { whole_message }
 import ./region { Region }
+import ./replay { LineError, setups_for }
 import ./report { Report, report_on }
 import ./space { Space }
 import ./tracker { Run, Setup, Tracker }
@@ -16,6 +17,9 @@ pub type Exploration {
   internal readonly tree: Tree,
   pub readonly runs: Int,
   pub readonly counts: Counts,
+  // The replay lines to try first, and how many of them have been run or skipped.
+  internal readonly lines: List<Setup> = [],
+  internal readonly lines_done: Size = 0,
   // What each run read and returned. Only claims use it, so it isn't stored.
   internal readonly history: ProofOnly<List<Run>> = proof_only([]),
 }
@@ -64,6 +68,14 @@ pub fn Exploration.new(take space: Space) -> Exploration {
   Exploration { space: Frozen.of(space), tree, runs: 0, counts }
 }
 
+// An exploration that starts with these replay lines, in order. A line is skipped if an earlier run
+// already stands for its configuration.
+pub fn Exploration.from_lines(take space: Space, lines: [Str]) -> Exploration fails LineError {
+  var exploration = Exploration(space)
+  exploration.lines = setups_for(lines, exploration.space)
+  exploration
+}
+
 // Whether every valid configuration's outcome is known.
 pub fn Exploration.is_complete(self) -> Bool {
   claim if result { @counts.unexplored.value() == 0 }
@@ -92,10 +104,12 @@ pub fn Exploration.run_next<E>(edit self, test: fn(edit Tracker) -> Outcome fail
     }
   }
 
-  leaf = try @tree.next_unexplored()
+  oldest = try @tree.next_unexplored()
+  line = @lines.get(@lines_done)
+  leaf = if line is some(setup) { @tree.leaf_of(setup.configuration) } else { oldest }
   path = @tree.path_to(leaf)
   var region = Region.of_settings(path, @space.catalog.options.size)
-  run = Setup(@space, region).run(test)
+  run = if line is some(setup) { setup.run(test) } else { Setup(@space, region).run(test) }
 
   // The order of the reads isn't compared, since a test's tasks may take turns differently.
   if path.first_where(earlier => not run.consulted.has(earlier.option)) is some(earlier) {
@@ -122,6 +136,11 @@ fn Exploration.record(edit self, leaf: Size, run: Run, edit region: Region) {
   @counts.settle(@space.diagram.count(region), run.outcome)
   @runs += 1
   @history = proof_only(@history + [run])
+
+  // This passes the run's own line, if it had one, and any after it that would only repeat a run.
+  while @lines.get(@lines_done) is some(line) and @tree.outcome_of(line.configuration) is not none {
+    @lines_done += 1
+  }
 }
 
 // Condenses the runs so far. The exploration can go on afterward. Failures are of one kind if

@@ -51,6 +51,7 @@ pub type OptionError = options.OptionError
 pub type Contradiction = space.Contradiction
 pub type Inconsistent = exploration.Inconsistent
 pub type ReplayError = replaying.ReplayError
+pub type LineError = replaying.LineError
 
 // Runs a test under every combination of values that it can read, or until it has been run
 // `max_runs` times. To stop for another reason, or to go on later, use an Exploration.

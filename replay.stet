@@ -1,4 +1,5 @@
 // Runs a test once, under values that the caller chooses.
+import ./lines { read_line }
 import ./options { Catalog }
 import ./region { Region }
 import ./space { Space }
@@ -35,6 +36,13 @@ ReplayError is Shown {
   }
 }
 
+// A line in a list was refused, for the reason that a replay would give. The first is number 1.
+pub data LineError { number: Int, line: Text, reason: ReplayError }
+
+LineError is Shown {
+  fn text(self) -> Text { "can't use line {@number}, \"{@line}\": {@reason}" }
+}
+
 internal fn run_once<E>(
   space: Frozen<Space>,
   pairs: [(Text, Text)],
@@ -48,6 +56,20 @@ internal fn run_once<E>(
     configuration: space.catalog.pairs_for(run.configuration),
     reads: run.consulted.map(option => space.catalog.options[option].name),
   }
+}
+
+// What a replay of each line would give its test.
+internal fn setups_for(lines: [Str], space: Frozen<Space>) -> List<Setup> fails LineError {
+  var setups = List<Setup>()
+  for at, line in lines {
+    setup = setup_for(read_line(line), space) catch reason {
+      fail LineError { number: at + 1, line, reason }
+    }
+
+    setups.push(setup)
+  }
+
+  setups
 }
 
 fn setup_for(pairs: [(Text, Text)], space: Frozen<Space>) -> Setup fails ReplayError {

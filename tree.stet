@@ -266,6 +266,13 @@ internal fn Tree.leaves_with(self, verdict: Verdict) -> List<Size> {
 internal fn Tree.outcome_of(self, configuration: [Size]) -> Outcome? {
   claim if result is some(outcome) { @state_for(configuration) == :finished(outcome) }
 
+  if @nodes[@leaf_of(configuration)].state is :finished(outcome) { outcome } else { none }
+}
+
+// The leaf that a configuration leads to.
+internal fn Tree.leaf_of(self, configuration: [Size]) -> Size {
+  claim result < @nodes.size and result == leaf_for(@nodes, configuration)
+
   var at = root
   while @nodes[at].state is :branch(branch) {
     invariant leaf_from(@nodes, at, configuration) == leaf_for(@nodes, configuration)
@@ -274,7 +281,7 @@ internal fn Tree.outcome_of(self, configuration: [Size]) -> Outcome? {
     at = branch.first_child + configuration[branch.option]
   }
 
-  if @nodes[at].state is :finished(outcome) { outcome } else { none }
+  at
 }
 
 // The claims above are written in terms of these definitions, which are never compiled.

@@ -1,0 +1,126 @@
+// Explorations that start with saved replay lines.
+import optiontrace {
+  Counts, Exploration, Inconsistent, LineError, Option, Outcome, ReplayError, Rule, Space, Tracker,
+}
+import ./model { switches }
+
+fn store_options() -> Space {
+  Space(["cache", "batch", "fsync"].map(name => Option.switch(name)))
+}
+
+fn loses_data(edit tracker: Tracker) -> Outcome {
+  if not tracker.is_on("cache") { return :passed }
+  :failed(
+    if tracker.is_on("batch") and tracker.is_on("fsync") { "data lost" } else { "stale read" }
+  )
+}
+
+const all_on = "cache=on, batch=on, fsync=on"
+
+fn web_options() -> Space {
+  Space(["tls", "http2", "verbose"].map(name => Option.switch(name)), [
+    Rule.on("http2").requires(Rule.on("tls")),
+  ])
+}
+
+fn summary(counts: Counts) -> Text {
+  "{counts.passing} passing, {counts.failing} failing, {counts.unexplored} unexplored"
+}
+
+test "the lines are run in order, and filled in as in a replay" {
+  var exploration = Exploration.from_lines(store_options(), ["batch=on, cache=on", ""])
+  expect exploration.run_next(loses_data) == :failed("stale read")
+  expect summary(exploration.counts) == "0 passing, 1 failing, 7 unexplored"
+  expect exploration.run_next(loses_data) == :passed
+  expect summary(exploration.counts) == "4 passing, 1 failing, 3 unexplored"
+  expect "{exploration.decisions()}" == """
+    cache=off: passed
+    cache=on:
+      batch=off: unexplored
+      batch=on:
+        fsync=off: failed (stale read)
+        fsync=on: unexplored
+    """
+
+  while exploration.run_next(loses_data) is not none {}
+  stale_read = exploration.report().kinds[0]
+  expect stale_read.name == "stale read"
+    and stale_read.example.line == "cache=on, batch=on, fsync=off"
+}
+
+// The values that each run gets, for a test that reads all of three switches.
+fn runs_from(lines: [Str]) -> List<Text> {
+  var exploration = Exploration.from_lines(Space(switches(3)), lines), seen = List<Text>()
+  while not exploration.is_complete() {
+    _ = exploration.run_next((edit tracker) => {
+      seen.push(["s0", "s1", "s2"].map(name => "{Int(tracker.is_on(name))}").join(""))
+      :passed
+    })
+  }
+
+  seen
+}
+
+test "after the lines, the oldest read that's left is changed" {
+  expect runs_from([]) == ["000", "100", "010", "001", "110", "101", "011", "111"]
+  expect runs_from(["s0=on, s1=on, s2=on", "s1=on"])
+    == ["111", "010", "100", "110", "000", "011", "101", "001"]
+}
+
+test "a line that an earlier run stands for is skipped" {
+  lines: List<Text> = ["batch=on", "fsync=on", all_on, all_on, "", "cache=on"]
+  var exploration = Exploration.from_lines(store_options(), lines)
+  expect exploration.run_next(loses_data) == :passed
+  expect exploration.run_next(loses_data) == :failed("data lost")
+  expect exploration.run_next(loses_data) == :failed("stale read")
+  expect exploration.runs == 3
+  expect summary(exploration.counts) == "4 passing, 3 failing, 1 unexplored"
+}
+
+test "an exploration can be complete before its last line" {
+  var exploration = Exploration.from_lines(store_options(), [all_on, "cache=on"])
+  expect exploration.run_next(_ => :passed) == :passed and exploration.is_complete()
+  expect exploration.run_next(_ => panic("nothing is left to run")) is none
+}
+
+data NoDatabase {}
+
+test "a line whose run breaks off is tried next" {
+  var exploration = Exploration.from_lines(store_options(), [all_on])
+  expect exploration.run_next((edit tracker) => {
+    if tracker.is_on("cache") { fail NoDatabase {} }
+    :passed
+  }) fails NoDatabase {}
+
+  expect exploration.runs == 0
+  expect summary(exploration.counts) == "0 passing, 0 failing, 8 unexplored"
+  expect exploration.run_next(loses_data) == :failed("data lost")
+}
+
+test "a line whose run doesn't repeat its reads is refused, and tried next" {
+  var exploration = Exploration.from_lines(store_options(), ["", all_on])
+  _ = exploration.run_next(loses_data)
+  expect exploration.run_next(_ => :passed) fails Inconsistent { skipped: "cache" }
+  expect exploration.runs == 1
+  expect exploration.run_next(loses_data) == :failed("data lost")
+}
+
+test "the first bad line is refused for a replay's reason" {
+  (line, reason) = each(
+    ("tls", ReplayError.malformed_line("tls")),
+    ("http3=on", ReplayError.unknown_option("http3")),
+    ("tls=yes", ReplayError.unknown_value("tls", "yes")),
+    ("tls=on, tls=on", ReplayError.given_twice("tls")),
+    ("http2=on, tls=off", ReplayError.no_valid_configuration),
+  )
+
+  _ = Exploration.from_lines(web_options(), ["http2=on", line, "verbose"]) catch LineError(e) {
+    expect e == LineError { number: 2, line, reason }
+    return
+  }
+
+  panic("the line should have been refused")
+}
+
+expect "{LineError { number: 2, line: "a=on", reason: :unknown_option("a") }}"
+  == `can't use line 2, "a=on": there's no option named a`
