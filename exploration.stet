@@ -121,6 +121,20 @@ pub fn Exploration.run_next<E>(edit self, test: fn(edit Tracker) -> Outcome fail
   run.outcome
 }
 
+// Runs the test until there are no combinations left, or there have been `max_runs` runs.
+internal fn Exploration.run_up_to<E>(
+  edit self,
+  max_runs: Size?,
+  test: fn(edit Tracker) -> Outcome fails E,
+) fails E | Inconsistent {
+  while not @is_complete() and @runs != max_runs {
+    // Without this the proof is found only by a long search.
+    invariant if max_runs is some(limit) { @runs <= limit }
+
+    _ = @run_next(test)
+  }
+}
+
 // `region` comes in as the leaf's, and is narrowed to the run's.
 fn Exploration.record(edit self, leaf: Size, run: Run, edit region: Region) {
   proved require is_open_leaf(@tree.nodes, @tree.sizes, leaf, region)

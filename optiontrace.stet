@@ -80,13 +80,21 @@ pub fn explore<E>(
   }
 
   var search = Exploration(configurations)
-  while not search.is_complete() and search.runs != max_runs {
-    // Without this the proof is found only by a long search.
-    invariant if max_runs is some(limit) { search.runs <= limit }
+  search.run_up_to(max_runs, test)
+  search.report(name_of)
+}
 
-    _ = search.run_next(test)
-  }
-
+// The same, but it starts with these replay lines, in order, and their runs count toward
+// `max_runs`. All of the lines are checked before the test is called.
+pub fn explore_from_lines<E>(
+  take configurations: Space,
+  lines: [Str],
+  max_runs: Size? = none,
+  test: fn(edit Tracker) -> Outcome fails E,
+  name_of: pure fn(Str) -> Text = whole_message,
+) -> Report fails E | Inconsistent | LineError {
+  var search = Exploration.from_lines(configurations, lines)
+  search.run_up_to(max_runs, test)
   search.report(name_of)
 }
 

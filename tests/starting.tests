@@ -1,8 +1,9 @@
 // Explorations that start with saved replay lines.
 import optiontrace {
   Counts, Exploration, Inconsistent, LineError, Option, Outcome, ReplayError, Rule, Space, Tracker,
+  explore, explore_from_lines,
 }
-import ./model { switches }
+import ./model { count, switches }
 
 fn store_options() -> Space {
   Space(["cache", "batch", "fsync"].map(name => Option.switch(name)))
@@ -124,3 +125,80 @@ test "the first bad line is refused for a replay's reason" {
 
 expect "{LineError { number: 2, line: "a=on", reason: :unknown_option("a") }}"
   == `can't use line 2, "a=on": there's no option named a`
+
+test "a line's run shows in the report, and counts toward the limit" {
+  expect "{explore_from_lines(store_options(), [all_on], max_runs: 1, test: loses_data)}" == """
+    1 run for 8 configurations: 0 passing, 1 failing, 7 unexplored
+    Fails in 1 configuration: data lost
+      cache=on and batch=on and fsync=on (1 configuration)
+      Replay: cache=on, batch=on, fsync=on
+    """
+
+  report = explore_from_lines(store_options(), [all_on], test: loses_data)
+  expect summary(report.counts) == "4 passing, 4 failing, 0 unexplored"
+  expect report.kinds.map(kind => "{kind.name} ({kind.count})")
+    == ["stale read (3)", "data lost (1)"]
+}
+
+test "lines beyond the limit aren't tried" {
+  limit: Size = each(0, 1, 2)
+  report = explore_from_lines(store_options(), ["cache=on", all_on], limit, loses_data)
+  expect report.runs == limit
+  expect report.kinds.map(kind => kind.name).join(", ")
+    == ["", "stale read", "stale read, data lost"][limit]
+}
+
+test "a skipped line uses up none of the limit" {
+  report = explore_from_lines(store_options(), ["", "batch=on", all_on], 2, loses_data)
+  expect report.runs == 2 and report.kinds.map(kind => kind.name) == ["data lost"]
+}
+
+fn booms(edit tracker: Tracker) -> Outcome {
+  is_on = List.filled_by(30, at => tracker.is_on("s{at}"))
+  if is_on[10] and is_on[20] and is_on[27] { :failed("boom") } else { :passed }
+}
+
+test "a line finds a failure that a hundred runs miss" {
+  space = Space(switches(30))
+  line = "s10=on, s20=on, s27=on"
+  expect explore(space, max_runs: 100, test: booms).kinds.is_empty()
+  expect explore_from_lines(space, [line], max_runs: 1, test: booms).counts.failing == count(1)
+
+  report = explore_from_lines(space, [line], max_runs: 100, test: booms)
+  expect report.runs == 100 and report.kinds.map(kind => kind.name) == ["boom"]
+  expect report.kinds[0].example.configuration
+    == List.filled_by(30, at => ("s{at}", copy if at is 10 | 20 | 27 { "on" } else { "off" }))
+}
+
+fn never_called(edit _tracker: Tracker) -> Outcome { panic("the lines should have been refused") }
+
+test "a bad line beyond the limit is refused before the test is called" {
+  limit: Size = each(0, 1)
+  expect explore_from_lines(
+    web_options(),
+    ["http2=on", "http3=on", "tls"],
+    limit,
+    never_called,
+  ) fails LineError { number: 2, line: "http3=on", reason: :unknown_option("http3") }
+
+  forbidden = "http2=on, tls=off"
+  expect explore_from_lines(
+    web_options(),
+    ["http2=on", forbidden, "tls"],
+    limit,
+    never_called,
+  ) fails LineError { number: 2, reason: :no_valid_configuration, .. }
+}
+
+test "a report's lines bring its kinds into the next exploration, under any naming" {
+  lines = explore(store_options(), test: loses_data).kinds.map(kind => kind.example.line)
+  report = explore_from_lines(store_options(), lines, 2, loses_data, message => message.cut(' ').0)
+  expect report.kinds.map(kind => kind.name) == ["stale", "data"]
+}
+
+// This wouldn't compile if a program without lines had a new failure to handle.
+fn without_lines(space: Space) -> Int fails Inconsistent {
+  Exploration(space).runs + explore(space, test: _ => :passed).runs
+}
+
+expect without_lines(store_options()) == 1
