@@ -20,6 +20,9 @@ pub type Exploration {
   // The replay lines to try first, and how many of them have been run or skipped.
   internal readonly lines: List<Setup> = [],
   internal readonly lines_done: Size = 0,
+  // The configuration of each line that was run, by the leaf where it ended. The tree only has what
+  // was read, and a line may have set other options too.
+  internal readonly line_runs: Map<Size, List<Size>> = Map(),
   // What each run read and returned. Only claims use it, so it isn't stored.
   internal readonly history: ProofOnly<List<Run>> = proof_only([]),
 }
@@ -150,6 +153,9 @@ fn Exploration.record(edit self, leaf: Size, run: Run, edit region: Region) {
   @counts.settle(@space.diagram.count(region), run.outcome)
   @runs += 1
   @history = proof_only(@history + [run])
+  if @lines_done < @lines.size {
+    @line_runs[@tree.leaf_of(run.configuration)] = run.configuration
+  }
 
   // This passes the run's own line, if it had one, and any after it that would only repeat a run.
   while @lines.get(@lines_done) is some(line) and @tree.outcome_of(line.configuration) is not none {

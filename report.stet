@@ -45,7 +45,8 @@ internal fn report_on(exploration: Exploration, name_of: pure fn(Str) -> Text) -
   passes_when = condenser.conditions_for(exploration.tree.leaves_with(:passing))
   prove describe(fails_when, :failing, exploration)
   prove describe(passes_when, :passing, exploration)
-  kinds = kinds_of(edit condenser, fails_when, exploration.counts.failing, name_of)
+  kinds =
+    kinds_of(edit condenser, fails_when, exploration.counts.failing, exploration.line_runs, name_of)
   names = exploration.space.catalog.options.map(option => option.name)
 
   var consulted = Set<Text>()

@@ -1,7 +1,7 @@
 // Explorations that start with saved replay lines.
 import optiontrace {
-  Counts, Exploration, Inconsistent, LineError, Option, Outcome, ReplayError, Rule, Space, Tracker,
-  explore, explore_from_lines,
+  Counts, Example, Exploration, Inconsistent, LineError, Option, Outcome, ReplayError, Rule, Space,
+  Tracked, Tracker, explore, explore_from_lines, share,
 }
 import ./model { count, switches }
 
@@ -168,6 +168,37 @@ test "a line finds a failure that a hundred runs miss" {
   expect report.runs == 100 and report.kinds.map(kind => kind.name) == ["boom"]
   expect report.kinds[0].example.configuration
     == List.filled_by(30, at => ("s{at}", copy if at is 10 | 20 | 27 { "on" } else { "off" }))
+}
+
+test "an example has its line's values, even those that weren't read" {
+  uses_port = each(false, true)
+  report = explore_from_lines(web_options(), ["http2=on, verbose=on"], 1, (edit tracker) => {
+    is_on = if uses_port {
+      share(edit tracker, (edit lent) => with Tracked = edit lent { Tracked.is_on("http2") })
+    } else {
+      tracker.is_on("http2")
+    }
+
+    if is_on { Outcome.failed("reset") } else { :passed }
+  })
+
+  expect summary(report.counts) == "0 passing, 2 failing, 4 unexplored"
+  expect report.kinds[0].example == Example {
+    message: "reset",
+    configuration: [("tls", "on"), ("http2", "on"), ("verbose", "on")],
+    line: "http2=on",
+  }
+}
+
+test "an example has no values from a skipped line, or from another run's" {
+  lines: List<Text> = ["s1=on", "s2=on"]
+  report = explore_from_lines(
+    Space(switches(3)),
+    lines,
+    test: (edit tracker) => :failed(tracker.get("s0")),
+  )
+  expect report.kinds.map(kind => kind.example.configuration.map(pair => pair.1).join(" "))
+    == ["off on off", "on off off"]
 }
 
 fn never_called(edit _tracker: Tracker) -> Outcome { panic("the lines should have been refused") }
