@@ -85,6 +85,19 @@ pub fn random_solvable_problem(edit rng: Rng) -> Problem {
   }
 }
 
+// Up to six replay lines. Each has some values of a valid configuration, in any order.
+pub fn random_lines(edit rng: Rng, problem: Problem) -> List<Text> {
+  valid = problem.valid_configurations()
+  var lines = List<Text>()
+  for _ in 0..rng.below(7) {
+    var parts = valid[rng.below(valid.size)].map((name, value) => "{name}={value}")
+    rng.shuffle(edit parts)
+    lines.push(parts.first_items(rng.below(parts.size + 1)).join(", "))
+  }
+
+  lines
+}
+
 // A made-up test. It reads some options, which may depend on the values that it has seen and may
 // repeat, and then fails if any of its triggers holds.
 pub data Subject { seed: u64, options: List<Option>, triggers: List<Rule> }

@@ -1,10 +1,11 @@
 import optiontrace {
-  Condition, Option, Outcome, Report, Rule, Space, Term, Tracker, explore, replay_line,
+  Condition, Option, Outcome, Report, Rule, Space, Term, Tracker, explore, explore_from_lines,
+  replay_line,
 }
 import random
 import ./model {
-  Configuration, Problem, count, has_values, pairs_in, random_solvable_problem, random_subject,
-  switches,
+  Configuration, Problem, count, has_values, pairs_in, random_lines, random_solvable_problem,
+  random_subject, switches,
 }
 
 // A valid configuration, with its outcome if some run read only values that it has.
@@ -34,23 +35,40 @@ data Trial {
   report: Report,
 }
 
+fn run_and_note(
+  subject: model.Subject,
+  edit tracker: Tracker,
+  edit runs: List<model.Run>,
+) -> Outcome {
+  runs.push(subject.run(name => tracker.get(name)))
+  runs[runs.size - 1].outcome
+}
+
 // Explores a random problem, and sometimes stops early.
-fn random_trial(edit rng: random.Rng) -> Trial {
+fn random_trial(edit rng: random.Rng, has_lines: Bool) -> Trial {
   problem = random_solvable_problem(edit rng)
   subject = random_subject(edit rng, problem.options)
   max_runs: Size? = if rng.below(3) == 0 { rng.below(8) } else { none }
   naming = Naming.all[rng.below(3)]
 
   var runs = List<model.Run>()
-  report = explore(
-    Space(problem.options, problem.constraints),
-    max_runs,
-    (edit tracker) => {
-      runs.push(subject.run(name => tracker.get(name)))
-      runs[runs.size - 1].outcome
-    },
-    name_of: message => naming.apply(message),
-  )
+  space = Space(problem.options, problem.constraints)
+  report = if has_lines {
+    explore_from_lines(
+      space,
+      random_lines(edit rng, problem),
+      max_runs,
+      (edit tracker) => run_and_note(subject, edit tracker, edit runs),
+      name_of: message => naming.apply(message),
+    )
+  } else {
+    explore(
+      space,
+      max_runs,
+      (edit tracker) => run_and_note(subject, edit tracker, edit runs),
+      name_of: message => naming.apply(message),
+    )
+  }
 
   expect report.runs == runs.size
   cases = problem.valid_configurations().map(configuration => {
@@ -101,9 +119,10 @@ fn Trial.failing_as(self, name: Str) -> List<Case> {
 test "conditions cover just what's known to pass, fail or be of a kind, and are counted" (
   seed: u64,
 ) {
+  has_lines = each(false, true)
   var rng = random.new(seed)
   for _ in 0..5 {
-    trial = random_trial(edit rng)
+    trial = random_trial(edit rng, has_lines)
     for group in trial.groups() {
       conditions = group.conditions
       for case in trial.cases {
@@ -122,9 +141,10 @@ test "conditions cover just what's known to pass, fail or be of a kind, and are 
 }
 
 test "no condition or term can be dropped, and no useful value added" (seed: u64) {
+  has_lines = each(false, true)
   var rng = random.new(seed)
   for _ in 0..5 {
-    trial = random_trial(edit rng)
+    trial = random_trial(edit rng, has_lines)
     for group in trial.groups() {
       conditions = group.conditions.map(terms_of)
       for terms in conditions {
@@ -145,9 +165,10 @@ test "no condition or term can be dropped, and no useful value added" (seed: u64
 }
 
 test "each name has one kind, with its count, and the largest or earliest is first" (seed: u64) {
+  has_lines = each(false, true)
   var rng = random.new(seed)
   for _ in 0..5 {
-    trial = random_trial(edit rng)
+    trial = random_trial(edit rng, has_lines)
     names = Set.of(trial.runs.filter_map(run => trial.naming.kind_of(run.outcome))).keys()
     expect trial.report.kinds.map(kind => (kind.name, kind.count))
       == names
@@ -161,9 +182,10 @@ test "each name has one kind, with its count, and the largest or earliest is fir
 }
 
 test "a kind's example is its earliest run, and its line replays that run" (seed: u64) {
+  has_lines = each(false, true)
   var rng = random.new(seed)
   for _ in 0..5 {
-    Trial { problem, subject, runs, cases, naming, report } = random_trial(edit rng)
+    Trial { problem, subject, runs, cases, naming, report } = random_trial(edit rng, has_lines)
     space = Space(problem.options, problem.constraints)
     for kind in report.kinds {
       example = kind.example
@@ -181,7 +203,9 @@ test "a kind's example is its earliest run, and its line replays that run" (seed
       })
 
       expect replayed.outcome == run.outcome and replayed.reads == run.reads.keys()
-      expect replayed.configuration == example.configuration
+
+      // A saved line may also set options that weren't read. starting.tests covers that.
+      expect has_lines or replayed.configuration == example.configuration
     }
   }
 }
@@ -189,9 +213,10 @@ test "a kind's example is its earliest run, and its line replays that run" (seed
 test "options that never mattered can all change without changing an outcome or its kind" (
   seed: u64,
 ) {
+  has_lines = each(false, true)
   var rng = random.new(seed)
   for _ in 0..5 {
-    Trial { problem, runs, cases, naming, report, .. } = random_trial(edit rng)
+    Trial { problem, runs, cases, naming, report, .. } = random_trial(edit rng, has_lines)
     names = problem.options.map(option => option.name)
     expect report.never_read == names.filter(name => runs.all(run => not run.reads.has(name)))
     expect report.never_read.all(name => report.never_mattered.has(name))

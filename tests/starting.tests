@@ -1,9 +1,13 @@
 // Explorations that start with saved replay lines.
 import optiontrace {
-  Counts, Example, Exploration, Inconsistent, LineError, Option, Outcome, ReplayError, Rule, Space,
-  Tracked, Tracker, explore, explore_from_lines, share,
+  Counts, Example, Exploration, Inconsistent, LineError, Option, Outcome, Replay, ReplayError, Rule,
+  Space, Tracked, Tracker, explore, explore_from_lines, replay, replay_line, share,
 }
-import ./model { count, switches }
+import random
+import ./model {
+  Problem, Run, Subject, count, has_values, pairs_in, random_lines, random_solvable_problem,
+  random_subject, switches,
+}
 
 fn store_options() -> Space {
   Space(["cache", "batch", "fsync"].map(name => Option.switch(name)))
@@ -233,3 +237,108 @@ fn without_lines(space: Space) -> Int fails Inconsistent {
 }
 
 expect without_lines(store_options()) == 1
+
+// A run that an exploration should make, and the whole configuration that it should have.
+data Planned { run: Run, configuration: List<(Text, Text)> }
+
+// The runs of an exploration, worked out from replays alone.
+fn plan(problem: Problem, subject: Subject, lines: [Text], limit: Size) -> List<Planned> {
+  space = Space(problem.options, problem.constraints)
+  var planned = List<Planned>()
+  for line in lines {
+    next = planned_from(replay_line(space, line, _ => :passed), subject)
+    if planned.all(earlier => earlier.run != next.run) { planned.push(next) }
+  }
+
+  while planned.size < limit
+      and next_change(planned.map(each => each.run), problem) is some(pairs) {
+    planned.push(planned_from(replay(space, pairs, _ => :passed), subject))
+  }
+
+  planned.first_items(limit)
+}
+
+fn planned_from(replayed: Replay, subject: Subject) -> Planned {
+  configuration = replayed.configuration
+  Planned { run: subject.run_under(Map.of_pairs(configuration)), configuration }
+}
+
+// The oldest read that has a value left to try, with that value and the reads before it.
+fn next_change(runs: [Run], problem: Problem) -> List<(Text, Text)>? {
+  if runs.is_empty() { return [] }
+  valid = problem.valid_configurations()
+  for run in runs {
+    reads = pairs_in(run.reads)
+    for at, (name, _) in reads {
+      option = problem.options.first_where(each => each.name == name) else panic("it was read")
+      for value in option.values {
+        changed = reads[..at] + [(name, value)]
+        if runs.any(each => has_values(each.reads, changed)) { continue }
+        if valid.any(each => has_values(each, changed)) { return changed }
+      }
+    }
+  }
+
+  none
+}
+
+test "the runs and examples are those of replaying the lines, and then their changes" (seed: u64) {
+  var rng = random.new(seed)
+  for _ in 0..5 {
+    problem = random_solvable_problem(edit rng)
+    subject = random_subject(edit rng, problem.options)
+    space = Space(problem.options, problem.constraints)
+    lines = random_lines(edit rng, problem)
+    limit = rng.below(12)
+
+    var runs = List<Run>()
+    report = explore_from_lines(space, lines, limit, (edit tracker) => {
+      runs.push(subject.run(name => tracker.get(name)))
+      runs[runs.size - 1].outcome
+    })
+
+    planned = plan(problem, subject, lines, limit)
+    expect runs == planned.map(each => each.run) and report.runs == runs.size
+    for kind in report.kinds {
+      earliest = planned.first_where(each => each.run.outcome == :failed(kind.name))
+      expect earliest?.configuration == kind.example.configuration
+    }
+  }
+}
+
+test "a line that fails in a replay fails in the report, with just a run for each line" (
+  seed: u64,
+) {
+  var rng = random.new(seed)
+  for _ in 0..5 {
+    problem = random_solvable_problem(edit rng)
+    subject = random_subject(edit rng, problem.options)
+    space = Space(problem.options, problem.constraints)
+    lines = random_lines(edit rng, problem)
+    report = explore_from_lines(space, lines, lines.size, (edit tracker) => {
+      subject.run(name => tracker.get(name)).outcome
+    })
+
+    for line in lines {
+      replayed =
+        replay_line(space, line, (edit tracker) => subject.run(name => tracker.get(name)).outcome)
+      if replayed.outcome is :failed(message) {
+        expect report.kinds.any(kind => kind.name == message)
+      }
+    }
+  }
+}
+
+test "no lines give the same report as an ordinary exploration" (seed: u64) {
+  var rng = random.new(seed)
+  problem = random_solvable_problem(edit rng)
+  subject = random_subject(edit rng, problem.options)
+  space = Space(problem.options, problem.constraints)
+  limit = rng.below(20)
+  expect explore_from_lines(
+    space,
+    [],
+    limit,
+    (edit tracker) => subject.run(name => tracker.get(name)).outcome,
+  ) == explore(space, limit, (edit tracker) => subject.run(name => tracker.get(name)).outcome)
+}
