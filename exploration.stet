@@ -6,7 +6,7 @@ import ./configurations { all_configurations }
 import ./decisions { Decision, decision_at }
 import ./optiontrace { whole_message }
 import ./region { Region }
-import ./replay { LineError, setups_for }
+import ./replay { LineError, is_setup_for, setups_for }
 import ./report { Report, report_on }
 import ./space { Space }
 import ./tracker { Run, Setup, Tracker }
@@ -36,6 +36,16 @@ pub type Exploration {
   claim @counts.passing.value() == known_count(@space, @history, :passing)
   claim @counts.failing.value() == known_count(@space, @history, :failing)
   claim @counts.unexplored.value() == unknown_count(@space, @history)
+  // Each run takes care of at least one line, while there are any. A line is only done once some
+  // run stands for it, and none stands for the next.
+  claim every line in @lines { identical(line.space, @space) }
+  claim min(@runs, @lines.size) <= @lines_done <= @lines.size
+  claim every at, line in @lines {
+    if at < @lines_done { @tree.state_for(line.configuration) is :finished(_) }
+  }
+  claim if @lines.get(@lines_done) is some(next) {
+    @tree.state_for(next.configuration) is :unexplored
+  }
 
 // How many valid configurations are known to pass, known to fail, and neither.
 pub type Counts {
@@ -74,6 +84,12 @@ pub fn Exploration.new(take space: Space) -> Exploration {
 // An exploration that starts with these replay lines, in order. A line is skipped if an earlier run
 // already stands for its configuration.
 pub fn Exploration.from_lines(take space: Space, lines: [Str]) -> Exploration fails LineError {
+  claim if succeeds {
+    identical(result.space.value, old space)
+      and result.history.is_empty()
+      and result.starts_with(lines)
+  }
+
   var exploration = Exploration(space)
   exploration.lines = setups_for(lines, exploration.space)
   exploration
@@ -81,7 +97,9 @@ pub fn Exploration.from_lines(take space: Space, lines: [Str]) -> Exploration fa
 
 // Whether every valid configuration's outcome is known.
 pub fn Exploration.is_complete(self) -> Bool {
-  claim if result { @counts.unexplored.value() == 0 }
+  claim if result {
+    @counts.unexplored.value() == 0 and @lines_done == @lines.size
+  }
 
   prove if @tree.next_unexplored() is none {
     every values in all_configurations(@space.diagram.sizes) {
@@ -96,7 +114,7 @@ pub fn Exploration.is_complete(self) -> Bool {
 // itself fails, that's passed on and nothing is recorded, so the same combination is tried next.
 pub fn Exploration.run_next<E>(edit self, test: fn(edit Tracker) -> Outcome fails E) -> Outcome?
     fails E | Inconsistent {
-  claim identical(@space, old @space)
+  claim identical(@space, old @space) and identical(@lines, old @lines)
   claim if fails or result is none { identical(self, old self) }
   claim if succeeds { (result is none) == (old self).is_complete() }
 
@@ -107,8 +125,13 @@ pub fn Exploration.run_next<E>(edit self, test: fn(edit Tracker) -> Outcome fail
     }
   }
 
+  // If a line is waiting, the run has its configuration.
+  claim before Setup.run(setup, _) {
+    if (old @lines).get(old @lines_done) is some(line) { identical(setup, line) }
+  }
+
   oldest = try @tree.next_unexplored()
-  line = @lines.get(@lines_done)
+  line: read Setup? = @lines.get(@lines_done)
   leaf = if line is some(setup) { @tree.leaf_of(setup.configuration) } else { oldest }
   path = @tree.path_to(leaf)
   var region = Region.of_settings(path, @space.catalog.options.size)
@@ -124,25 +147,16 @@ pub fn Exploration.run_next<E>(edit self, test: fn(edit Tracker) -> Outcome fail
   run.outcome
 }
 
-// Runs the test until there are no combinations left, or there have been `max_runs` runs.
-internal fn Exploration.run_up_to<E>(
-  edit self,
-  max_runs: Size?,
-  test: fn(edit Tracker) -> Outcome fails E,
-) fails E | Inconsistent {
-  while not @is_complete() and @runs != max_runs {
-    // Without this the proof is found only by a long search.
-    invariant if max_runs is some(limit) { @runs <= limit }
-
-    _ = @run_next(test)
-  }
-}
-
 // `region` comes in as the leaf's, and is narrowed to the run's.
 fn Exploration.record(edit self, leaf: Size, run: Run, edit region: Region) {
   proved require is_open_leaf(@tree.nodes, @tree.sizes, leaf, region)
   proved require @space.is_valid(run.configuration) and run.has_read_terms_of(region)
+  proved require if @lines.get(@lines_done) is some(line) {
+    run.configuration == line.configuration
+  }
+
   claim identical(@space, old @space) and identical(@history, old @history + [run])
+  claim identical(@lines, old @lines)
 
   @tree.record(leaf, run, @space.diagram, edit region)
   prove every values in all_configurations(@space.diagram.sizes) {
@@ -159,6 +173,11 @@ fn Exploration.record(edit self, leaf: Size, run: Run, edit region: Region) {
 
   // This passes the run's own line, if it had one, and any after it that would only repeat a run.
   while @lines.get(@lines_done) is some(line) and @tree.outcome_of(line.configuration) is not none {
+    invariant old @lines_done <= @lines_done <= @lines.size
+    invariant every at, done in @lines {
+      if at < @lines_done { @tree.state_for(done.configuration) is :finished(_) }
+    }
+
     @lines_done += 1
   }
 }
@@ -184,6 +203,11 @@ fn Counts.settle(edit self, size: Nat, outcome: Outcome) {
 }
 
 // The claims above are written in terms of these definitions, which are never compiled.
+
+// Whether its lines are these, as a replay would read them and fill them in.
+internal spec fn Exploration.starts_with(self, lines: [Str]) -> Bool {
+  @lines.size == lines.size and every at, line in lines { is_setup_for(@lines[at], line, @space) }
+}
 
 // How the first run that stands for a configuration ended, if there is one.
 internal spec fn verdict_in(history: [Run], configuration: [Size]) -> Verdict? {

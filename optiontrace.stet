@@ -80,7 +80,13 @@ pub fn explore<E>(
   }
 
   var search = Exploration(configurations)
-  search.run_up_to(max_runs, test)
+  while not search.is_complete() and search.runs != max_runs {
+    // Without this the proof is found only by a long search.
+    invariant if max_runs is some(limit) { search.runs <= limit }
+
+    _ = search.run_next(test)
+  }
+
   search.report(name_of)
 }
 
@@ -93,9 +99,40 @@ pub fn explore_from_lines<E>(
   test: fn(edit Tracker) -> Outcome fails E,
   name_of: pure fn(Str) -> Text = whole_message,
 ) -> Report fails E | Inconsistent | LineError {
+  claim if succeeds {
+    result.counts.unexplored.value() == 0 or result.runs == max_runs
+  }
+
+  claim if succeeds and max_runs is some(limit) { result.runs <= limit }
+
+  claim if succeeds {
+    any Exploration.report(search, _) returned _ {
+      identical(search.space.value, old configurations) and result.is_true_of(search, name_of)
+    }
+  }
+
+  // If there's a run to spare for each line, no line's failure is missing from the report.
+  claim if succeeds and not (max_runs is some(limit) and limit < lines.size) {
+    any Exploration.report(search, _) returned _ {
+      search.starts_with(lines) and result.has_lines_of(search, name_of)
+    }
+  }
+
   var search = Exploration.from_lines(configurations, lines)
-  search.run_up_to(max_runs, test)
-  search.report(name_of)
+  spec start = search
+  while not search.is_complete() and search.runs != max_runs {
+    // Without this the proof is found only by a long search.
+    invariant if max_runs is some(limit) { search.runs <= limit }
+    invariant identical(search.lines, start.lines) and identical(search.space, start.space)
+
+    _ = search.run_next(test)
+  }
+
+  prove search.starts_with(lines)
+  prove search.runs == max_runs or search.lines_done == lines.size
+  found = search.report(name_of)
+  proof report.done_lines_are_reported(found, search, name_of)
+  found
 }
 
 // Names a failure by its whole message. A report does this unless you give it another naming.

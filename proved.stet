@@ -1,7 +1,10 @@
 // Laws that are about more than one function. Nothing here is compiled into a program.
 import ./exploration { Exploration, Inconsistent, verdict_in }
 import ./options { Option, OptionError }
-import ./optiontrace { Replay, ReplayError, Report, Tracked, Tracker, explore, replay, share }
+import ./optiontrace {
+  LineError, Replay, ReplayError, Report, Tracked, Tracker, explore, explore_from_lines, replay,
+  share,
+}
 import ./rules { Rule }
 import ./space { Space }
 import ./tracker { Run }
@@ -42,6 +45,17 @@ pub fn explore_any_script(space: Space, max_runs: Size?) -> Report fails OptionE
     uses Script, Naming, tasks {
   explore(
     space,
+    max_runs,
+    (edit tracker) => follow_script(edit tracker),
+    message => Naming.name_of(message),
+  )
+}
+
+pub fn explore_any_script_from(space: Space, lines: [Str], max_runs: Size?) -> Report
+    fails OptionError | Inconsistent | LineError uses Script, Naming, tasks {
+  explore_from_lines(
+    space,
+    lines,
     max_runs,
     (edit tracker) => follow_script(edit tracker),
     message => Naming.name_of(message),

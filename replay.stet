@@ -60,8 +60,15 @@ internal fn run_once<E>(
 
 // What a replay of each line would give its test.
 internal fn setups_for(lines: [Str], space: Frozen<Space>) -> List<Setup> fails LineError {
+  claim if succeeds {
+    result.size == lines.size and every at, line in lines { is_setup_for(result[at], line, space) }
+  }
+
   var setups = List<Setup>()
   for at, line in lines {
+    invariant setups.size == at
+      and every done in 0..at { is_setup_for(setups[done], lines[done], space) }
+
     setup = setup_for(read_line(line), space) catch reason {
       fail LineError { number: at + 1, line, reason }
     }
@@ -106,6 +113,12 @@ fn region_for(pairs: [(Text, Text)], catalog: Catalog) -> Region fails ReplayErr
 }
 
 // The claims above are written in terms of these definitions, which are never compiled.
+
+// Whether a replay accepts this line, and gives its test this setup.
+internal spec fn is_setup_for(setup: Setup, line: Str, space: Frozen<Space>) -> Bool {
+  replayed = setup_for(read_line(line), space) catch _ { return false }
+  identical(setup, replayed) and identical(setup.space, space)
+}
 
 // Whether its configuration is a valid one that has all of these pairs.
 internal spec fn Replay.is_valid_for(self, pairs: [(Text, Text)], space: Space) -> Bool {

@@ -198,6 +198,23 @@ internal spec fn Report.is_true_of(
     and (not @always_passes() or all_pass(exploration))
 }
 
+// Whether some run stands for each of the exploration's lines, and there's a kind for it if it
+// failed.
+internal spec fn Report.has_lines_of(
+  self,
+  exploration: Exploration,
+  name_of: fn(Str) -> Text,
+) -> Bool {
+  every line in exploration.lines {
+    (any run in exploration.history { run.stands_for(line.configuration) })
+      and every run in exploration.history {
+        if run.stands_for(line.configuration) and run.outcome is :failed(message) {
+          any kind in @kinds { kind.name == name_of(message) }
+        }
+      }
+  }
+}
+
 // Whether the conditions cover all of the valid configurations whose run had this verdict, and no
 // others, and each has the right count and a sample with that verdict.
 spec fn describe(conditions: [Condition], verdict: Verdict, exploration: Exploration) -> Bool {

@@ -265,6 +265,7 @@ internal fn Tree.leaves_with(self, verdict: Verdict) -> List<Size> {
 // The outcome that's known for a configuration, if any.
 internal fn Tree.outcome_of(self, configuration: [Size]) -> Outcome? {
   claim if result is some(outcome) { @state_for(configuration) == :finished(outcome) }
+  claim if result is none { @state_for(configuration) is not :finished(_) }
 
   if @nodes[@leaf_of(configuration)].state is :finished(outcome) { outcome } else { none }
 }

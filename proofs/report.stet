@@ -47,3 +47,33 @@ proof fn full_count_is_everything(exploration: Exploration) {
     each_is_listed_once(values, exploration.space.diagram.sizes)
   }
 }
+
+internal proof fn done_lines_are_reported(
+  report: Report,
+  exploration: Exploration,
+  name_of: fn(Str) -> Text,
+) {
+  require are_kinds_of(report.kinds, exploration.tree, exploration.space, name_of)
+  claim if exploration.lines_done == exploration.lines.size {
+    report.has_lines_of(exploration, name_of)
+  }
+
+  prove every line in exploration.lines { exploration.space.is_valid(line.configuration) }
+  prove every at, line in exploration.lines {
+    if at < exploration.lines_done {
+      exploration.history.count(run => run.stands_for(line.configuration)) == 1
+    }
+  }
+
+  prove every at, line in exploration.lines {
+    if at < exploration.lines_done {
+      any run in exploration.history { run.stands_for(line.configuration) }
+    }
+  }
+
+  prove every line in exploration.lines {
+    if exploration.tree.state_for(line.configuration) is :finished(:failed(message)) {
+      any kind in report.kinds { kind.name == name_of(message) }
+    }
+  }
+}
