@@ -1,7 +1,8 @@
 // Times the package on its hardest inputs, and checks the answers. Give it the name of one case, or
 // nothing to run them all.
 import optiontrace {
-  Count, Exploration, Option, Outcome, Report, Rule, Space, Tracker, explore, replay_line,
+  Count, Exploration, Option, Outcome, Report, Rule, Space, Tracker, explore, explore_from_lines,
+  replay_line,
 }
 
 type Case =
@@ -15,6 +16,7 @@ type Case =
   | many_values
   | stopped_early
   | many_kinds
+  | many_lines
 
 fn names(size: Size) -> List<Text> { List.filled_by(size, at => "s{at}") }
 
@@ -31,6 +33,16 @@ fn read_all(edit tracker: Tracker, all: [Text]) -> u64 {
 
 fn fail_with_bits(edit tracker: Tracker, all: [Text]) -> Outcome {
   :failed("{read_all(edit tracker, all)}")
+}
+
+// A replay line that turns on the switches whose bits are set.
+fn line_for(bits: u64, all: [Text]) -> Text {
+  var parts = List<Text>()
+  for at, name in all {
+    if ((bits >> at) & 1) == 1 { parts.push("{name}=on") }
+  }
+
+  parts.join(", ")
 }
 
 fn scramble(bits: u64) -> u64 {
@@ -145,6 +157,17 @@ fn is_right(case: Case) -> Bool {
         )
         replayed.outcome == :failed(kind.name)
       })
+    }
+    :many_lines => {
+      lines = List.filled_by(1 << 20, bits => line_for(scramble(u64(bits)), twenty))
+      start = Clock.monotonic()
+      report = explore_from_lines(switches(20), lines, test: (edit tracker) => {
+        if (read_all(edit tracker, twenty) & 5) == 5 { Outcome.failed("") } else { :passed }
+      })
+
+      Console.print("  {lines.size} lines and {report.runs} runs in {Clock.monotonic() - start}")
+      report.runs == 1 << 20
+        and report.fails_when.map(condition => "{condition}") == ["s17=on and s19=on"]
     }
   }
 }
