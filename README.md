@@ -49,7 +49,8 @@ demo/main.stet is a longer example, which finds two bugs among 786,432 configura
 | Read an option in a test | `tracker.is_on(name)`, `tracker.equals(name, value)`, `tracker.get(name)` |
 | Run the test, and get a `Report` | `explore(space, test: …)`, with `max_runs: n` to stop early |
 | Go one run at a time | `Exploration.new(space)`, then `run_next(test)`, `is_complete()`, `counts` and `report()` |
-| Say which failures are alike | `name_of: message => …`, in `explore` or `report` |
+| Try saved replay lines first | `explore_from_lines(space, lines, test: …)`, or `Exploration.from_lines(space, lines)` |
+| Say which failures are alike | `name_of: message => …`, in `explore`, `explore_from_lines` or `report` |
 | Run the test once | `replay(space, pairs, test)` or `replay_line(space, line, test)` |
 | See the decision tree | `exploration.decisions()`, which you can match on or print |
 
@@ -78,6 +79,22 @@ A kind's name is its failures' message. If your messages hold details that vary,
 ```stet
 report = exploration.report(name_of: message => message.cut(' ').0)
 ```
+
+## From a report to the next exploration
+A short exploration can miss a failure that took a long one thousands of runs to find. So take the lines from the long one's report, and have the short one try them first:
+```stet
+nightly = explore(space, test: login_test)
+lines = nightly.kinds.map(kind => kind.example.line)
+
+report = explore_from_lines(space, lines, max_runs: 100, test: login_test)
+```
+To keep them in a file, save `lines.join("\n")`, and pass that text's `lines()` later. To go one run at a time, begin with `Exploration.from_lines(space, lines)`.
+
+- The lines are tried in order, each read and filled in as in a replay. They're ordinary runs, which count toward `max_runs` and show in the report and the decision tree. If `max_runs` is at least the number of lines, the report has the kind of each line that fails.
+- A line is skipped, and uses up no run, if it has all the values that an earlier run read. Your test would only do the same again.
+- After the lines, the exploration goes on as usual. Each run changes one read of an earlier run, oldest first, keeps the reads before it, and gives the other options their first values where it can.
+- An example from a line's run has that run's whole `configuration`, but its `line` only has what the test read.
+- Saved lines go stale, so all of them are checked before the test is called, even those beyond the limit. The first that a replay would refuse fails with a `LineError`, which has its `number`, counting from 1, the `line` itself, and the `ReplayError` as its `reason`.
 
 ## What a test has to do
 - **Get every option from the tracker, on every run, and depend on nothing else that changes.** A run stands for all of the configurations that agree with what it read. If a rerun skips a read that it should repeat, as it would with a cached value, the call fails with `Inconsistent`. That takes a rerun which changes the skipped option, so a cache goes unnoticed if you stop early or the constraints allow no such rerun. Nor is a flaky outcome noticed, since each combination is run once.
@@ -110,6 +127,8 @@ With twenty switches, the package adds 1 to 3 µs to each run. With 2,000 option
 
 Each kind has its own conditions and a whole configuration, so many kinds cost more. With 14 switches, 16,383 take 0.1 s. With twenty, a million take about 10 s and 3 GB, which a naming avoids.
 
+An exploration keeps a whole configuration for each line that it starts with. With twenty switches, a million lines take about 4 s and 600 MB.
+
 Counting valid configurations is hard in general. Chains, trees and groups of constraints are quick with thousands of options, alone or mixed, but many options that are tangled together at random can take time and memory that grow exponentially. Declaring related options next to each other helps. Give `any_of` and `all_of` a whole list, since a rule that's wrapped once for each of 3,000 options takes seconds.
 
 ## What's proved, checked and tested
@@ -120,18 +139,20 @@ A run *stands for* the configurations that have all the values that it read. The
 - Each run is given one valid configuration, and every read answers from it, through the tracker or through `Tracked`.
 - Each read that answers notes its own option and no other. No note is dropped, and `share` adds the provider's notes to the tracker's whether its body returns or fails.
 - A run's outcome is recorded for just the valid configurations that it stands for. No earlier run stood for any of them, and no later run changes them. A run that breaks off or is refused changes nothing.
-- When an exploration is complete, some run stands for each valid configuration. `explore` only returns before that if it has made `max_runs` runs, and it never makes more.
+- When an exploration is complete, some run stands for each valid configuration. `explore` and `explore_from_lines` only return before that if they have made `max_runs` runs, and they never make more.
 - The total is the number of valid configurations. The passing, failing and unexplored counts are the numbers that a passing run, a failing run and no run stands for, and they add up to the total.
 - A valid configuration meets some condition in `fails_when` if and only if a failing run stands for it, and the same goes for `passes_when`. Each condition's count is exact, and its sample has its verdict.
 - A valid configuration meets one of a kind's conditions if and only if the run that stands for it failed with a message of that name. Each known failure is in exactly one kind. The counts of a kind and of its conditions are exact, and the kinds' counts add up to the failing count.
 - `never_mattered` lists every option that no condition names, and no other option. Two valid configurations that only differ in those both pass, both fail with the same kind or are both unexplored.
 - If `always_passes()` is true, a passing run stands for each valid configuration.
 - A replay never gives your test an invalid configuration. The one that `replay` returns is valid, and has all the values that you chose. `:no_valid_configuration` means that there's no such configuration.
+- An exploration's lines get the configurations that replays of them would, and are run in order, before any other run. One is only skipped if an earlier run stands for its configuration.
+- Unless `max_runs` is less than the number of lines, some run of `explore_from_lines` stands for each line's configuration. If that run failed, the report has a kind with its message's name.
 - A replay line is one line of printable ASCII, and reads back as the pairs that it was written from.
 
 **Where the proofs stop:**
 - They cover the calls that return. They don't show that a call ends or doesn't panic, or that good options and a repeatable test are never refused.
-- Reads by `tracker.get` in `run_next` are followed all the way from the test to what's recorded (proved.stet). Reads by `equals`, `is_on` and `Tracked`, and those in `explore`, are proved a step at a time, and the whole path is only tested.
+- Reads by `tracker.get` in `run_next` are followed all the way from the test to what's recorded (proved.stet). Reads by `equals`, `is_on` and `Tracked`, and those in `explore` and `explore_from_lines`, are proved a step at a time, and the whole path is only tested.
 - That a kind's line gives its example's message again is also proved a step at a time: the line reads back, a replay has the line's values, and the example's run stands for any valid configuration that has them. The whole path is only tested.
 - They rely on the claims of `big` and the standard library.
 
@@ -141,7 +162,7 @@ A run *stands for* the configurations that have all the values that it read. The
 - `share` checks that the provider which it gets back is the one that it lent.
 - Each combination that's waiting for a run has a valid configuration, and the unexplored count is zero just when none is waiting.
 - The order that the diagram is built in has each constrained option once. The proof of the counts relies on that check.
-- Before each run, its configuration is checked against the constraints again.
+- Each run's configuration is checked against the constraints again when it's chosen.
 
 **Only tested,** mostly on random small problems, against a model that lists every configuration (tests/model.tests):
 - `Option.switch`, `Option.choice`, `Rule.on` and `Rule.off` make what their names say.
@@ -151,4 +172,5 @@ A run *stands for* the configurations that have all the values that it read. The
 - No condition or term can be left out, and no useful value added. Without constraints, `never_mattered` has every option that makes no difference.
 - No kind is empty. Its example has the message and the configuration of its earliest run, and a line with just what that run read, in declared order.
 - A replay accepts good input, refuses bad input with the right error before the test is called, fills in first values, and returns the test's outcome and reads.
-- `never_read`, the tree that `decisions()` returns, the order of runs, conditions and kinds, and all that's printed.
+- An exploration accepts good lines, and refuses the first bad one with its number and a replay's reason before the test is called.
+- `never_read`, the tree that `decisions()` returns, the order of runs after any lines, the order of conditions and kinds, and all that's printed.
