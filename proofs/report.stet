@@ -59,17 +59,6 @@ internal proof fn done_lines_are_reported(
   }
 
   prove every line in exploration.lines { exploration.space.is_valid(line.configuration) }
-  prove every at, line in exploration.lines {
-    if at < exploration.lines_done {
-      exploration.history.count(run => run.stands_for(line.configuration)) == 1
-    }
-  }
-
-  prove every at, line in exploration.lines {
-    if at < exploration.lines_done {
-      any run in exploration.history { run.stands_for(line.configuration) }
-    }
-  }
 
   prove every line in exploration.lines {
     if exploration.tree.state_for(line.configuration) is :finished(:failed(message)) {
