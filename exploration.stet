@@ -117,6 +117,7 @@ pub fn Exploration.run_next<E>(edit self, test: fn(edit Tracker) -> Outcome fail
   claim identical(@space, old @space) and identical(@lines, old @lines)
   claim if fails or result is none { identical(self, old self) }
   claim if succeeds { (result is none) == (old self).is_complete() }
+  claim @runs <= old @runs + 1
 
   // The history gains the run that was made, and the earlier ones stay as they were.
   claim if succeeds and result is some(outcome) {
@@ -156,7 +157,7 @@ fn Exploration.record(edit self, leaf: Size, run: Run, edit region: Region) {
   }
 
   claim identical(@space, old @space) and identical(@history, old @history + [run])
-  claim identical(@lines, old @lines)
+  claim identical(@lines, old @lines) and @runs == old @runs + 1
 
   @tree.record(leaf, run, @space.diagram, edit region)
   prove every values in all_configurations(@space.diagram.sizes) {

@@ -119,16 +119,13 @@ pub fn explore_from_lines<E>(
   }
 
   var search = Exploration.from_lines(configurations, lines)
-  spec start = search
   while not search.is_complete() and search.runs != max_runs {
     // Without this the proof is found only by a long search.
     invariant if max_runs is some(limit) { search.runs <= limit }
-    invariant identical(search.lines, start.lines) and identical(search.space, start.space)
 
     _ = search.run_next(test)
   }
 
-  prove search.starts_with(lines)
   prove search.runs == max_runs or search.lines_done == lines.size
   found = search.report(name_of)
   proof report.done_lines_are_reported(found, search, name_of)
