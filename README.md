@@ -137,24 +137,26 @@ A run *stands for* the configurations that have all the values that it read. The
 **Proved,** for any options, constraints and naming, and a test that makes any series of reads:
 - The valid configurations are just those that meet your rules, including the ones made by `requires`, `excludes`, `negated`, `one_of` and `exactly_one`. `Contradiction` means that there are none.
 - Each run is given one valid configuration, and every read answers from it, through the tracker or through `Tracked`.
-- Each read that answers notes its own option and no other. No note is dropped, and `share` adds the provider's notes to the tracker's whether its body returns or fails.
+- Each successful read is remembered as a read of that option and no other. None is forgotten, and reads inside `share` count whether its body returns or fails.
 - A run's outcome is recorded for just the valid configurations that it stands for. No earlier run stood for any of them, and no later run changes them. A run that breaks off or is refused changes nothing.
 - When an exploration is complete, some run stands for each valid configuration. `explore` and `explore_from_lines` only return before that if they have made `max_runs` runs, and they never make more.
-- The total is the number of valid configurations. The passing, failing and unexplored counts are the numbers that a passing run, a failing run and no run stands for, and they add up to the total.
-- A valid configuration meets some condition in `fails_when` if and only if a failing run stands for it, and the same goes for `passes_when`. Each condition's count is exact, and its sample has its verdict.
+- The total is the number of valid configurations. Each is counted once: as passing or failing if a run that ended that way stands for it, and otherwise as unexplored. So the three counts add up to the total.
+- A valid configuration meets some condition in `fails_when` if and only if a failing run stands for it, and the same goes for `passes_when`. Each condition's count is exact, and its sample is a failure in `fails_when` and a pass in `passes_when`.
 - A valid configuration meets one of a kind's conditions if and only if the run that stands for it failed with a message of that name. Each known failure is in exactly one kind. The counts of a kind and of its conditions are exact, and the kinds' counts add up to the failing count.
-- `never_mattered` lists every option that no condition names, and no other option. Two valid configurations that only differ in those both pass, both fail with the same kind or are both unexplored.
+- `never_mattered` lists every option that no condition names, and no other option. If two valid configurations differ only in those options, then both pass, both fail with the same kind or both are unexplored.
 - If `always_passes()` is true, a passing run stands for each valid configuration.
-- A replay never gives your test an invalid configuration. The one that `replay` returns is valid, and has all the values that you chose. `:no_valid_configuration` means that there's no such configuration.
-- An exploration's lines get the configurations that replays of them would, and are run in order, before any other run. One is only skipped if an earlier run stands for its configuration.
-- Unless `max_runs` is less than the number of lines, some run of `explore_from_lines` stands for each line's configuration. If that run failed, the report has a kind with its message's name.
-- A replay line is one line of printable ASCII, and reads back as the pairs that it was written from.
+- A replay never gives your test an invalid configuration. The configuration that `replay` returns is valid, and has all the values that you chose. `:no_valid_configuration` means that no valid one has them.
+- An exploration runs your lines in order, before any other run, each under a valid configuration that has the line's values. A line is only skipped if an earlier run stands for that configuration.
+- If `explore_from_lines` may make at least as many runs as there are lines, some run stands for each line's configuration. If that run failed, the report has a kind with its message's name.
+- A replay line that the package writes is one line of printable ASCII, and reads back as the same options and values.
 
 **Where the proofs stop:**
-- They cover the calls that return. They don't show that a call ends or doesn't panic, or that good options and a repeatable test are never refused.
-- Reads by `tracker.get` in `run_next` are followed all the way from the test to what's recorded (proved.stet). Reads by `equals`, `is_on` and `Tracked`, and those in `explore` and `explore_from_lines`, are proved a step at a time, and the whole path is only tested.
-- That a kind's line gives its example's message again is also proved a step at a time: the line reads back, a replay has the line's values, and the example's run stands for any valid configuration that has them. The whole path is only tested.
-- They rely on the claims of `big` and the standard library.
+- They cover the calls that return. They don't show that a call ends or doesn't panic, or that good options, good lines and a repeatable test are never refused.
+- The whole way from a test's read to the recorded run is proved for `tracker.get` in `run_next` (proved.stet). For `equals`, `is_on`, `Tracked`, `explore` and `explore_from_lines`, each step is proved, but it's only tested that the steps fit together.
+- It's only tested that a replay runs your test under the configuration that it returns, that `replay_line` uses all of its line's values, and that an exploration gives a line the same configuration as a replay. So it's also only tested that a kind's line gives its example's message again.
+- Reading a line that you wrote or edited by hand is only tested.
+- If `max_runs` is less than the number of lines, it's only tested that `explore_from_lines` checks your lines and runs them first.
+- The proofs rely on the claims of `big` and the standard library.
 
 **Refused by the compiler** (test/misuse.sh): swapping a tracker with another run's, and copying a tracker or the provider that `share` lends.
 
