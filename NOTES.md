@@ -1,8 +1,7 @@
 # Notes
 
 ## Open questions about the spec
-1. Should a line be run if an earlier run already stands for its configuration, as when it's given twice? The ticket calls lines ordinary runs, but rule 6 forbids a repeat. So it's skipped, and uses up none of the limit.
-2. When a later run changes one read of a line's run, should the options that are read after it keep the line's values? The ticket says "as usual", so they get their first values, as in any later run. That keeps a short exploration near the defaults, but it doesn't search around a saved failure.
+None.
 
 ## Rules that must always hold
 1. My test is never run or replayed with a combination that my constraints forbid.
@@ -21,7 +20,8 @@
 - Options are refused if two share a name, or if one has no values or the same value twice. Names and values are compared exactly.
 - Constraints that no configuration meets are refused, since a test that's never run would seem never to fail.
 - An exploration starts with the lines that it's given, in order, each filled in as in a replay. Without any, the first run gets the first value of each option where the constraints allow it.
-- Later runs change one read from an earlier run, oldest first, so single changes are tried before pairs. They keep the reads before that one, and fill in the rest as a replay does.
+- Later runs change one read from an earlier run, oldest first, so single changes are tried before pairs. They keep the reads before that one, and fill in the rest as a replay does, even after a line's run.
+- A line is skipped if an earlier run stands for its configuration, and uses none of the limit.
 - All of an exploration's lines are checked before the test is called, even those beyond the limit. The first bad one is refused for a replay's reason, with its number, counting from 1.
 - Any read of an option branches on all of its values, even `equals`, which only asks about one.
 - A rerun may make its reads in another order.
@@ -35,9 +35,9 @@
 - An option never mattered if no condition names it, whether overall or a kind's. Of options that the constraints tie together, a report may name either, and now and then both.
 - Conditions are listed with the one that covers the most first. Terms, values and options are listed in their declared order.
 - In the decision tree, a value that the constraints rule out has no arm.
-- A report prints ten kinds at most. If there are more, it prints the "Fails:" list before them, and a line for the rest after them.
+- A report prints only the ten largest kinds, even if a saved line found another. If there are more, it prints the "Fails:" list before them, and a line for the rest after them.
 - A kind prints its example's message, after "Example:", only if that differs from its name. A label that's followed by nothing has no trailing space.
 - In a report, each later line of a message or a kind's name begins with four spaces and "| ". Every line feed starts a line, even one at the very end.
 - A replay line percent-encodes each name and value, so it's one line of plain ASCII. Reading one ignores ASCII whitespace around names and values, and only needs `%`, `,`, `=` and such whitespace to be encoded.
-- A replay gives the options that were left out their first values, where the constraints allow it. If the constraints let either of two have its first value but not both, the package picks one, the same each time.
+- An option that's left out of a replay misses its first value only if changing it alone to that value would break a constraint. Beyond that the package picks, the same each time.
 - A replay is refused before the test is called. A malformed line is reported first, then the first pair that's unknown or repeats an option, and then values that no valid configuration has together.

@@ -69,7 +69,7 @@ replayed = replay_line(space, "tls=on, verbose=off, db=sqlite", login_test)
 // replayed.configuration is [("tls", "on"), ("http2", "off"), ("verbose", "off"), ("db", "sqlite")]
 // replayed.reads is ["verbose", "tls", "db"]
 ```
-In code, that line is `report.kinds[0].example.line`. To choose values yourself, write `replay(space, [("http2", "on")], login_test)`. Options that you leave out get their first values where the constraints allow it, so that turns tls on too. A replay needs no exploration, and changes none.
+In code, that line is `report.kinds[0].example.line`. To choose values yourself, write `replay(space, [("http2", "on")], login_test)`. An option that you leave out misses its first value only if changing it alone to that value would break a constraint, as it would for tls here. Beyond that the package picks, the same each time. A replay needs no exploration, and changes none.
 
 Names and values in a line are percent-encoded, apart from ASCII letters, digits and `-._~`. So `mode=a%2C%20b` gives mode the value "a, b", and `mode=` gives it the empty text.
 
