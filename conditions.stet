@@ -146,7 +146,7 @@ fn condense(goal: Goal, leaves: [Size]) -> List<Region> {
 
     path = goal.tree.path_to(leaf)
     if cover.covers(Region.of_settings(path, goal.diagram.sizes.size), goal.diagram) { continue }
-    cover.add(goal.widen(path))
+    cover.add(goal.widen(path), path.map(setting => setting.option))
   }
 
   cover.into_needed(goal.diagram)

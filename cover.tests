@@ -1,6 +1,6 @@
 import ./rules { Formula }
 
-// Three switches, written as in "1-0", where a dash allows either value.
+// Switches, written as in "1-0", where a dash allows either value.
 fn region(pattern: Str) -> Region {
   Region {
     allowed: pattern.bytes.map(c => if c == '-' { Allowed.anything } else { :only(c - '0') }),
@@ -9,7 +9,10 @@ fn region(pattern: Str) -> Region {
 
 fn cover_of(patterns: [Str]) -> Cover {
   var cover = Cover()
-  for pattern in patterns { cover.add(region(pattern)) }
+  for pattern in patterns {
+    cover.add(region(pattern), List.filled_by(pattern.size, option => option))
+  }
+
   cover
 }
 
@@ -34,4 +37,10 @@ test "a region that the others cover is dropped" {
 
 test "one of two equal regions is kept" {
   expect cover_of(["1--", "1--"]).into_needed(unconstrained()) == [region("1--")]
+}
+
+test "regions that are no help don't each double the work" {
+  pairs = List.filled_by(50, at => "{"--".repeat(at)}00".pad_end(101, '-'))
+  cover = cover_of(pairs + ["0".pad_start(101, '-'), "1".pad_start(101, '-')])
+  expect cover.covers(region("-".repeat(101)), Diagram(:all_of([]), List.filled(101, 2)))
 }

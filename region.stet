@@ -61,6 +61,11 @@ internal spec fn Region.is_within(self, other: Region, sizes: [Size]) -> Bool {
   }
 }
 
+// Whether it allows anything for all but these options.
+internal spec fn Region.only_restricts(self, options: [Size]) -> Bool {
+  every option, allowed in @allowed { allowed is :anything or options.has(option) }
+}
+
 // The same region, but for what one option allows.
 internal spec fn Region.with_allowed(self, option: Size, allowed: Allowed) -> Region {
   Region { allowed: @allowed.with_item_at(option, allowed) }

@@ -31,6 +31,8 @@ internal fn Goal.widen(self, path: [Setting]) -> Region {
     if fits(values, @diagram.sizes) and has_all(values, path) { result.has(values) }
   }
 
+  claim result.only_restricts(path.map(setting => setting.option))
+
   var start = Region.of_settings(path, @diagram.sizes.size)
   options = path.map(setting => setting.option)
 

@@ -99,6 +99,10 @@ test "a test that picks a part gets the same report soon, in any declared order"
 
   rng.shuffle(edit declared)
   second = picker.report(declared)
+  expect second.counts == first.counts
+
+  // Under constraints, the declared order may decide which run is first, and so what's widened.
+  if not picker.selector.constraints().is_empty() { return }
   expect terms_in(second.fails_when) == terms_in(first.fails_when)
   expect terms_in(second.passes_when) == terms_in(first.passes_when)
 }
