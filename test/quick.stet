@@ -1,6 +1,6 @@
 // Runs explorations that are small but awkward. Each gets 10 s and 500 MB, from declaring its
 // options to having its report.
-import optiontrace { Count, Option, Outcome, Space, explore }
+import optiontrace { Count, Option, Outcome, Rule, Space, explore }
 import random
 import tasks
 
@@ -40,6 +40,29 @@ fn chooses_a_host(size: Size, order: Order) -> Bool {
     and report.fails_when.all(each => each.terms.size == 3 and each.count == count(1).shl(size))
 }
 
+// Each node of a binary tree is in one of ten zones, and not in its parent's.
+fn spreads_a_tree(size: Size, failing: Count) -> Bool {
+  nodes = List.filled_by(size, at => "node{at}")
+  zones = List.filled_by(10, at => "zone{at}")
+  var rules = List<Rule>()
+  for at in 1..size {
+    for zone in zones {
+      rules.push(Rule.equals(nodes[(at - 1) / 2], zone).excludes(Rule.equals(nodes[at], zone)))
+    }
+  }
+
+  space = Space(nodes.map(name => Option { name, values: zones }), rules)
+  report = explore(space, test: (edit tracker) => {
+    is_shared = tracker.get("node1") == tracker.get(nodes[size - 1])
+    if is_shared { Outcome.failed("same zone") } else { :passed }
+  })
+
+  report.runs == 100
+    and report.fails_when.size == 10
+    and report.counts.total == count(10).mul(count(9).pow(size - 1))
+    and report.counts.failing == failing
+}
+
 data WrongAnswer { title: Text }
 
 fn check<E: Copy>(title: Str, is_right: concurrent fn() -> Bool fails E) {
@@ -54,4 +77,7 @@ fn main() {
       check("{size} hosts, {order}", () => chooses_a_host(size, order))
     }
   }
+
+  check("511 nodes", () => spreads_a_tree(511, count(9.pow(9) - 9).mul(count(9).pow(501))))
+  check("1,023 nodes", () => spreads_a_tree(1023, count(9.pow(10) + 9).mul(count(9).pow(1012))))
 }
