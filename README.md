@@ -163,7 +163,7 @@ A run *stands for* the configurations that have all the values that it read. The
 **Checked as it runs,** with a panic and not a wrong answer:
 - `share` checks that the provider which it gets back is the one that it lent.
 - Each combination that's waiting for a run has a valid configuration, and the unexplored count is zero just when none is waiting.
-- The order that the diagram is built in has each constrained option once. The proof of the counts relies on that check.
+- The order that the diagram is built in has each constrained option once, and the stretches of it that are counted apart nest properly and share no constraint. The proof of the counts relies on those checks.
 - Each run's configuration is checked against the constraints again when it's chosen.
 
 **Only tested,** mostly on random small problems, against a model that lists every configuration (tests/model.tests):

@@ -17,16 +17,18 @@ fn build(formula: Formula, sizes: [Size], order: [Size], budget: Int) -> Diagram
     levels[option] = level
   }
 
-  ends = List.filled(2, Node { option: 0, children: [] })
-  var builder = Builder { sizes, order: proof_only(order), levels, budget, nodes: ends }
+  spans = spans_for(formula, levels, order.size)
+  ends = List.filled(2, Node { option: 0, children: [], next: accepted, end: 0 })
+  var builder = Builder { sizes, order, levels, spans, budget, nodes: ends }
   root = builder.compile(formula)
-  Diagram { sizes, order, levels, nodes: builder.nodes, root }
+  Diagram { sizes, order, levels, spans, nodes: builder.nodes, root }
 }
 
 type Builder {
   sizes: List<Size>,
-  order: ProofOnly<List<Size>>,
+  order: List<Size>,
   levels: List<Size?>,
+  spans: List<Span>,
   // How many results of `choose` may be worked out.
   budget: Int,
   nodes: List<Node>,
@@ -35,12 +37,11 @@ type Builder {
   choices: Map<(Size, Size, Size), Size> = Map(),
 }
   claim @levels.size == @sizes.size and lists_levels(@order, @levels)
-  claim are_ordered(@nodes, @sizes, @levels)
+  claim @spans.size == @order.size and are_nested(@spans)
+  claim are_ordered(@nodes, @sizes, @levels, @spans)
   claim every node, id in @ids { accepted < id < @nodes.size and @nodes[id] == node }
   claim every key, id in @choices { is_choice(@nodes, @sizes, id, key.0, key.1, key.2) }
-  claim every key, id in @choices {
-    node_level(@nodes, @levels, id) >= top_level(@nodes, @levels, key.0, key.1, key.2)
-  }
+  claim every key, id in @choices { is_within(@nodes, @levels, id, key.0, key.1, key.2) }
 
 // Returns a node that accepts just the configurations in which the formula holds.
 fn Builder.compile(edit self, formula: Formula) -> Size {
@@ -60,7 +61,7 @@ fn Builder.compile(edit self, formula: Formula) -> Size {
 
       children =
         List.filled_by(@sizes[option], each => if each == value { accepted } else { rejected })
-      @add(Node { option, children })
+      @ask(option, children)
     }
     :all_of(parts) => @all_of(@compile_each(parts))
     :any_of(parts) => @any_of(@compile_each(parts))
@@ -249,9 +250,7 @@ fn Builder.choose(edit self, condition: Size, yes: Size, no: Size) -> Size {
   proved require condition < @nodes.size and yes < @nodes.size and no < @nodes.size
   claim @extends(old self)
   claim if succeeds { is_choice(@nodes, @sizes, result, condition, yes, no) }
-  claim if succeeds {
-    node_level(@nodes, @levels, result) >= top_level(old @nodes, @levels, condition, yes, no)
-  }
+  claim if succeeds { is_within(@nodes, @levels, result, condition, yes, no) }
 
   if condition == accepted or yes == no { return yes }
   if condition == rejected { return no }
@@ -259,12 +258,45 @@ fn Builder.choose(edit self, condition: Size, yes: Size, no: Size) -> Size {
   if @choices.get((condition, yes, no)) is some(known) { return known }
   if @choices.size >= @budget { fail OverBudget {} }
 
-  option = @nodes[@higher(@higher(condition, yes), no)].option
+  level = min(@level(condition), min(@level(yes), @level(no)))
+  id = if max(@end(condition), max(@end(yes), @end(no))) <= @spans[level].end {
+    @choose_by_value(level, condition, yes, no)
+  } else {
+    if no != rejected {
+      panic("only `all_of` has parts in spans that are side by side")
+    }
+
+    @both_by_span(level, condition, yes)
+  }
+
+  @choices[(condition, yes, no)] = id
+  id
+}
+
+// Does what `choose` does, for nodes that only ask about one level's span. It's inlined since the
+// recursion can be as deep as a group is large, and a second frame would halve the largest group.
+inline fn Builder.choose_by_value(
+  edit self,
+  level: Size,
+  condition: Size,
+  yes: Size,
+  no: Size,
+) -> Size {
+  proved require level < @spans.size
+  proved require every id in [condition, yes, no] { @is_inside(id, level) }
+  claim @extends(old self)
+  claim if succeeds {
+    is_choice(@nodes, @sizes, result, condition, yes, no) and @is_inside(result, level)
+  }
+
+  option = @order[level]
   var children = List<Size>()
   for value in 0..@sizes[option] {
     invariant @extends(old self) and children.size == value
     invariant every child in children {
-      child < @nodes.size and level_of(@levels, option) < node_level(@nodes, @levels, child)
+      child < @nodes.size
+        and level < node_level(@nodes, @levels, child)
+        and node_end(@nodes, child) <= @spans[level].end
     }
 
     invariant every values: List<Size> {
@@ -283,13 +315,80 @@ fn Builder.choose(edit self, condition: Size, yes: Size, no: Size) -> Size {
     )
   }
 
-  id = @add(Node { option, children })
-  @choices[(condition, yes, no)] = id
-  id
+  @ask(option, children)
 }
 
-fn Builder.higher(self, a: Size, b: Size) -> Size {
-  if @level(b) < @level(a) { b } else { a }
+// Returns a node that accepts where both of these do. What's inside a level's span is worked out
+// apart from what's past it, so neither is repeated for each state of the other.
+// allow(may-not-terminate): one part is inside the span, and the other is for a later option
+fn Builder.both_by_span(edit self, level: Size, a: Size, b: Size) -> Size {
+  proved require level < @spans.size and a < @nodes.size and b < @nodes.size
+  proved require level <= node_level(@nodes, @levels, a) and level <= node_level(@nodes, @levels, b)
+  claim @extends(old self)
+  claim if succeeds { is_choice(@nodes, @sizes, result, a, b, rejected) }
+  claim if succeeds {
+    level <= node_level(@nodes, @levels, result)
+      and node_end(@nodes, result)
+        <= max(@spans[level].end, max(node_end(@nodes, a), node_end(@nodes, b)))
+  }
+
+  (a_inside, a_past) = @split(a, level)
+  (b_inside, b_past) = @split(b, level)
+  inside = @choose(a_inside, b_inside, rejected)
+  past = @choose(a_past, b_past, rejected)
+  @chain(inside, past)
+}
+
+// Cuts a chain into the part that's inside a level's span, and the part that's past it.
+// allow(may-not-terminate): the next node asks about a later option
+fn Builder.split(edit self, id: Size, level: Size) -> (Size, Size) {
+  proved require level < @spans.size
+    and id < @nodes.size
+    and level <= node_level(@nodes, @levels, id)
+  claim @extends(old self) and is_choice(@nodes, @sizes, id, result.0, result.1, rejected)
+  claim @is_inside(result.0, level) and (result.0 == rejected) == (id == rejected)
+  claim node_level(@nodes, @levels, result.0) >= node_level(@nodes, @levels, id)
+  claim node_level(@nodes, @levels, result.1) >= @spans[level].end
+  claim node_end(@nodes, result.1) <= node_end(@nodes, id)
+
+  if @end(id) <= @spans[level].end { return (id, accepted) }
+  if @level(id) >= @spans[level].end { return (accepted, id) }
+  (inside, past) = @split(@nodes[id].next, level)
+  (@with_next(id, inside), past)
+}
+
+// Puts one chain after another.
+// allow(may-not-terminate): the next node asks about a later option
+fn Builder.chain(edit self, first: Size, second: Size) -> Size {
+  proved require first < @nodes.size and second < @nodes.size
+  proved require node_end(@nodes, first) <= node_level(@nodes, @levels, second)
+  claim @extends(old self) and is_choice(@nodes, @sizes, result, first, second, rejected)
+  claim is_within(@nodes, @levels, result, first, second, rejected)
+  claim (result == rejected) == (first == rejected or second == rejected)
+
+  if first == rejected or second == rejected { return rejected }
+  if first == accepted { return second }
+  rest = @chain(@nodes[first].next, second)
+  @with_next(first, rest)
+}
+
+// Returns a node with the same option and children as this one, and another chain after it.
+fn Builder.with_next(edit self, id: Size, next: Size) -> Size {
+  spec level = node_level(old @nodes, old @levels, id)
+  proved require accepted < id < @nodes.size and accepted <= next < @nodes.size
+  proved require end_of(@spans, level) <= node_level(@nodes, @levels, next)
+  claim @extends(old self) and accepted < result < @nodes.size
+  claim node_level(@nodes, @levels, result) == level
+  claim node_end(@nodes, result) == max(end_of(@spans, level), node_end(old @nodes, next))
+  claim every values: List<Size> {
+    if fits(values, @sizes) {
+      accepts(@nodes, result, values)
+        == (child_accepts(old @nodes, (old @nodes)[id], values)
+          and accepts(old @nodes, next, values))
+    }
+  }
+
+  @add(Node { ..@nodes[id], next, end: max(@spans[@level(id)].end, @end(next)) })
 }
 
 fn Builder.level(self, id: Size) -> Size {
@@ -297,20 +396,43 @@ fn Builder.level(self, id: Size) -> Size {
   @levels[@nodes[id].option] else panic("the order has every option that the formula mentions")
 }
 
-// Adds a node, unless it's already there or its answer makes no difference.
-fn Builder.add(edit self, take node: Node) -> Size {
-  proved require is_well_formed(node, @nodes.size, @sizes)
-  proved require is_above_children(node, @nodes, @levels)
-  claim @extends(old self) and result < @nodes.size
-  claim node_level(@nodes, @levels, result) >= level_of(@levels, (old node).option)
+fn Builder.end(self, id: Size) -> Size {
+  if id <= accepted { 0 } else { @nodes[id].end }
+}
+
+// Returns a node that asks about an option, unless the answer makes no difference.
+fn Builder.ask(edit self, option: Size, take children: List<Size>) -> Size {
+  spec level = level_of(old @levels, option)
+  proved require level < @spans.size and children.size == @sizes[option]
+  proved require every child in children {
+    @is_inside(child, level) and level < node_level(@nodes, @levels, child)
+  }
+
+  claim @extends(old self) and @is_inside(result, level)
   claim every values: List<Size> {
     if fits(values, @sizes) {
-      accepts(@nodes, result, values)
-        == accepts(old @nodes, (old node).children[values[(old node).option]], values)
+      accepts(@nodes, result, values) == accepts(old @nodes, (old children)[values[option]], values)
     }
   }
 
-  if node.children.all(child => child == node.children[0]) { return node.children[0] }
+  if children.all(child => child == children[0]) { return children[0] }
+  own = @levels[option] else panic("the order has every option that the formula mentions")
+  @add(Node { option, children, next: accepted, end: @spans[own].end })
+}
+
+// Adds a node, unless it's already there.
+fn Builder.add(edit self, take node: Node) -> Size {
+  proved require is_well_formed(node, @nodes.size, @sizes)
+  proved require keeps_to_span(node, @nodes, @levels, @spans)
+  claim @extends(old self) and accepted < result < @nodes.size and @nodes[result] == old node
+  claim every values: List<Size> {
+    if fits(values, @sizes) {
+      accepts(@nodes, result, values)
+        == (child_accepts(old @nodes, old node, values)
+          and accepts(old @nodes, (old node).next, values))
+    }
+  }
+
   if @ids.get(node) is some(id) { return id }
   @ids[node] = @nodes.size
   @nodes.push(node)
@@ -328,17 +450,32 @@ fn Builder.add(edit self, take node: Node) -> Size {
 spec fn is_well_formed(node: Node, id: Int, sizes: [Size]) -> Bool {
   node.option < sizes.size
     and node.children.size == sizes[node.option]
+    and accepted <= node.next < id
     and every child in node.children { child < id }
+}
+
+// Whether the child for a configuration's value accepts it.
+spec fn child_accepts(nodes: [Node], node: Node, configuration: [Size]) -> Bool {
+  configuration.get(node.option) is some(value)
+    and node.children.get(value) is some(child)
+    and accepts(nodes, child, configuration)
+}
+
+// Whether a node only asks about a level's span.
+spec fn Builder.is_inside(self, id: Size, level: Int) -> Bool {
+  id < @nodes.size
+    and level <= node_level(@nodes, @levels, id)
+    and node_end(@nodes, id) <= end_of(@spans, level)
 }
 
 // Whether the builder has only gained nodes, and the earlier ones mean what they did.
 spec fn Builder.extends(self, before: Builder) -> Bool {
   @sizes == before.sizes
+    and @order == before.order
     and @levels == before.levels
+    and @spans == before.spans
     and @nodes.size >= before.nodes.size
-    and (every id in 0..before.nodes.size {
-      node_level(@nodes, @levels, id) == node_level(before.nodes, @levels, id)
-    })
+    and (every id in 0..before.nodes.size { @nodes[id] == before.nodes[id] })
     and every values: List<Size> {
       every id in 0..before.nodes.size {
         accepts(@nodes, id, values) == accepts(before.nodes, id, values)
@@ -346,9 +483,13 @@ spec fn Builder.extends(self, before: Builder) -> Bool {
     }
 }
 
-// The level of the highest of three nodes.
-spec fn top_level(nodes: [Node], levels: [Size?], a: Size, b: Size, c: Size) -> Int {
-  min(node_level(nodes, levels, a), min(node_level(nodes, levels, b), node_level(nodes, levels, c)))
+// Whether a node starts no higher than the highest of three others, and ends no later than the
+// last.
+spec fn is_within(nodes: [Node], levels: [Size?], id: Size, a: Size, b: Size, c: Size) -> Bool {
+  node_level(nodes, levels, id) >= min(
+    node_level(nodes, levels, a),
+    min(node_level(nodes, levels, b), node_level(nodes, levels, c)),
+  ) and node_end(nodes, id) <= max(node_end(nodes, a), max(node_end(nodes, b), node_end(nodes, c)))
 }
 
 // How many of these nodes accept a configuration.

@@ -1,5 +1,8 @@
 // The valid configurations as a decision diagram: a decision tree that asks about options in a
 // fixed order, and shares its equal subtrees. It counts and searches them without listing them.
+//
+// Where two spans of the order are independent, one's nodes are chained after the other's, and not
+// repeated below each of them. That's what keeps a tree of constraints as small as a chain.
 part builder, proofs/counting
 
 import big { Nat }
@@ -7,13 +10,25 @@ import ./configurations { all_configurations, extended, fits }
 import ./order { candidate_orders }
 import ./region { Region, Setting, has_all }
 import ./rules { Formula }
+import ./spans { Span, are_nested, end_of, spans_for }
 
 // The first two nodes are where every path ends, and ask nothing.
 const rejected: Size = 0
 const accepted: Size = 1
 
-// Asks for an option's value, and has a child for each. Children come before their parents.
-type Node { option: Size, children: List<Size> }
+const one = Nat.from_u64(1)
+
+// Asks for an option's value, and has a child for each. It accepts a configuration if that value's
+// child does, and `next` does too. Both come before it in the list of nodes.
+type Node {
+  option: Size,
+  // They only ask about the rest of the option's span.
+  children: List<Size>,
+  // This only asks about levels that are past that span. It's `accepted` if there's nothing to ask.
+  next: Size,
+  // Where the last span in the chain that starts here ends.
+  end: Size,
+}
 
 internal type Diagram {
   // How many values each option has.
@@ -22,14 +37,18 @@ internal type Diagram {
   order: List<Size>,
   // Each option's position in that order, or none if no constraint mentions it.
   levels: List<Size?>,
+  // The span of each level.
+  spans: List<Span>,
   nodes: List<Node>,
   root: Size,
 }
   claim @levels.size == @sizes.size and lists_levels(@order, @levels)
-  claim @root < @nodes.size and are_ordered(@nodes, @sizes, @levels)
+  claim @spans.size == @order.size and are_nested(@spans)
+  claim @root < @nodes.size and are_ordered(@nodes, @sizes, @levels, @spans)
 
 // Nothing cheap tells which order will keep the diagram small, so they take turns with a growing
-// budget, and the first to finish wins.
+// budget, and the first to finish wins. The budget is in proportion to the formula, so that the
+// work which is thrown away grows smoothly too.
 internal fn Diagram.new(formula: Formula, sizes: [Size]) -> Diagram {
   claim result.sizes == sizes
   claim every values: List<Size> {
@@ -37,13 +56,13 @@ internal fn Diagram.new(formula: Formula, sizes: [Size]) -> Diagram {
   }
 
   orders = candidate_orders(formula, sizes.size)
-  var budget = 1024
+  var budget = max(1024, formula.size())
   loop {
     for order in orders {
       return build(formula, sizes, order, budget) catch OverBudget {} { continue }
     }
 
-    budget *= 4
+    budget *= 2
   }
 }
 
@@ -54,19 +73,10 @@ internal fn Diagram.constrains(self, option: Size) -> Bool { @levels[option] is 
 internal fn Diagram.count(self, region: Region) -> Nat {
   claim if region.fits(@sizes) { result.value() == @valid_count(region) }
 
-  proof if region.fits(@sizes) { @completions_are_counted(region, region, 0, @root) }
+  proof if region.fits(@sizes) { @root_is_counted(region) }
 
-  // For each node, the number of ways to reach it with the options so far.
-  var ways = Map.of_pairs([(@root, Nat.from_u64(1))])
-  for level in 0..@order.size {
-    invariant @all_completions(region, level, ways.entry_list()) == @completions(region, 0, @root)
-
-    ways = @step_down(ways, level, region)
-  }
-
-  var total = ways.swap_remove(accepted) else Nat.zero()
+  var total = @count_constrained(region)
   spec paths = total.value()
-  prove paths * @free_choices(region, @sizes.size) == @completions(region, 0, @root)
   for option, level in @levels {
     invariant if region.fits(@sizes) { total.value() == paths * @free_choices(region, option) }
 
@@ -78,34 +88,105 @@ internal fn Diagram.count(self, region: Region) -> Nat {
   total
 }
 
-// The ways to reach each node once this level's option has a value too.
-fn Diagram.step_down(self, ways: Map<Size, Nat>, level: Size, region: Region) -> Map<Size, Nat> {
-  claim @all_completions(region, level + 1, result.entry_list())
-    == @all_completions(region, level, ways.entry_list())
+// In how many ways the options that have levels can have values that are allowed and valid.
+fn Diagram.count_constrained(self, region: Region) -> Nat {
+  claim result.value() == @completions(region, @root, 0, @order.size)
+
+  if @order.is_empty() {
+    return if @root == rejected { Nat.zero() } else { Nat.from_u64(1) }
+  }
+
+  reached = @reach(region)
+  var counts = List.filled(@order.size, Map<Size, Nat>())
+  for level in reverse 0..@order.size {
+    invariant @are_counts(counts, region)
+
+    for id in reached[level] {
+      invariant @are_counts(counts, region)
+
+      found = @count_from(id, level, region, counts)
+      counts[level][id] = found
+    }
+
+    // Nothing else needs these, and a long chain's counts would fill the memory.
+    Span { end, limit, .. } = @spans[level]
+    if level + 1 < end { counts[level + 1] = Map() }
+    if end < limit { counts[end] = Map() }
+  }
+
+  counts[0].swap_remove(@root) else panic("the root is reached")
+}
+
+// The same for one node, and just the levels from here to the limit of this level's span. `counts`
+// has that number for each node that's reached at the later levels which this one needs.
+fn Diagram.count_from(
+  self,
+  id: Size,
+  level: Size,
+  region: Region,
+  counts: [Map<Size, Nat>],
+) -> Nat {
+  proved require level < @order.size and @are_counts(counts, region)
+  claim result.value() == @completions(region, id, level, @spans[level].limit)
 
   option = @order[level]
-  var next = Map<Size, Nat>()
-  for id, paths in ways {
-    invariant @all_completions(region, level + 1, next.entry_list())
-        + @all_completions(region, level, _rest.entry_list())
-      == @all_completions(region, level, ways.entry_list())
+  Span { end, limit, .. } = @spans[level]
+  var inside = Nat.zero()
+  for value in 0..@sizes[option] {
+    invariant inside.value() == @completions_below(region, id, level, value)
 
-    spec before = @all_completions(region, level + 1, next.entry_list())
-    for value in 0..@sizes[option] {
-      invariant @all_completions(region, level + 1, next.entry_list())
-        == before + paths.value() * @completions_below(region, level, option, id, value)
-
-      child = follow(@nodes, id, option, value)
-      proof @one_more_value(region, level, option, id, value, paths.value())
-      if child == rejected or not region.allowed[option].has(value) { continue }
-      spec earlier = next.entry_list()
-      edit sum = next.get_or_insert(child, Nat.zero())
-      sum = sum.add(paths)
-      proof @more_paths(region, level + 1, earlier, child, sum, paths.value())
+    child = follow(@nodes, id, option, value)
+    if child == rejected or not region.allowed[option].has(value) { continue }
+    inside = if level + 1 == end {
+      inside.add(one)
+    } else {
+      inside.add(counts[level + 1].get(child) else panic("an allowed child is reached"))
     }
   }
 
-  next
+  if end == limit { return inside }
+  inside.mul(counts[end].get(@skip_to(end, id)) else panic("the rest of a chain is reached"))
+}
+
+// For each level, the nodes that the region's configurations may be at when they get there. A node
+// may be for a later level, if the options before that make no difference.
+fn Diagram.reach(self, region: Region) -> List<Set<Size>> {
+  var reached = List<Set<Size>>()
+  for level, span in @spans {
+    var ids = Set<Size>()
+    if level == 0 {
+      ids.add(@root)
+    } else if span.previous is some(previous) {
+      for id in reached[previous] { ids.add(@skip_to(level, id)) }
+    } else {
+      option = @order[level - 1]
+      for id in reached[level - 1] {
+        for value in 0..@sizes[option] {
+          child = follow(@nodes, id, option, value)
+          if child != rejected and region.allowed[option].has(value) { ids.add(child) }
+        }
+      }
+    }
+
+    reached.push(ids)
+  }
+
+  reached
+}
+
+// What's left of a node's chain from a level on.
+fn Diagram.skip_to(self, level: Size, id: Size) -> Size {
+  claim result == @rest_from(level, id)
+
+  var at = id
+  while at > accepted and @levels[@nodes[at].option] is some(own) and own < level {
+    decreases at
+    invariant @rest_from(level, at) == @rest_from(level, id)
+
+    at = @nodes[at].next
+  }
+
+  at
 }
 
 // Whether the region has a valid configuration.
@@ -136,7 +217,7 @@ internal fn Diagram.find(self, region: Region) -> List<Size>? {
 }
 
 // Looks for a way from a node to `accepted` within the region, and adds its settings to `path`.
-// allow(may-not-terminate): each child asks about a later option
+// allow(may-not-terminate): each child, and the next node, asks about a later option
 fn Diagram.search(
   self,
   id: Size,
@@ -144,20 +225,26 @@ fn Diagram.search(
   edit dead_ends: Set<Size>,
   edit path: List<Setting>,
 ) -> Bool {
-  proved require id < @nodes.size and path.is_empty()
+  proved require id < @nodes.size and @is_path(path, region)
+  proved require every setting in path {
+    level_of(@levels, setting.option) < node_level(@nodes, @levels, id)
+  }
+
   proved require every end in dead_ends { is_dead_end(@nodes, end, region) }
   claim every end in dead_ends { is_dead_end(@nodes, end, region) }
   claim if result {
-    @is_way_from(id, path, region)
+    @is_path(path, region) and @adds_way_from(id, old path, path)
   } else {
-    path.is_empty() and is_dead_end(@nodes, id, region)
+    path == old path and is_dead_end(@nodes, id, region)
   }
 
   if id <= accepted { return id == accepted }
   if dead_ends.has(id) { return false }
 
   option = @nodes[id].option
+  start = path.size
   for value, child in @nodes[id].children {
+    invariant path == old path
     invariant every tried in 0..value {
       if region.allowed[option].has(tried) {
         is_dead_end(@nodes, @nodes[id].children[tried], region)
@@ -166,7 +253,11 @@ fn Diagram.search(
 
     if region.allowed[option].has(value) and @search(child, region, edit dead_ends, edit path) {
       path.push(Setting { option, value })
-      return true
+      if @search(@nodes[id].next, region, edit dead_ends, edit path) { return true }
+
+      // No other value would help with the next node.
+      path.truncate(start)
+      break
     }
   }
 
@@ -197,7 +288,19 @@ spec fn accepts(nodes: [Node], id: Size, configuration: [Size]) -> Bool {
   node = nodes.get(id) else return false
   value = configuration.get(node.option) else return false
   child = node.children.get(value) else return false
-  child < id and accepts(nodes, child, configuration)
+  child < id
+    and node.next < id
+    and accepts(nodes, child, configuration)
+    and accepts(nodes, node.next, configuration)
+}
+
+spec fn Diagram.rest_from(self, level: Int, id: Size) -> Size {
+  decreases id
+  claim result <= id and (result == rejected) == (id == rejected)
+  claim node_level(@nodes, @levels, result) >= min(level, @levels.size)
+
+  if id <= accepted or id >= @nodes.size or node_level(@nodes, @levels, id) >= level { return id }
+  @rest_from(level, @nodes[id].next)
 }
 
 spec fn is_dead_end(nodes: [Node], id: Size, region: Region) -> Bool {
@@ -206,17 +309,28 @@ spec fn is_dead_end(nodes: [Node], id: Size, region: Region) -> Bool {
   }
 }
 
-// Whether these settings, which are for different options, lead from a node to `accepted`.
-spec fn Diagram.is_way_from(self, id: Size, path: [Setting], region: Region) -> Bool {
+// Whether these settings are for different options, and the region allows them.
+spec fn Diagram.is_path(self, path: [Setting], region: Region) -> Bool {
   (every setting in path {
     setting.option < @sizes.size
       and setting.value < @sizes[setting.option]
       and region.allowed.get(setting.option) is some(allowed)
       and allowed.has(setting.value)
-      and level_of(@levels, setting.option) >= node_level(@nodes, @levels, id)
   })
-    and (every later in 0..path.size {
+    and every later in 0..path.size {
       every earlier in 0..later { path[earlier].option != path[later].option }
+    }
+}
+
+// Whether a path has only gained settings for a node's levels, and now leads from it to `accepted`.
+spec fn Diagram.adds_way_from(self, id: Size, before: [Setting], path: [Setting]) -> Bool {
+  before.size <= path.size
+    and (every at, setting in path {
+      if at < before.size {
+        setting == before[at]
+      } else {
+        node_level(@nodes, @levels, id) <= level_of(@levels, setting.option) < node_end(@nodes, id)
+      }
     })
     and every values: List<Size> {
       if has_all(values, path) { accepts(@nodes, id, values) }
@@ -241,15 +355,25 @@ spec fn node_level(nodes: [Node], levels: [Size?], id: Size) -> Int {
   if accepted < id < nodes.size { level_of(levels, nodes[id].option) } else { levels.size }
 }
 
-// Whether every path asks about options in the order of their levels.
-spec fn are_ordered(nodes: [Node], sizes: [Size], levels: [Size?]) -> Bool {
+spec fn node_end(nodes: [Node], id: Size) -> Int {
+  if accepted < id < nodes.size { nodes[id].end } else { 0 }
+}
+
+// Whether every path asks about options in the order of their levels, and keeps to their spans.
+spec fn are_ordered(nodes: [Node], sizes: [Size], levels: [Size?], spans: [Span]) -> Bool {
   nodes.size > accepted and every id in accepted + 1..nodes.size {
-    is_well_formed(nodes[id], id, sizes) and is_above_children(nodes[id], nodes, levels)
+    is_well_formed(nodes[id], id, sizes) and keeps_to_span(nodes[id], nodes, levels, spans)
   }
 }
 
-spec fn is_above_children(node: Node, nodes: [Node], levels: [Size?]) -> Bool {
-  level_of(levels, node.option) < levels.size and every child in node.children {
-    level_of(levels, node.option) < node_level(nodes, levels, child)
-  }
+spec fn keeps_to_span(node: Node, nodes: [Node], levels: [Size?], spans: [Span]) -> Bool {
+  level = level_of(levels, node.option)
+  end = end_of(spans, level)
+  level < end
+    and (every child in node.children {
+      level < node_level(nodes, levels, child) and node_end(nodes, child) <= end
+    })
+    and end <= node_level(nodes, levels, node.next)
+    and node.end == max(end, node_end(nodes, node.next))
+    and node.end <= spans.size
 }

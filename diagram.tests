@@ -81,3 +81,39 @@ test "any mixture of chains, trees and groups has a quick order" (seed: u64) {
   orders = candidate_orders(:all_of(rules), declared.size)
   expect orders.any(order => is_quick(:all_of(rules), order, steps_each: 100))
 }
+
+// Small parts about neighboring switches leave many spans side by side.
+fn random_formula(edit rng: Rng, near: Int, depth: Int) -> Formula {
+  if depth == 0 { return :equals((near + rng.below(2)) % 9, rng.below(2)) }
+
+  var parts = List<Formula>()
+  for _ in 0..rng.below(5) {
+    parts.push(
+      random_formula(edit rng, if depth > 1 { rng.below(9) } else { near }, rng.below(depth))
+    )
+  }
+
+  match rng.below(5) {
+    0 | 1 => :all_of(parts)
+    2 | 3 => :any_of(parts)
+    else => :at_most(rng.below(3), parts)
+  }
+}
+
+test "any formula can be built in any order, however its spans fall" (seed: u64) {
+  var rng = random.new(seed)
+  all = List.filled_by(512, bits => List<Size>.filled_by(9, at => (bits >> at) & 1))
+  for _ in 0..10 {
+    formula = random_formula(edit rng, 0, depth: 4)
+    var order = List<Size>.filled_by(9, option => option)
+    if rng.below(2) == 0 { rng.shuffle(edit order) }
+    diagram = build(formula, List.filled(9, 2), order, Int.max_value())
+
+    var region = Region.everything(9)
+    fixed = rng.below(9)
+    region.allowed[fixed] = :only(1)
+    valid = all.filter(values => values[fixed] == 1 and formula.holds(values))
+    expect diagram.count(region).to_u64() == u64(valid.size)
+    expect diagram.find(region) == valid.min_by(values => order.map(option => values[option]))
+  }
+}

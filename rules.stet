@@ -101,3 +101,11 @@ internal fn Formula.holds(self, configuration: [Size]) -> Bool {
     :at_most(limit, parts) => parts.count(part => part.holds(configuration)) <= limit
   }
 }
+
+// How many parts it has at any depth, including itself.
+internal fn Formula.size(self) -> Int {
+  match self {
+    :equals(_, _) => 1
+    :all_of(parts) | :any_of(parts) | :at_most(_, parts) => 1 + parts.sum(part => part.size())
+  }
+}

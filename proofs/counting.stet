@@ -1,46 +1,43 @@
-// Why `Diagram.count` is right. It chooses a value for one option after another, and
-// `completions` says how many configurations each way of choosing so far will turn into.
+// Why `Diagram.count` is right. `completions` says what it works out for each node. The proof
+// chooses a value for one option after another, and keeps a stack of the chains that are still to
+// be met.
 part of diagram
 
-// In how many ways the options from a level on, and those with no level, can have allowed values
-// that lead from a node to `accepted`.
-spec fn Diagram.completions(self, region: Region, level: Int, id: Size) -> Int {
+// In how many ways the options from a level up to `end` can have allowed values that a node's chain
+// accepts that far.
+spec fn Diagram.completions(self, region: Region, id: Size, level: Int, end: Int) -> Int {
   decreases @order.size - level
   claim if id == rejected { result == 0 }
 
-  option = @order.get(level)
-    else return if id == accepted { @free_choices(region, @sizes.size) } else { 0 }
-  range_list(0, size_of(@sizes, option)).sum(value => if allows(region, option, value) {
-    @completions(region, level + 1, child_of(@nodes, id, option, value))
+  if level >= end { return Int(id != rejected) }
+  option = @order.get(level) else return 0
+  span_end = @spans[level].end
+  inside = range_list(0, size_of(@sizes, option)).sum(value => if allows(region, option, value) {
+    @completions(region, child_of(@nodes, id, option, value), level + 1, span_end)
+  } else {
+    0
+  })
+
+  inside * @completions(region, @rest_from(span_end, id), span_end, end)
+}
+
+// The completions of just a level's span, in which the level's option has a value below `bound`.
+spec fn Diagram.completions_below(self, region: Region, id: Size, level: Int, bound: Int) -> Int {
+  option = @order.get(level) else return 0
+  range_list(0, bound).sum(value => if allows(region, option, value) {
+    @completions(region, child_of(@nodes, id, option, value), level + 1, @spans[level].end)
   } else {
     0
   })
 }
 
-// The completions of all the ways to reach some nodes.
-spec fn Diagram.all_completions(
-  self,
-  region: Region,
-  level: Int,
-  ways: [MapEntry<Size, Nat>],
-) -> Int {
-  ways.sum(entry => entry.value.value() * @completions(region, level, entry.key))
-}
-
-// The completions of a node in which the level's option has a value below `end`.
-spec fn Diagram.completions_below(
-  self,
-  region: Region,
-  level: Int,
-  option: Size,
-  id: Size,
-  end: Int,
-) -> Int {
-  range_list(0, end).sum(value => if allows(region, option, value) {
-    @completions(region, level + 1, child_of(@nodes, id, option, value))
-  } else {
-    0
-  })
+// Whether each count that's there is right.
+spec fn Diagram.are_counts(self, counts: [Map<Size, Nat>], region: Region) -> Bool {
+  counts.size == @spans.size and every level, table in counts {
+    every id, count in table {
+      count.value() == @completions(region, id, level, @spans[level].limit)
+    }
+  }
 }
 
 // In how many ways the options below `end` that have no level can have allowed values.
@@ -88,9 +85,46 @@ spec fn allows_all(region: Region, start: [Size]) -> Bool {
   every option in 0..start.size { allows(region, option, start[option]) }
 }
 
-// How many of a region's configurations a node accepts.
-spec fn Diagram.accepted_count(self, id: Size, region: Region) -> Int {
-  all_configurations(@sizes).count(values => region.has(values) and accepts(@nodes, id, values))
+// Whether the nodes of a chain that are above a level accept a configuration.
+spec fn Diagram.accepts_above(self, end: Int, id: Size, configuration: [Size]) -> Bool {
+  decreases id
+
+  if id <= accepted or id >= @nodes.size { return id == accepted }
+  node_level(@nodes, @levels, id) >= end
+    or (child_accepts(@nodes, @nodes[id], configuration)
+      and @accepts_above(end, @nodes[id].next, configuration))
+}
+
+// A chain that has to be met as far as a level. The last frame of a stack is the next to be met.
+spec data Frame { id: Size, end: Int }
+
+// Whether the frames divide up all of the levels from this one on, as their spans do.
+spec fn Diagram.is_stack(self, frames: [Frame], level: Int) -> Bool {
+  decreases frames.size
+
+  top = frames.last() else return level == @order.size
+  0 <= level <= top.end <= @order.size
+    and (level == top.end or @spans[level].limit == top.end)
+    and top.id < @nodes.size
+    and node_level(@nodes, @levels, top.id) >= level
+    and @is_stack(frames[..frames.size - 1], top.end)
+}
+
+spec fn Diagram.stack_accepts(self, frames: [Frame], configuration: [Size]) -> Bool {
+  every frame in frames { @accepts_above(frame.end, frame.id, configuration) }
+}
+
+spec fn Diagram.stack_completions(self, region: Region, frames: [Frame], level: Int) -> Int {
+  decreases frames.size
+
+  top = frames.last() else return @free_choices(region, @sizes.size)
+  @completions(region, top.id, level, top.end)
+    * @stack_completions(region, frames[..frames.size - 1], top.end)
+}
+
+// How many of a region's configurations a stack accepts.
+spec fn Diagram.accepted_count(self, frames: [Frame], region: Region) -> Int {
+  all_configurations(@sizes).count(values => region.has(values) and @stack_accepts(frames, values))
 }
 
 // Whether `part` is the region, with one value chosen for each option above a level.
@@ -161,101 +195,172 @@ proof fn Diagram.only_free_choices_remain(self, part: Region, region: Region, en
   }
 }
 
-// Counts those of a node's configurations in which an option has this value.
-spec fn Diagram.count_with_value(self, id: Size, region: Region, option: Size, value: Int) -> Int {
+// Counts those of a stack's configurations in which an option has this value.
+spec fn Diagram.count_with_value(
+  self,
+  frames: [Frame],
+  region: Region,
+  option: Size,
+  value: Int,
+) -> Int {
   all_configurations(@sizes).count(
     values => region.has(values)
-      and accepts(@nodes, id, values)
+      and @stack_accepts(frames, values)
       and option < values.size
       and values[option] == value
   )
 }
 
-proof fn Diagram.count_by_value(self, id: Size, region: Region, option: Size, end: Size) {
+proof fn Diagram.count_by_value(self, frames: [Frame], region: Region, option: Size, end: Size) {
   decreases end
-  claim range_list(0, end).sum(value => @count_with_value(id, region, option, value))
+  claim range_list(0, end).sum(value => @count_with_value(frames, region, option, value))
     == all_configurations(@sizes).count(
       values => region.has(values)
-        and accepts(@nodes, id, values)
+        and @stack_accepts(frames, values)
         and option < values.size
         and values[option] < end
     )
 
-  if end > 0 { @count_by_value(id, region, option, end - 1) }
+  if end > 0 { @count_by_value(frames, region, option, end - 1) }
 }
 
-proof fn Diagram.completions_are_counted(
+proof fn Diagram.whole_chain_is_above(self, end: Int, id: Size, values: [Size]) {
+  require id < @nodes.size and node_end(@nodes, id) <= end
+  decreases id
+  claim @accepts_above(end, id, values) == accepts(@nodes, id, values)
+
+  if id > accepted { @whole_chain_is_above(end, @nodes[id].next, values) }
+}
+
+proof fn Diagram.chain_splits(self, middle: Int, end: Int, id: Size, values: [Size]) {
+  require id < @nodes.size and middle <= end
+  decreases id
+  claim @accepts_above(end, id, values)
+    == (@accepts_above(middle, id, values) and @accepts_above(end, @rest_from(middle, id), values))
+
+  if id > accepted { @chain_splits(middle, end, @nodes[id].next, values) }
+}
+
+proof fn Diagram.value_leads_on(self, level: Size, end: Int, id: Size, values: [Size]) {
+  require level < @order.size and @spans[level].end <= end and fits(values, @sizes)
+  require id < @nodes.size and node_level(@nodes, @levels, id) >= level
+
+  spec span_end = @spans[level].end
+  spec child = child_of(@nodes, id, @order[level], values[@order[level]])
+  claim @accepts_above(end, id, values)
+    == (@accepts_above(span_end, child, values)
+      and @accepts_above(end, @rest_from(span_end, id), values))
+
+  @chain_splits(span_end, end, id, values)
+  if node_level(@nodes, @levels, id) == level { @whole_chain_is_above(span_end, child, values) }
+}
+
+proof fn Diagram.factor_comes_out(
   self,
   part: Region,
   region: Region,
-  level: Size,
+  frames: [Frame],
   id: Size,
+  level: Size,
+  later: Int,
+  bound: Size,
 ) {
-  require level <= @order.size and id < @nodes.size and node_level(@nodes, @levels, id) >= level
-  require @is_chosen_above(part, region, level)
-  decreases @order.size - level
-  claim @accepted_count(id, part) == @completions(region, level, id)
+  require level < @order.size
 
-  if @order.get(level) is some(option) {
-    @count_by_value(id, part, option, @sizes[option])
-    prove every value in 0..@sizes[option] {
-      @count_with_value(id, part, option, value)
-        == if allows(region, option, value) {
-          @completions(region, level + 1, child_of(@nodes, id, option, value))
+  spec option = @order[level]
+
+  require every value in 0..bound {
+    @count_with_value(frames, part, option, value)
+      == later
+        * if allows(region, option, value) {
+          @completions(region, child_of(@nodes, id, option, value), level + 1, @spans[level].end)
         } else {
           0
         }
-    } by {
-      narrower = part.with_allowed(option, :only(value))
-      child = child_of(@nodes, id, option, value)
-      @completions_are_counted(narrower, region, level + 1, child)
+  }
+
+  decreases bound
+
+  claim range_list(0, bound).sum(value => @count_with_value(frames, part, option, value))
+    == later * @completions_below(region, id, level, bound)
+
+  if bound > 0 {
+    @factor_comes_out(part, region, frames, id, level, later, bound - 1)
+  }
+}
+
+proof fn Diagram.root_is_counted(self, region: Region) {
+  require region.fits(@sizes)
+  claim @valid_count(region)
+    == @completions(region, @root, 0, @order.size) * @free_choices(region, @sizes.size)
+
+  frames = [Frame { id: @root, end: @order.size }]
+  @stack_is_counted(region, region, frames, 0)
+  prove every values in all_configurations(@sizes) {
+    @stack_accepts(frames, values) == accepts(@nodes, @root, values)
+  } by {
+    @whole_chain_is_above(@order.size, @root, values)
+  }
+}
+
+proof fn Diagram.stack_is_counted(
+  self,
+  part: Region,
+  region: Region,
+  frames: [Frame],
+  level: Size,
+) {
+  require @is_stack(frames, level) and @is_chosen_above(part, region, level)
+  decreases 2 * (@order.size - level) + frames.size
+  claim @accepted_count(frames, part) == @stack_completions(region, frames, level)
+
+  if frames.last() is some(top) {
+    below = frames[..frames.size - 1]
+    if level == top.end {
+      @stack_is_counted(part, region, below, level)
       prove every values in all_configurations(@sizes) {
-        (part.has(values) and accepts(@nodes, id, values) and values[option] == value)
-          == (allows(region, option, value)
-            and narrower.has(values)
-            and accepts(@nodes, child, values))
+        @stack_accepts(frames, values) == (top.id != rejected and @stack_accepts(below, values))
       }
+    } else {
+      option = @order[level]
+      span_end = @spans[level].end
+      waiting = below + [Frame { id: @rest_from(span_end, top.id), end: top.end }]
+      later = @stack_completions(region, waiting, span_end)
+      prove @is_stack(waiting, span_end)
+      @count_by_value(frames, part, option, @sizes[option])
+      prove every value in 0..@sizes[option] {
+        @count_with_value(frames, part, option, value)
+          == later
+            * if allows(region, option, value) {
+              @completions(region, child_of(@nodes, top.id, option, value), level + 1, span_end)
+            } else {
+              0
+            }
+      } by {
+        narrower = part.with_allowed(option, :only(value))
+        deeper = waiting + [Frame { id: child_of(@nodes, top.id, option, value), end: span_end }]
+        @stack_is_counted(narrower, region, deeper, level + 1)
+        prove every values in all_configurations(@sizes) {
+          (part.has(values) and @stack_accepts(frames, values) and values[option] == value)
+            == (allows(region, option, value)
+              and narrower.has(values)
+              and @stack_accepts(deeper, values))
+        } by {
+          @value_leads_on(level, top.end, top.id, values)
+        }
+      }
+
+      prove @accepted_count(frames, part) == range_list(0, @sizes[option])
+        .sum(value => @count_with_value(frames, part, option, value))
+      @factor_comes_out(part, region, frames, top.id, level, later, @sizes[option])
+      prove @stack_completions(region, frames, level)
+        == later * @completions_below(region, top.id, level, @sizes[option])
     }
   } else {
-    prove id <= accepted
     choices_multiply(part, @sizes)
     @only_free_choices_remain(part, region, @sizes.size)
     prove every values in all_configurations(@sizes) {
       part.has(values) == allows_all(part, values)
     }
   }
-}
-
-proof fn Diagram.one_more_value(
-  self,
-  region: Region,
-  level: Size,
-  option: Size,
-  id: Size,
-  value: Size,
-  paths: Int,
-) {
-  claim paths * @completions_below(region, level, option, id, value + 1)
-    == paths * @completions_below(region, level, option, id, value)
-      + if allows(region, option, value) {
-        paths * @completions(region, level + 1, child_of(@nodes, id, option, value))
-      } else {
-        0
-      }
-}
-
-proof fn Diagram.more_paths(
-  self,
-  region: Region,
-  level: Int,
-  ways: [MapEntry<Size, Nat>],
-  id: Size,
-  sum: Nat,
-  paths: Int,
-) {
-  require sum.value() == paths + if map_get(ways, id) is some(was) { was.value() } else { 0 }
-  claim @all_completions(region, level, map_with_entry(ways, id, sum))
-    == @all_completions(region, level, ways) + paths * @completions(region, level, id)
-
-  map_sum_with(ways, id, sum, entry => entry.value.value() * @completions(region, level, entry.key))
 }

@@ -20,7 +20,7 @@ fn Shape.parent(self, at: Int, edit rng: Rng) -> Int {
 // Each of the parent's values rules out one of the child's.
 data Link { parent: Int, child: Int, ruled_out: List<Int> }
 
-type Wording = excluding | requiring | grouped | under_a_switch
+type Wording = excluding | requiring | grouped | each_if_strict | all_if_strict
 
 fn has(node: Int, value: Int) -> Rule { :equals("n{node}", "{value}") }
 
@@ -39,9 +39,9 @@ fn Wording.rules(self, link: Link) -> List<Rule> {
   }
 
   match self {
-    :excluding | :requiring => rules
+    :excluding | :requiring | :all_if_strict => rules
     :grouped => [:all_of(rules)]
-    :under_a_switch => rules.map(rule => Rule.on("strict").requires(rule))
+    :each_if_strict => rules.map(rule => Rule.on("strict").requires(rule))
   }
 }
 
@@ -55,6 +55,8 @@ test "a tree of options with many values is explored in little memory" (seed: u6
     ruled_out = List.filled_by(size, _ => rng.below(size))
     rules.extend(wording.rules(Link { parent, child, ruled_out }))
   }
+
+  if wording is :all_if_strict { rules = [Rule.on("strict").requires(:all_of(rules))] }
 
   values = List.filled_by(size, value => "{value}")
   var options = List.filled_by(node_count, at => Option { name: "n{at}", values })
@@ -70,7 +72,12 @@ test "a tree of options with many values is explored in little memory" (seed: u6
 
   // Whatever the root's value is, each other node has one value fewer than it would have.
   strict = count(size - 1).pow(node_count - 1)
-  lax = if wording is :under_a_switch { count(size).pow(node_count - 1) } else { strict }
+  lax = if wording is :each_if_strict | :all_if_strict {
+    count(size).pow(node_count - 1)
+  } else {
+    strict
+  }
+
   expect report.counts.failing == strict.add(lax)
   expect report.counts.total == strict.add(lax).mul(count(size))
 }
