@@ -40,6 +40,32 @@ fn chooses_a_host(size: Size, order: Order) -> Bool {
     and report.fails_when.all(each => each.terms.size == 3 and each.count == count(1).shl(size))
 }
 
+type Tie = both_or_neither | exactly_one
+
+// Each client is tied to its server, and the test reads all of the clients first.
+fn reads_pairs_apart(size: Size, tie: Tie, max_runs: Size) -> Bool {
+  clients = List.filled_by(size, at => "client{at}")
+  servers = List.filled_by(size, at => "server{at}")
+  var options = List<Option>(), rules = List<Rule>()
+  for at in 0..size {
+    options.extend([Option.switch(clients[at]), Option.switch(servers[at])])
+    (client, server) = (Rule.on(clients[at]), Rule.on(servers[at]))
+    match tie {
+      :both_or_neither => rules.extend([client.requires(server), server.requires(client)])
+      :exactly_one => rules.push(Rule.exactly_one([client, server]))
+    }
+  }
+
+  report = explore(Space(options, rules), max_runs, test: (edit tracker) => {
+    for name in clients + servers { _ = tracker.is_on(name) }
+    :passed
+  })
+
+  report.counts.passing == count(max_runs)
+    and report.counts.failing.is_zero()
+    and report.counts.unexplored.add(count(max_runs)) == count(1).shl(size)
+}
+
 // Each node of a binary tree is in one of ten zones, and not in its parent's.
 fn spreads_a_tree(size: Size, failing: Count) -> Bool {
   nodes = List.filled_by(size, at => "node{at}")
@@ -76,6 +102,11 @@ fn main() {
     for order in Order.all {
       check("{size} hosts, {order}", () => chooses_a_host(size, order))
     }
+  }
+
+  for tie in Tie.all {
+    check("50 pairs, {tie}", () => reads_pairs_apart(50, tie, max_runs: 1000))
+    check("100 pairs, {tie}", () => reads_pairs_apart(100, tie, max_runs: 100))
   }
 
   check("511 nodes", () => spreads_a_tree(511, count(9.pow(9) - 9).mul(count(9).pow(501))))
