@@ -21,7 +21,12 @@ fn build(formula: Formula, sizes: [Size], order: [Size], budget: Int) -> Diagram
   ends = List.filled(2, Node { option: 0, children: [], next: accepted, end: 0 })
   var builder = Builder { sizes, order, levels, spans, budget, nodes: ends }
   root = builder.compile(formula)
-  Diagram { sizes, order, levels, spans, nodes: builder.nodes, root }
+  var diagram = Diagram { sizes, order, levels, spans, nodes: builder.nodes, root }
+  for level, ids in diagram.reach(Region.everything(sizes.size), dead_ends: Set()) {
+    diagram.pass_steps += ids.size * sizes[order[level]]
+  }
+
+  diagram
 }
 
 type Builder {

@@ -3,12 +3,12 @@
 //
 // Where two spans of the order are independent, one's nodes are chained after the other's, and not
 // repeated below each of them. That's what keeps a tree of constraints as small as a chain.
-part builder, proofs/counting
+part builder, narrowing, proofs/counting
 
 import big { Nat }
 import ./configurations { all_configurations, extended, fits }
 import ./order { candidate_orders }
-import ./region { Region, Setting, has_all }
+import ./region { Allowed, Region, Setting, has_all }
 import ./rules { Formula }
 import ./spans { Span, are_nested, end_of, spans_for }
 
@@ -41,6 +41,8 @@ internal type Diagram {
   spans: List<Span>,
   nodes: List<Node>,
   root: Size,
+  // How many steps a pass over all of it takes. Many of the nodes were only needed to build it.
+  pass_steps: Int = 0,
 }
   claim @levels.size == @sizes.size and lists_levels(@order, @levels)
   claim @spans.size == @order.size and are_nested(@spans)
@@ -96,7 +98,7 @@ fn Diagram.count_constrained(self, region: Region) -> Nat {
     return if @root == rejected { Nat.zero() } else { Nat.from_u64(1) }
   }
 
-  reached = @reach(region)
+  reached = @reach(region, dead_ends: Set())
   var counts = List.filled(@order.size, Map<Size, Nat>())
   for level in reverse 0..@order.size {
     invariant @are_counts(counts, region)
@@ -150,28 +152,82 @@ fn Diagram.count_from(
 
 // For each level, the nodes that the region's configurations may be at when they get there. A node
 // may be for a later level, if the options before that make no difference.
-fn Diagram.reach(self, region: Region) -> List<Set<Size>> {
+fn Diagram.reach(self, region: Region, dead_ends: Set<Size>) -> List<Set<Size>> {
+  proved require every end in dead_ends { is_dead_end(@nodes, end, region) }
+  claim result.size == @order.size and every ids in result { @has_way_on(ids, region) }
+
   var reached = List<Set<Size>>()
   for level, span in @spans {
-    var ids = Set<Size>()
-    if level == 0 {
-      ids.add(@root)
+    invariant reached.size == level and every ids in reached { @has_way_on(ids, region) }
+
+    ids = if level == 0 {
+      Set.of([@root])
     } else if span.previous is some(previous) {
-      for id in reached[previous] { ids.add(@skip_to(level, id)) }
+      @step_past(reached[previous], level)
     } else {
-      option = @order[level - 1]
-      for id in reached[level - 1] {
-        for value in 0..@sizes[option] {
-          child = follow(@nodes, id, option, value)
-          if child != rejected and region.allowed[option].has(value) { ids.add(child) }
-        }
-      }
+      @step_down(reached[level - 1], @order[level - 1], region, dead_ends)
     }
 
+    prove @has_way_on(ids, region)
     reached.push(ids)
   }
 
   reached
+}
+
+// Where some nodes lead once an option has one of the values that the region allows.
+fn Diagram.step_down(
+  self,
+  ids: Set<Size>,
+  option: Size,
+  region: Region,
+  dead_ends: Set<Size>,
+) -> Set<Size> {
+  proved require option < @sizes.size
+    and every end in dead_ends { is_dead_end(@nodes, end, region) }
+  claim if @has_way_on(ids, region) { @has_way_on(result, region) }
+
+  var children = Set<Size>()
+  for id in ids {
+    invariant every values: List<Size> {
+      every done in ids {
+        if not _rest.has(done)
+            and region.has(values)
+            and @is_valid(values)
+            and accepts(@nodes, done, values) {
+          any child in children { accepts(@nodes, child, values) }
+        }
+      }
+    }
+
+    spec before = children
+    for value in 0..@sizes[option] {
+      invariant every child in before { children.has(child) }
+      invariant every values: List<Size> {
+        if region.has(values)
+            and @is_valid(values)
+            and accepts(@nodes, id, values)
+            and values[option] < value {
+          any child in children { accepts(@nodes, child, values) }
+        }
+      }
+
+      child = follow(@nodes, id, option, value)
+      if child == rejected or dead_ends.has(child) { continue }
+      if region.allowed[option].has(value) { children.add(child) }
+    }
+  }
+
+  children
+}
+
+// What's left of some nodes' chains from a level on.
+fn Diagram.step_past(self, ids: Set<Size>, level: Size) -> Set<Size> {
+  claim every id in ids { result.has(@rest_from(level, id)) }
+
+  var rests = Set<Size>()
+  for id in ids { rests.add(@skip_to(level, id)) }
+  rests
 }
 
 // What's left of a node's chain from a level on.
@@ -298,6 +354,9 @@ spec fn Diagram.rest_from(self, level: Int, id: Size) -> Size {
   decreases id
   claim result <= id and (result == rejected) == (id == rejected)
   claim node_level(@nodes, @levels, result) >= min(level, @levels.size)
+  claim every values: List<Size> {
+    if accepts(@nodes, id, values) { accepts(@nodes, result, values) }
+  }
 
   if id <= accepted or id >= @nodes.size or node_level(@nodes, @levels, id) >= level { return id }
   @rest_from(level, @nodes[id].next)
@@ -306,6 +365,15 @@ spec fn Diagram.rest_from(self, level: Int, id: Size) -> Size {
 spec fn is_dead_end(nodes: [Node], id: Size, region: Region) -> Bool {
   every configuration: List<Size> {
     not (region.has(configuration) and accepts(nodes, id, configuration))
+  }
+}
+
+// Whether each of the region's valid configurations is accepted by one of these nodes.
+spec fn Diagram.has_way_on(self, ids: Set<Size>, region: Region) -> Bool {
+  every values: List<Size> {
+    if region.has(values) and @is_valid(values) {
+      any id in ids { accepts(@nodes, id, values) }
+    }
   }
 }
 

@@ -100,7 +100,9 @@ fn random_formula(edit rng: Rng, near: Int, depth: Int) -> Formula {
   }
 }
 
-test "any formula can be built in any order, however its spans fall" (seed: u64) {
+test "any formula is counted, searched and narrowed in any order, however its spans fall" (
+  seed: u64,
+) {
   var rng = random.new(seed)
   all = List.filled_by(512, bits => List<Size>.filled_by(9, at => (bits >> at) & 1))
   for _ in 0..10 {
@@ -115,5 +117,11 @@ test "any formula can be built in any order, however its spans fall" (seed: u64)
     valid = all.filter(values => values[fixed] == 1 and formula.holds(values))
     expect diagram.count(region).to_u64() == u64(valid.size)
     expect diagram.find(region) == valid.min_by(values => order.map(option => values[option]))
+
+    narrow = diagram.narrowed(region)
+    for option in 0..9 {
+      expect narrow?.allowed[option]
+        == Allowed.select(2, value => valid.any(values => values[option] == value))
+    }
   }
 }

@@ -109,7 +109,7 @@ fn Goal.can_add(self, edit region: Region, option: Size, value: Size) -> Bool {
   }
 
   allowed = replace(edit region.allowed[option], :only(value))
-  agrees = @tree.agrees(root, edit region, @chosen, @diagram)
+  agrees = @tree.agrees(edit region, @chosen, @diagram)
   region.allowed[option] = allowed
   agrees
 }
