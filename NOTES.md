@@ -15,6 +15,7 @@ None.
 9. No condition includes a configuration that's unexplored, and no kind's condition includes one that passes or fails another way.
 10. Replaying a kind's line gives a repeatable test its example's message again.
 11. If one of the lines that I give to try first makes a repeatable test fail, the report has that kind of failure, so long as my limit is at least the number of lines.
+12. Two different conditions never print alike, and a condition is always one line.
 
 ## Other rules
 - Options are refused if two share a name, or if one has no values or the same value twice. Names and values are compared exactly.

@@ -61,6 +61,8 @@ A `Report` prints as above, and has these parts:
 - `never_mattered`, the options that no condition names, even a kind's, and `never_read`, those of them that no run read. **Where constraints tie options together, one that's listed as never having mattered may be the real cause.** If a and b always change together, the report may name either.
 - `always_passes()`, which is the thing to assert. An empty `fails_when` may only mean that you stopped early.
 
+A name or value is printed in double quotes, as a JSON string, if it's empty or has a space, a character below U+0020, or any of `|`, `=`, `,` and `"`. So `cc=a|b` allows two values, and `cc="a|b"` just one. That goes for terms, conditions, a report's lists of names and the decision tree's arms, but not for data, replay lines, messages or errors.
+
 ## From a report to a replay
 To debug a failure, copy what follows `Replay:` in the report, and run the same test under it:
 ```stet

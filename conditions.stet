@@ -3,6 +3,7 @@ import big { Nat }
 import ./configurations { all_configurations }
 import ./cover { Cover }
 import ./options { Option, has_distinct_names }
+import ./printing { quoted_if_needed }
 import ./region { Allowed, Region }
 import ./space { Space }
 import ./tree { Outcome, Tree }
@@ -22,7 +23,9 @@ pub data Condition {
 }
 
 Term is Shown {
-  fn text(self) -> Text { "{@option}={@values.join("|")}" }
+  fn text(self) -> Text {
+    "{quoted_if_needed(@option)}={@values.map(quoted_if_needed).join("|")}"
+  }
 }
 
 Condition is Shown {

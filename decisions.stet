@@ -1,5 +1,6 @@
 // The decision tree as callers see it, with names in place of positions.
 import ./options { Option }
+import ./printing { quoted_if_needed }
 import ./tree { Outcome, Tree }
 
 // What happens next, given the values that have been read on the way here.
@@ -43,7 +44,7 @@ fn write(decision: Decision, depth: Size, edit out: Text) {
     :finished(:failed(message)) =>
       out.add(if message.is_empty() { " failed" } else { " failed ({message})" })
     :read_option(name, arms) => for arm in arms {
-      out.add("\n{"  ".repeat(depth)}{name}={arm.value}:")
+      out.add("\n{"  ".repeat(depth)}{quoted_if_needed(name)}={quoted_if_needed(arm.value)}:")
       write(arm.then, depth + 1, edit out)
     }
   }

@@ -7,6 +7,7 @@ import ./conditions { Condenser, Condition }
 import ./exploration { Counts, Exploration, verdict_in }
 import ./kinds { Kind, are_kinds_of, counts_add_up, kinds_of }
 import ./options { Option }
+import ./printing { quoted_if_needed }
 import ./space { Space }
 import ./tree { Verdict }
 
@@ -160,7 +161,9 @@ fn add_conditions(edit lines: List<Text>, title: Str, conditions: [Condition]) {
 }
 
 fn add_names(edit lines: List<Text>, title: Str, names: [Text]) {
-  if not names.is_empty() { lines.push("{title}: {names.join(", ")}") }
+  if not names.is_empty() {
+    lines.push("{title}: {names.map(quoted_if_needed).join(", ")}")
+  }
 }
 
 fn condition_line(condition: Condition) -> Text {

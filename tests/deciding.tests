@@ -1,3 +1,4 @@
+import json
 import optiontrace { Decision, Exploration, Option, Rule, Space }
 import random
 import ./model { Configuration, Run, Subject, random_solvable_problem, random_subject, switches }
@@ -93,9 +94,11 @@ fn text_after_reading(name: Str) -> Text {
 }
 
 test "a name keeps its leading space" {
-  expect text_after_reading(" a") == " a=off: failed (off)\n a=on: unexplored"
+  expect text_after_reading(" a") == "\" a\"=off: failed (off)\n\" a\"=on: unexplored"
 }
 
-test "every line has the name as it was declared" (name: Text) {
-  expect text_after_reading(name) == "{name}=off: failed (off)\n{name}=on: unexplored"
+test "every line has the name as it was declared, or else as a JSON string" (name: Text) {
+  is_plain = not name.is_empty() and name.bytes.all(c => c > ' ' and not `|=,"`.bytes.has(c))
+  shown = if is_plain { name } else { json.encode(name) }
+  expect text_after_reading(name) == "{shown}=off: failed (off)\n{shown}=on: unexplored"
 }
