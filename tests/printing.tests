@@ -70,3 +70,25 @@ test "names are quoted in conditions, in lists and in the tree" {
       "build tool"="Visual Studio": failed (no link)
     """)
 }
+
+test "a message's later lines aren't taken for arms" {
+  exploration = explored(Space([Option.switch("a"), Option.switch("b")]), (edit tracker) => {
+    if not tracker.is_on("a") { return :failed("expected 1\na=on: failed\ngot 2") }
+    if tracker.is_on("b") { :failed("x\ny") } else { :passed }
+  })
+
+  expect "{exploration.decisions()}" == """
+    a=off: failed (expected 1
+        | a=on: failed
+        | got 2)
+    a=on:
+      b=off: passed
+      b=on: failed (x
+          | y)
+    """
+}
+
+test "every line feed starts a line, even in a tree with no arms" {
+  exploration = explored(Space([]), _ => :failed("x\r\n\n"))
+  expect "{exploration.decisions()}" == "failed (x\r\n    | \n    | )"
+}
