@@ -5,7 +5,8 @@ import optiontrace { Arm, Decision, Exploration, Option, Outcome, Space, Term }
 import random { Rng }
 
 // The pieces are separated by slashes.
-const awkward = "a/b/é/\\/:/)/|/=/,/\"/ /\n/\r/\t/\u{0}/\u{1f}/\u{7f}/ and /always/: passed/    | "
+const awkward =
+  "a/b/é/\\/:/)/|/=/,/\"/ /\n/\r/\t/\u{0}/\u{1f}/\u{7f}/ and /always/: passed/\na=b: failed/    | "
 
 fn awkward_text(edit rng: Rng) -> Text {
   pieces = awkward.split('/').list()
@@ -35,7 +36,7 @@ fn awkward_exploration(seed: u64) -> Exploration {
         steps = random.new(steps.next() +% u64(chosen))
       }
 
-      if steps.below(2) == 0 { Outcome.passed } else { :failed("x") }
+      if steps.below(2) == 0 { Outcome.passed } else { :failed(awkward_text(edit steps)) }
     })
   }
 
@@ -103,11 +104,24 @@ fn names_in(report: Str, title: Str) -> List<Text> {
   names
 }
 
+// A message and the parenthesis that closes it.
+fn Reader.message(edit self, indentation: Str) -> Text {
+  var lines = List<Text>()
+  while lines.is_empty() or @eat("\n{indentation}    | ") {
+    lines.push(@take_bytes(@rest.find_or_end('\n')))
+  }
+
+  text = lines.join("\n")
+  expect text.ends_with(")")
+  text.trim_suffix(")")
+}
+
 // What follows the colon of an arm that has this indentation, or the root if that's none.
 fn Reader.decision(edit self, indentation: Str?) -> Decision {
   if @eat(" passed") { return :finished(:passed) }
   if @eat(" unexplored") { return :unexplored }
-  if @eat(" failed (x)") { return :finished(:failed("x")) }
+  if @eat(" failed (") { return :finished(:failed(@message(indentation else ""))) }
+  if @eat(" failed") { return :finished(:failed("")) }
 
   inner = if indentation is some(outer) { "{outer}  " } else { "" }
   var names = Set<Text>(), arms = List<Arm>()
