@@ -15,7 +15,7 @@ None.
 9. No condition includes a configuration that's unexplored, and no kind's condition includes one that passes or fails another way.
 10. Replaying a kind's line gives a repeatable test its example's message again.
 11. If one of the lines that I give to try first makes a repeatable test fail, the report has that kind of failure, so long as my limit is at least the number of lines.
-12. Two different conditions never print alike, and a condition is always one line.
+12. Two different conditions never print alike, nor do two different decision trees, and a condition is always one line.
 
 ## Other rules
 - Options are refused if two share a name, or if one has no values or the same value twice. Names and values are compared exactly.
@@ -38,7 +38,7 @@ None.
 - In the decision tree, a value that the constraints rule out has no arm.
 - A report prints only the ten largest kinds, even if a saved line found another. If there are more, it prints the "Fails:" list before them, and a line for the rest after them.
 - A kind prints its example's message, after "Example:", only if that differs from its name. A label that's followed by nothing has no trailing space.
-- In a report, each later line of a message or a kind's name begins with four spaces and "| ". Every line feed starts a line, even one at the very end.
+- In a report, each later line of a message or a kind's name begins with four spaces and "| ". In the decision tree, its arm's indentation comes before those. Every line feed starts a line, even one at the very end.
 - A replay line percent-encodes each name and value, so it's one line of plain ASCII. Reading one ignores ASCII whitespace around names and values, and only needs `%`, `,`, `=` and such whitespace to be encoded.
 - An option that's left out of a replay misses its first value only if changing it alone to that value would break a constraint. Beyond that the package picks, the same each time.
 - A replay is refused before the test is called. A malformed line is reported first, then the first pair that's unknown or repeats an option, and then values that no valid configuration has together.

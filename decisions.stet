@@ -1,6 +1,6 @@
 // The decision tree as callers see it, with names in place of positions.
 import ./options { Option }
-import ./printing { quoted_if_needed }
+import ./printing { quoted_if_needed, with_margin }
 import ./tree { Outcome, Tree }
 
 // What happens next, given the values that have been read on the way here.
@@ -41,8 +41,9 @@ fn write(decision: Decision, depth: Size, edit out: Text) {
   match decision {
     :unexplored => out.add(" unexplored")
     :finished(:passed) => out.add(" passed")
+    :finished(:failed("")) => out.add(" failed")
     :finished(:failed(message)) =>
-      out.add(if message.is_empty() { " failed" } else { " failed ({message})" })
+      out.add(" failed ({with_margin(message, "  ".repeat(max(depth - 1, 0)))})")
     :read_option(name, arms) => for arm in arms {
       out.add("\n{"  ".repeat(depth)}{quoted_if_needed(name)}={quoted_if_needed(arm.value)}:")
       write(arm.then, depth + 1, edit out)

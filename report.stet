@@ -7,7 +7,7 @@ import ./conditions { Condenser, Condition }
 import ./exploration { Counts, Exploration, verdict_in }
 import ./kinds { Kind, are_kinds_of, counts_add_up, kinds_of }
 import ./options { Option }
-import ./printing { quoted_if_needed }
+import ./printing { quoted_if_needed, with_margin }
 import ./space { Space }
 import ./tree { Verdict }
 
@@ -173,9 +173,6 @@ fn condition_line(condition: Condition) -> Text {
 fn labeled(label: Str, text: Str) -> Text {
   if text.is_empty() { "{label}:" } else { "{label}: {with_margin(text)}" }
 }
-
-// Marks a message's later lines, so that they can't be taken for the report's own.
-fn with_margin(message: Str) -> Text { message.replace("\n", "\n    | ") }
 
 fn configurations(count: Nat) -> Text {
   if count.to_u64() == 1 { "1 configuration" } else { "{count} configurations" }
