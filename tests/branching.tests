@@ -20,7 +20,7 @@ fn Shape.parent(self, at: Int, edit rng: Rng) -> Int {
 // Each of the parent's values rules out one of the child's.
 data Link { parent: Int, child: Int, ruled_out: List<Int> }
 
-type Wording = excluding | requiring | grouped | each_if_strict | all_if_strict
+type Wording = excluding | requiring | grouped | none_of | each_if_strict | all_if_strict
 
 fn has(node: Int, value: Int) -> Rule { :equals("n{node}", "{value}") }
 
@@ -40,6 +40,7 @@ fn Wording.rules(self, link: Link) -> List<Rule> {
 
   match self {
     :excluding | :requiring | :all_if_strict => rules
+    :none_of => rules.map(rule => rule.negated())
     :grouped => [:all_of(rules)]
     :each_if_strict => rules.map(rule => Rule.on("strict").requires(rule))
   }
@@ -56,6 +57,7 @@ test "a tree of options with many values is explored in little memory" (seed: u6
     rules.extend(wording.rules(Link { parent, child, ruled_out }))
   }
 
+  if wording is :none_of { rules = [Rule.any_of(rules).negated()] }
   if wording is :all_if_strict { rules = [Rule.on("strict").requires(:all_of(rules))] }
 
   values = List.filled_by(size, value => "{value}")
