@@ -64,6 +64,7 @@ internal fn resolve(rule: Rule, catalog: Catalog) -> Formula fails OptionError {
     }
     :all_of(parts) => :all_of(resolve_each(parts, catalog))
     :any_of(parts) => :any_of(resolve_each(parts, catalog))
+    :at_most(0, parts) => none_of(resolve_each(parts, catalog))
     :at_most(limit, parts) => :at_most(limit, resolve_each(parts, catalog))
   }
 }
@@ -79,6 +80,20 @@ internal fn resolve_each(rules: [Rule], catalog: Catalog) -> List<Formula> fails
   var formulas = List<Formula>()
   for rule in rules { formulas.push(resolve(rule, catalog)) }
   formulas
+}
+
+// Says that each part is false. Said of all of them at once, it would tie their options together.
+fn none_of(parts: [Formula]) -> Formula {
+  claim every values: List<Size> {
+    result.is_met_by(values) == (parts.count(part => part.is_met_by(values)) == 0)
+  }
+
+  var each_is_false = List<Formula>()
+  for part in parts {
+    each_is_false.push(if part is :any_of(inner) { none_of(inner) } else { :at_most(0, [part]) })
+  }
+
+  if each_is_false is [only] { only } else { :all_of(each_is_false) }
 }
 
 // The same meaning, by positions.

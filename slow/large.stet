@@ -4,6 +4,7 @@ import optiontrace {
   Count, Exploration, Option, Outcome, Report, Rule, Space, Tracker, explore, explore_from_lines,
   replay_line,
 }
+import random
 
 type Case =
   | parity
@@ -17,11 +18,38 @@ type Case =
   | stopped_early
   | many_kinds
   | many_lines
+  | wide_tree
+  | chain_read_whole
+  | message_for_each_value
+  | one_of_many
+  | scattered_reads
+  | settings_loader
+  | tangled
+  | capped_tree
+  | crossed_tree
+  | mode_for_each_fault
 
 fn names(size: Size) -> List<Text> { List.filled_by(size, at => "s{at}") }
 
 fn switches(size: Size, constraints: [Rule] = []) -> Space {
   Space(names(size).map(name => Option.switch(name)), constraints)
+}
+
+fn on(at: Int) -> Rule { Rule.on("s{at}") }
+
+fn in_zone(node: Int, zone: Int) -> Rule { :equals("s{node}", "s{zone}") }
+
+fn apart(a: Int, b: Int) -> List<Rule> {
+  List.filled_by(10, zone => in_zone(a, zone).excludes(in_zone(b, zone)))
+}
+
+// A binary tree of options with ten values, where each differs from its parent. The test reads two.
+fn timed_tree(size: Size, more: [Rule] = []) -> Report {
+  start = Clock.monotonic()
+  rules = List.filled_by(size - 1, at => apart(at / 2, at + 1)).flat_map(each => each) + more
+  space = Space(names(size).map(name => Option { name, values: names(10) }), rules)
+  Console.print("  a space in {Clock.monotonic() - start}")
+  timed(space, is_broken: (edit tracker) => tracker.get("s1") == tracker.get("s{size - 1}"))
 }
 
 // Reads all of the switches, as the bits of a number.
@@ -76,6 +104,7 @@ fn timed(
 
 fn is_right(case: Case) -> Bool {
   twenty = names(20)
+  var rng = random.new(1)
   match case {
     :parity => {
       report = timed(
@@ -168,6 +197,86 @@ fn is_right(case: Case) -> Bool {
       Console.print("  {lines.size} lines and {report.runs} runs in {Clock.monotonic() - start}")
       report.runs == 1 << 20
         and report.fails_when.map(condition => "{condition}") == ["s17=on and s19=on"]
+    }
+    :wide_tree =>
+      timed_tree(4095).counts.total == Count.from_u64(9).pow(4094).mul(Count.from_u64(10))
+    :chain_read_whole => {
+      all = names(1000)
+      space = switches(1000, List.filled_by(999, at => on(at + 1).requires(on(at))))
+      report =
+        timed(space, is_broken: (edit tracker) => all.count(name => tracker.is_on(name)) % 2 == 1)
+      report.fails_when.size == 500
+    }
+    :message_for_each_value => {
+      start = Clock.monotonic()
+      space = Space([Option { name: "a", values: names(100_000) }])
+      report = explore(space, test: (edit tracker) => :failed(tracker.get("a")))
+      Console.print("  {report.kinds.size} runs and kinds in {Clock.monotonic() - start}")
+      report.kinds.size == 100_000
+    }
+    :one_of_many => {
+      all = names(2000)
+      space = switches(2000, [Rule.exactly_one(List.filled_by(2000, on))])
+      report = timed(space, is_broken: (edit tracker) => {
+        all.find_where(name => tracker.is_on(name)) is some(at) and at % 2 == 1
+      })
+
+      report.fails_when.size == 1000
+    }
+    :scattered_reads => {
+      space = switches(300, List.filled_by(299, at => on(at + 1).requires(on(at / 2))))
+      report = timed(space, max_runs: 5000, is_broken: (edit tracker) => {
+        var bits: u64 = 1
+        for _ in 0..25 {
+          bits = (bits <<% 1) | u64(Int(tracker.is_on("s{(scramble(bits) >> 32) % 300}")))
+        }
+
+        scramble(bits) >> 63 == 1
+      })
+
+      report.runs == 5000
+    }
+    :settings_loader => {
+      all = names(1000)
+      report = timed(
+        switches(1000),
+        max_runs: 10_000,
+        is_broken: (edit tracker) => (read_all(edit tracker, all) & 1) == 1,
+      )
+      report.counts.passing.add(report.counts.failing) == Count.from_u64(10_000)
+    }
+    :tangled => {
+      start = Clock.monotonic()
+      space =
+        switches(150, List.filled_by(225, _ => on(rng.below(150)).excludes(on(rng.below(150)))))
+      Console.print("  a space in {Clock.monotonic() - start}")
+      not space.total.is_zero()
+    }
+    :capped_tree =>
+      timed_tree(100, [Rule.at_most(3, List.filled_by(100, node => in_zone(node, 0)))]).runs == 100
+    :crossed_tree => {
+      links = List.filled_by(10, _ => apart(rng.below(511), 511 + rng.below(512)))
+      timed_tree(1023, links.flat_map(each => each)).runs == 100
+    }
+    :mode_for_each_fault => {
+      // The first mode always fails, and each other fails for one setting of three switches. To ask
+      // whether the first needs a condition of its own is to solve a hard puzzle.
+      var all = names(65)
+      faults = List.filled_by(325, _ => {
+        rng.shuffle(edit all)
+        (copy all[..3], u64(rng.below(8)))
+      })
+
+      modes = Option { name: "mode", values: List.filled_by(faults.size + 1, at => "{at}") }
+      report = timed(
+        Space(all.map(name => Option.switch(name)) + [modes]),
+        is_broken: (edit tracker) => {
+          mode = tracker.get("mode").to_int() else panic("its values are numbers")
+          mode == 0 or read_all(edit tracker, faults[mode - 1].0) == faults[mode - 1].1
+        },
+      )
+
+      report.runs == 1 + 8 * faults.size
     }
   }
 }
