@@ -16,6 +16,7 @@ None.
 10. Replaying a kind's line gives a repeatable test its example's message again.
 11. If one of the lines that I give to try first makes a repeatable test fail, the report has that kind of failure, so long as my limit is at least the number of lines.
 12. Two different conditions never print alike, nor do two different decision trees, and a condition is always one line.
+13. One more option never doubles the time or the memory for a test that picks one of many parts and reads that part's own options, for one that reads tied options in any order, or for a tree of constraints between options with many values.
 
 ## Other rules
 - Options are refused if two share a name, or if one has no values or the same value twice. Names and values are compared exactly.

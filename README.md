@@ -125,13 +125,43 @@ fn main() {
 A program that calls `share` needs the line `may use tasks` under this package's entry in its package.stet. The package only uses that to give each provider a key of its own.
 
 ## Speed
-With twenty switches, the package adds 1 to 3 µs to each run. With 2,000 options that are all constrained, of which the test reads ten, it adds about 1 ms. For such tests, a report with a few conditions takes under a second, even after a million runs. The slowest that we found takes about a minute: a majority vote of twenty switches, which has 350,000 conditions. slow/large.stet times these. Each read of a constrained option costs a search, so a test that reads all of a chain of 1,000 takes 7 ms a run, and 4 s for its report.
+These times are for a built program. test/quick.stet and slow/large.stet have most of the inputs.
 
-Each kind has its own conditions and a whole configuration, so many kinds cost more. With 14 switches, 16,383 take 0.1 s. With twenty, a million take about 10 s and 3 GB, which a naming avoids.
+With twenty switches, the package adds 1 to 3 µs to each run. With 2,000 options that are all constrained, of which the test reads ten, it adds under 1 ms. For such tests, a report with a few conditions takes under a second, even after a million runs. These are quick too, and grow gradually:
 
-An exploration keeps a whole configuration for each line that it starts with. With twenty switches, a million lines take about 4 s and 600 MB.
+| Input | Runs and report |
+|-|-|
+| A test that picks one of 200 hosts and reads that host's own switch, in any declared order | 0.02 s, or 2 s for 2,000 hosts |
+| 1,000 runs that read 50 tied pairs, all of the clients before the servers | 1.5 s, or 0.6 s a pair at a time |
+| 100 runs over a tree of constraints between 1,023 options with ten values | 0.3 s and 40 MB, or 2 s and 140 MB for 4,095 |
+| 5,000 runs of 25 reads, scattered over a tree of 300 switches | 3 s |
+| 16,383 kinds of failure | 0.1 s |
 
-Counting valid configurations is hard in general. Chains, trees and groups of constraints are quick with thousands of options, alone or mixed, but many options that are tangled together at random can take time and memory that grow exponentially. Declaring related options next to each other helps. Give `any_of` and `all_of` a whole list, since a rule that's wrapped once for each of 3,000 options takes seconds.
+Chains, trees and groups of constraints are quick with thousands of options, alone or side by side. So is a tree that one switch turns on, or that has a few rules across it.
+
+**These are slow,** because there's much to report or the test reads many options:
+
+| Input | Time |
+|-|-|
+| A majority vote of twenty switches, which has 350,000 conditions | 30 s |
+| A million kinds of failure, which a naming avoids | 11 s and 3 GB |
+| A million lines to start with, over twenty switches | 4 s and 600 MB |
+| One option with 100,000 values, each failing with its own message | 95 s |
+| A test that reads all of a chain of 1,000 switches, with a condition for each run | 6 ms a run, and 12 s for the report |
+| `exactly_one` of 2,000 switches, where the test reads until it finds the one, and fails for every second | 70 s |
+| 10,000 runs that read all of 1,000 switches | 75 s and 1.2 GB |
+
+**These can grow exponentially,** since counting valid configurations and finding a needless condition are both hard in general:
+
+| Input | Time |
+|-|-|
+| 150 switches that are tangled by 225 random `excludes` rules | 4 s for `Space.new` |
+| A tree of 1,023 options with ten values, and ten random links across it | 15 s for 100 runs and their report |
+| A tree of 100 such options, and one `at_most` that names them all | 15 s and 600 MB for the same |
+| A tree of 127 groups, where ten switches stand in for each option with ten values | 30 s and 1.4 GB for `Space.new` |
+| One mode that always fails, and 325 that each fail for one setting of three of 65 switches | 10 s for the report |
+
+Declaring related options next to each other helps a tangle. Give `any_of` and `all_of` a whole list, since a rule that's wrapped once for each of 3,000 options takes seconds.
 
 ## What's proved, checked and tested
 A run *stands for* the configurations that have all the values that it read. The package believes that your test would end the same way in each of them, and nothing can check that.
@@ -171,10 +201,11 @@ A run *stands for* the configurations that have all the values that it read. The
 **Only tested,** mostly on random small problems, against a model that lists every configuration (tests/model.tests):
 - `Option.switch`, `Option.choice`, `Rule.on` and `Rule.off` make what their names say.
 - Reads are recorded in the order that they were first made.
-- Chains, trees and groups of constraints take few steps to count (diagram.tests).
+- Chains, trees and groups of constraints take few steps to count (diagram.tests). Picking one of many parts, reading tied options far apart, and trees of options with many values stay within limits on time or memory.
 - Good options and a repeatable test are accepted, the test is called once in each run, and the exploration ends.
 - No condition or term can be left out, and no useful value added. Without constraints, `never_mattered` has every option that makes no difference.
 - No kind is empty. Its example has the message and the configuration of its earliest run, and a line with just what that run read, in declared order.
 - A replay accepts good input, refuses bad input with the right error before the test is called, fills in first values, and returns the test's outcome and reads.
 - An exploration accepts good lines, and refuses the first bad one with its number and a replay's reason before the test is called.
-- `never_read`, the tree that `decisions()` returns, the order of runs after any lines, the order of conditions and kinds, and all that's printed.
+- Two different conditions or decision trees never print alike, and a condition is one line. The tests read them back into data, with awkward names, values and messages.
+- `never_read`, the tree that `decisions()` returns, the order of runs after any lines, the order of conditions and kinds, and all else that's printed.

@@ -27,6 +27,7 @@ type Case =
   | tangled
   | capped_tree
   | crossed_tree
+  | tree_of_groups
   | mode_for_each_fault
 
 fn names(size: Size) -> List<Text> { List.filled_by(size, at => "s{at}") }
@@ -257,6 +258,17 @@ fn is_right(case: Case) -> Bool {
     :crossed_tree => {
       links = List.filled_by(10, _ => apart(rng.below(511), 511 + rng.below(512)))
       timed_tree(1023, links.flat_map(each => each)).runs == 100
+    }
+    :tree_of_groups => {
+      start = Clock.monotonic()
+      groups = List.filled_by(
+        127,
+        node => Rule.exactly_one(List.filled_by(10, zone => on(10 * node + zone))),
+      )
+      links = List.filled_by(1260, at => on(10 + at).excludes(on(at / 20 * 10 + at % 10)))
+      space = switches(1270, groups + links)
+      Console.print("  a space in {Clock.monotonic() - start}")
+      space.total == Count.from_u64(9).pow(126).mul(Count.from_u64(10))
     }
     :mode_for_each_fault => {
       // The first mode always fails, and each other fails for one setting of three switches. To ask
