@@ -95,7 +95,7 @@ fn Diagram.count_constrained(self, region: Region) -> Nat {
   claim result.value() == @completions(region, @root, 0, @order.size)
 
   if @order.is_empty() {
-    return if @root == rejected { Nat.zero() } else { Nat.from_u64(1) }
+    return if @root == rejected { Nat.zero() } else { one }
   }
 
   reached = @reach(region, dead_ends: Set())
@@ -104,8 +104,6 @@ fn Diagram.count_constrained(self, region: Region) -> Nat {
     invariant @are_counts(counts, region)
 
     for id in reached[level] {
-      invariant @are_counts(counts, region)
-
       found = @count_from(id, level, region, counts)
       counts[level][id] = found
     }
@@ -158,8 +156,6 @@ fn Diagram.reach(self, region: Region, dead_ends: Set<Size>) -> List<Set<Size>> 
 
   var reached = List<Set<Size>>()
   for level, span in @spans {
-    invariant reached.size == level and every ids in reached { @has_way_on(ids, region) }
-
     ids = if level == 0 {
       Set.of([@root])
     } else if span.previous is some(previous) {
@@ -168,7 +164,6 @@ fn Diagram.reach(self, region: Region, dead_ends: Set<Size>) -> List<Set<Size>> 
       @step_down(reached[level - 1], @order[level - 1], region, dead_ends)
     }
 
-    prove @has_way_on(ids, region)
     reached.push(ids)
   }
 

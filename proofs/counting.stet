@@ -251,6 +251,7 @@ proof fn Diagram.value_leads_on(self, level: Size, end: Int, id: Size, values: [
     == (@accepts_above(span_end, child, values)
       and @accepts_above(end, @rest_from(span_end, id), values))
 
+  // This is why the count is a product: the span and what's past it are met separately.
   @chain_splits(span_end, end, id, values)
   if node_level(@nodes, @levels, id) == level { @whole_chain_is_above(span_end, child, values) }
 }
