@@ -1,7 +1,7 @@
 # Notes
 
 ## Open questions about the spec
-None.
+1. May a report keep a condition that it can't quickly show to be needless? Today none is kept, and deciding that is hard in general. So a test that makes four reads can still be slow, if its parts share their switches in a tangle, as in the last row of README.md's "Speed".
 
 ## Rules that must always hold
 1. My test is never run or replayed with a combination that my constraints forbid.
