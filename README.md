@@ -37,6 +37,8 @@ Passes:
 Read but never mattered: verbose
 Never read: http2
 ```
+The first run gives each option its first value, where the constraints allow it. Each later run changes one read of an earlier run, oldest first, keeps the reads before it, and fills in the other options as a replay does. So single changes from the defaults are tried before pairs.
+
 demo/main.stet is a longer example, which finds two bugs among 786,432 configurations in 36 runs.
 
 ## The calls
@@ -94,7 +96,7 @@ To keep them in a file, save `lines.join("\n")`, and pass that text's `lines()` 
 
 - The lines are tried in order, each read and filled in as in a replay. They're ordinary runs, which count toward `max_runs` and show in the report and the decision tree. If `max_runs` is at least the number of lines, the report has the kind of each line that fails.
 - A line is skipped, and uses up no run, if it has all the values that an earlier run read. Your test would only do the same again.
-- After the lines, the exploration goes on as usual. Each run changes one read of an earlier run, oldest first, keeps the reads before it, and gives the other options their first values where it can.
+- After the lines, the exploration goes on as usual, by changing one read of an earlier run, oldest first. The reads after that one are filled in afresh, and don't keep a line's values.
 - An example from a line's run has that run's whole `configuration`, but its `line` only has what the test read.
 - Saved lines go stale, so all of them are checked before the test is called, even those beyond the limit. The first that a replay would refuse fails with a `LineError`, which has its `number`, counting from 1, the `line` itself, and the `ReplayError` as its `reason`.
 
