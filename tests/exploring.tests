@@ -1,6 +1,10 @@
-import optiontrace { Exploration, Inconsistent, Option, Outcome, Rule, Space, Tracker }
+import optiontrace {
+  Exploration, Inconsistent, Option, OptionError, Outcome, Report, Rule, Space, Tracker, explore,
+  explore_from_lines,
+}
 import random
 import ./model { Run, count, random_solvable_problem, random_subject, switches }
+import ./samples { a_and_b, fails_with_both }
 
 test "each run is one that a valid configuration gives, and is counted for all that do" (
   seed: u64,
@@ -128,4 +132,47 @@ test "a test can run an exploration of its own, and each keeps its own values an
   }
 
   expect "{outer.decisions()}" == "s0=off: passed\ns0=on:\n  s1=off: passed"
+}
+
+// Explores the switches a and b, starting from this line if there is one.
+fn explore_a_and_b<E>(
+  line: Str?,
+  max_runs: Size?,
+  test: fn(edit Tracker) -> Outcome fails E,
+) -> Report {
+  if line is some(first) {
+    explore_from_lines(a_and_b(), [first], max_runs, test)
+  } else {
+    explore(a_and_b(), max_runs, test)
+  }
+}
+
+test "a whole exploration is refused if a rerun skips a read, with or without a line" {
+  line: Str? = each(none, "b=on")
+  var calls = 0
+  expect explore_a_and_b(line, none, (edit tracker) => {
+    calls += 1
+    if calls == 1 { _ = tracker.get("a") }
+    Outcome.passed
+  }) fails Inconsistent { skipped: "a" }
+
+  expect calls == 2
+}
+
+test "a whole exploration passes on the test's own error, with or without a line" {
+  line: Str? = each(none, "b=on")
+  expect explore_a_and_b(line, none, (edit tracker) => {
+    _ = tracker.get("c")
+    Outcome.passed
+  }) fails OptionError(error) and "{error}" == "there's no option named c"
+}
+
+test "a limit of 0 shows nothing to pass, with or without a line" {
+  line: Str? = each(none, "a=on")
+  report = explore_a_and_b(line, 0, fails_with_both)
+  expect not report.always_passes()
+  expect "{report}" == """
+    0 runs for 4 configurations: 0 passing, 0 failing, 4 unexplored
+    Never read so far: a, b
+    """
 }

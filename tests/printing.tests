@@ -1,5 +1,7 @@
 // What's printed for names, values and messages that could be taken for something else.
-import optiontrace { Exploration, Option, Outcome, Space, Tracker, explore }
+import optiontrace {
+  Exploration, Option, Outcome, ReplayError, Space, Tracker, explore, replay_line,
+}
 
 test "a value with a bar isn't taken for two" {
   report = explore(Space([Option.choice("cc", ["a|b", "a", "b"])]), test: (edit tracker) => {
@@ -91,4 +93,23 @@ test "a message's later lines aren't taken for arms" {
 test "every line feed starts a line, even in a tree with no arms" {
   exploration = explored(Space([]), _ => :failed("x\r\n\n"))
   expect "{exploration.decisions()}" == "failed (x\r\n    | \n    | )"
+}
+
+fn needs_a_short_path(edit tracker: Tracker) -> Outcome {
+  if tracker.equals("install dir", `C:\My Apps`) { :failed("no such file") } else { :passed }
+}
+
+test "a backslash is only escaped inside quotes, and an error has no quotes" {
+  space = Space([Option.choice("install dir", [`C:\tmp`, `C:\My Apps`])])
+  expect replay_line(space, "install dir=D:", needs_a_short_path) fails ReplayError(error)
+    and "{error}" == "the option install dir has no value D:"
+
+  expect "{explore(space, test: needs_a_short_path)}" == """
+    2 runs for 2 configurations: 1 passing, 1 failing, 0 unexplored
+    Fails in 1 configuration: no such file
+      "install dir"="C:\\\\My Apps" (1 configuration)
+      Replay: install%20dir=C%3A%5CMy%20Apps
+    Passes:
+      "install dir"=C:\\tmp (1 configuration)
+    """
 }

@@ -1,12 +1,13 @@
 import optiontrace {
-  Condition, Option, Outcome, Report, Rule, Space, Term, Tracker, explore, explore_from_lines,
-  replay_line,
+  Condition, Exploration, Option, Outcome, Report, Rule, Space, Term, Tracker, explore,
+  explore_from_lines, replay_line,
 }
 import random
 import ./model {
   Configuration, Problem, count, has_values, pairs_in, random_lines, random_solvable_problem,
   random_subject, switches,
 }
+import ./samples { a_and_b, fails_with_both }
 
 // A valid configuration, with its outcome if some run read only values that it has.
 data Case { configuration: Configuration, known: Outcome? }
@@ -338,4 +339,49 @@ test "runs and configurations are written alike in the thousands" {
   })
 
   expect "{report}".starts_with("1024 runs for 1024 configurations: 1024 passing,")
+}
+
+test "an option that the constraints keep off is read, but never matters" {
+  (a, b) = (Rule.on("a"), Rule.on("b"))
+  var exploration = Exploration(a_and_b([a.requires(b), a.excludes(b)]))
+  while exploration.run_next(fails_with_both) is not none {}
+  expect exploration.report().always_passes()
+  expect "{exploration.decisions()}" == "a=off: passed"
+  expect "{exploration.report()}" == """
+    1 run for 2 configurations: 2 passing, 0 failing, 0 unexplored
+    Passes:
+      always (2 configurations)
+    Read but never mattered: a
+    Never read: b
+    """
+}
+
+// Other lists and lines would be right too. These follow from the order that the diagram is in.
+test "constraints on an option that's never read shape the runs and the conditions" {
+  zones: List<Text> = ["x", "y", "z"]
+  clashes = ["east", "west"].flat_map(side => {
+    zones.map(zone => Rule.all_of([Rule.equals("hub", zone), Rule.equals(side, zone)]))
+  })
+
+  space = Space(
+    [Option.switch("strict")] + ["hub", "east", "west"].map(name => Option { name, values: zones }),
+    [Rule.on("strict").requires(Rule.any_of(clashes).negated())],
+  )
+
+  report = explore(space, test: (edit tracker) => {
+    is_shared = tracker.is_on("strict") and tracker.get("east") == tracker.get("west")
+    if is_shared { Outcome.failed("same zone") } else { :passed }
+  })
+
+  expect "{report}".starts_with(
+    "10 runs for 39 configurations: 33 passing, 6 failing, 0 unexplored"
+  )
+  expect lines(report.fails_when) == [
+    "strict=on and east=y and west=y (2)",
+    "strict=on and east=x and west=x (2)",
+    "strict=on and east=z and west=z (2)",
+  ]
+
+  expect report.kinds.map(kind => kind.example.line) == ["strict=on, east=y, west=y"]
+  expect report.never_read == ["hub"]
 }

@@ -8,6 +8,7 @@ import ./model {
   Problem, Run, Subject, count, has_values, pairs_in, random_lines, random_solvable_problem,
   random_subject, switches,
 }
+import ./samples { a_and_b, fails_with_both }
 
 fn store_options() -> Space {
   Space(["cache", "batch", "fsync"].map(name => Option.switch(name)))
@@ -88,6 +89,18 @@ test "an exploration can be complete before its last line" {
   expect exploration.run_next(_ => panic("nothing is left to run")) is none
 }
 
+test "a copy goes on by itself, and has the lines that are left" {
+  var original = Exploration.from_lines(a_and_b(), ["a=on, b=on", "b=on"])
+  _ = original.run_next(fails_with_both)
+  var other = copy original
+  while other.run_next(fails_with_both) is not none {}
+  expect other.runs == 3 and summary(other.counts) == "3 passing, 1 failing, 0 unexplored"
+  expect original.runs == 1 and summary(original.counts) == "0 passing, 1 failing, 3 unexplored"
+
+  while original.run_next(fails_with_both) is not none {}
+  expect original.report() == other.report() and original.decisions() == other.decisions()
+}
+
 data NoDatabase {}
 
 test "a line whose run breaks off is tried next" {
@@ -155,6 +168,33 @@ test "lines beyond the limit aren't tried" {
 test "a skipped line uses up none of the limit" {
   report = explore_from_lines(store_options(), ["", "batch=on", all_on], 2, loses_data)
   expect report.runs == 2 and report.kinds.map(kind => kind.name) == ["data lost"]
+}
+
+test "a line's kind wins a tie, but the overall sample is still the first configuration's" {
+  space = Space([Option { name: "n", values: List.filled_by(12, at => "{at}") }])
+  report = explore_from_lines(space, ["n=11"], test: (edit tracker) => {
+    n = tracker.get("n")
+    Outcome.failed(if n == "0" { "" } else { "m{n}" })
+  })
+
+  start = """
+    12 runs for 12 configurations: 0 passing, 12 failing, 0 unexplored
+    Fails:
+      always (12 configurations)
+    Fails in 1 configuration: m11
+      n=11 (1 configuration)
+      Replay: n=11
+    Fails in 1 configuration:
+      n=0 (1 configuration)
+      Replay: n=0
+    """
+
+  middle = List.filled_by(8, at => {
+    n = at + 1
+    "Fails in 1 configuration: m{n}\n  n={n} (1 configuration)\n  Replay: n={n}"
+  })
+
+  expect "{report}" == "{start}\n{middle.join("\n")}\nAnd 2 more kinds (2 configurations)"
 }
 
 fn booms(edit tracker: Tracker) -> Outcome {
