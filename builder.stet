@@ -4,69 +4,50 @@ part of diagram
 type OverBudget {}
 
 fn build(formula: Formula, sizes: [Size], order: [Size], budget: Int) -> Diagram fails OverBudget {
-  claim if succeeds { result.sizes == sizes }
+  claim if succeeds { result.sizes() == sizes }
   claim if succeeds {
     every values: List<Size> {
       result.is_valid(values) == (fits(values, sizes) and formula.is_met_by(values))
     }
   }
 
-  var levels = List<Size?>.filled(sizes.size, none)
-  for level, option in order {
-    if level >= sizes.size or levels[option] is not none { panic("an order has no option twice") }
-    levels[option] = level
-  }
-
-  spans = spans_for(formula, levels, order.size)
-  ends = List.filled(2, Node { option: 0, children: [], next: accepted, end: 0 })
-  var builder = Builder { sizes, order, levels, spans, budget, nodes: ends }
+  var builder = Builder { layout: Layout(formula, sizes, order), budget }
   root = builder.compile(formula)
-  var diagram = Diagram { sizes, order, levels, spans, nodes: builder.nodes, root }
-  for level, ids in diagram.reach(Region.everything(sizes.size), dead_ends: Set()) {
-    diagram.pass_steps += ids.size * sizes[order[level]]
-  }
-
-  diagram
+  Diagram.of(builder.layout, root)
 }
 
 type Builder {
-  sizes: List<Size>,
-  order: List<Size>,
-  levels: List<Size?>,
-  spans: List<Span>,
+  // Building only adds to its nodes.
+  layout: Layout,
   // How many results of `choose` may be worked out.
   budget: Int,
-  nodes: List<Node>,
   ids: Map<Node, Size> = Map(),
   // The earlier results of `choose`. Without them it would walk every path.
   choices: Map<(Size, Size, Size), Size> = Map(),
 }
-  claim @levels.size == @sizes.size and lists_levels(@order, @levels)
-  claim @spans.size == @order.size and are_nested(@spans)
-  claim are_ordered(@nodes, @sizes, @levels, @spans)
-  claim every node, id in @ids { accepted < id < @nodes.size and @nodes[id] == node }
-  claim every key, id in @choices { is_choice(@nodes, @sizes, id, key.0, key.1, key.2) }
-  claim every key, id in @choices { is_within(@nodes, @levels, id, key.0, key.1, key.2) }
+  claim every node, id in @ids {
+    accepted < id < @layout.nodes.size and @layout.nodes[id] == node
+  }
+  claim every key, id in @choices { @layout.is_choice(id, key.0, key.1, key.2) }
+  claim every key, id in @choices { @layout.is_within(id, key.0, key.1, key.2) }
 
 // Returns a node that accepts just the configurations in which the formula holds.
 fn Builder.compile(edit self, formula: Formula) -> Size {
   claim @extends(old self)
-  claim if succeeds { result < @nodes.size }
+  claim if succeeds { result < @layout.nodes.size }
   claim if succeeds {
     every values: List<Size> {
-      if fits(values, @sizes) { accepts(@nodes, result, values) == formula.is_met_by(values) }
+      if fits(values, @layout.sizes) {
+        @layout.accepts(result, values) == formula.is_met_by(values)
+      }
     }
   }
 
   match formula {
     :equals(option, value) => {
-      if @levels[option] is none {
-        panic("the order has every option that the formula mentions")
-      }
-
-      children =
-        List.filled_by(@sizes[option], each => if each == value { accepted } else { rejected })
-      @ask(option, children)
+      level = @layout.option_level(option)
+      size = @layout.sizes[option]
+      @ask(level, List.filled_by(size, each => if each == value { accepted } else { rejected }))
     }
     :all_of(parts) => @all_of(@compile_each(parts))
     :any_of(parts) => @any_of(@compile_each(parts))
@@ -79,13 +60,13 @@ fn Builder.compile(edit self, formula: Formula) -> Size {
 fn Builder.compile_each(edit self, formulas: [Formula]) -> List<Size> {
   claim @extends(old self)
   claim if succeeds {
-    result.size == formulas.size and every id in result { id < @nodes.size }
+    result.size == formulas.size and every id in result { id < @layout.nodes.size }
   }
 
   claim if succeeds {
     every values: List<Size> {
-      if fits(values, @sizes) {
-        accepting(@nodes, result, values) == formulas.count(formula => formula.is_met_by(values))
+      if fits(values, @layout.sizes) {
+        @layout.accepting(result, values) == formulas.count(formula => formula.is_met_by(values))
       }
     }
   }
@@ -101,22 +82,26 @@ fn Builder.compile_each(edit self, formulas: [Formula]) -> List<Size> {
 // they ask next.
 fn Builder.is_lower(self, id: Size, than: Size) -> Bool {
   var a = id, b = than
-  while a > accepted and @level(a) == @level(b) { (a, b) = (@highest_child(a), @highest_child(b)) }
-  @level(a) > @level(b)
+  while a > accepted and @layout.level(a) == @layout.level(b) {
+    (a, b) = (@highest_child(a), @highest_child(b))
+  }
+
+  @layout.level(a) > @layout.level(b)
 }
 
 fn Builder.highest_child(self, id: Size) -> Size {
-  @nodes[id].children.min_by(child => @level(child)) else panic("every option has a value")
+  @layout.nodes[id].children.min_by(child => @layout.level(child))
+    else panic("every option has a value")
 }
 
 fn Builder.all_of(edit self, parts: [Size]) -> Size {
-  proved require every part in parts { part < @nodes.size }
+  proved require every part in parts { part < @layout.nodes.size }
   claim @extends(old self)
-  claim if succeeds { result < @nodes.size }
+  claim if succeeds { result < @layout.nodes.size }
   claim if succeeds {
     every values: List<Size> {
-      if fits(values, @sizes) {
-        accepts(@nodes, result, values) == (accepting(old @nodes, parts, values) == parts.size)
+      if fits(values, @layout.sizes) {
+        @layout.accepts(result, values) == ((old @layout).accepting(parts, values) == parts.size)
       }
     }
   }
@@ -125,15 +110,15 @@ fn Builder.all_of(edit self, parts: [Size]) -> Size {
   // first, and what's below them is only rebuilt once.
   var all = accepted, start = 0
   for at, part in parts {
-    invariant @extends(old self) and start <= at and all < @nodes.size
+    invariant @extends(old self) and start <= at and all < @layout.nodes.size
     invariant at < parts.size or start == at
     invariant every values: List<Size> {
-      if fits(values, @sizes) {
-        accepts(@nodes, all, values) == (accepting(old @nodes, parts[..start], values) == start)
+      if fits(values, @layout.sizes) {
+        @layout.accepts(all, values) == ((old @layout).accepting(parts[..start], values) == start)
       }
     }
 
-    if parts.get(at + 1) is some(next) and @level(next) == @level(part) { continue }
+    if parts.get(at + 1) is some(next) and @layout.level(next) == @layout.level(part) { continue }
     all = @choose(@all_by_halves(parts[start..at + 1]), all, rejected)
     start = at + 1
   }
@@ -143,14 +128,14 @@ fn Builder.all_of(edit self, parts: [Size]) -> Size {
 
 // Unlike joining them one at a time, this costs about the same in any order.
 fn Builder.all_by_halves(edit self, parts: [Size]) -> Size {
-  proved require every part in parts { part < @nodes.size }
+  proved require every part in parts { part < @layout.nodes.size }
   decreases parts.size
   claim @extends(old self)
-  claim if succeeds { result < @nodes.size }
+  claim if succeeds { result < @layout.nodes.size }
   claim if succeeds {
     every values: List<Size> {
-      if fits(values, @sizes) {
-        accepts(@nodes, result, values) == (accepting(old @nodes, parts, values) == parts.size)
+      if fits(values, @layout.sizes) {
+        @layout.accepts(result, values) == ((old @layout).accepting(parts, values) == parts.size)
       }
     }
   }
@@ -162,13 +147,13 @@ fn Builder.all_by_halves(edit self, parts: [Size]) -> Size {
 }
 
 fn Builder.any_of(edit self, parts: [Size]) -> Size {
-  proved require every part in parts { part < @nodes.size }
+  proved require every part in parts { part < @layout.nodes.size }
   claim @extends(old self)
-  claim if succeeds { result < @nodes.size }
+  claim if succeeds { result < @layout.nodes.size }
   claim if succeeds {
     every values: List<Size> {
-      if fits(values, @sizes) {
-        accepts(@nodes, result, values) == (accepting(old @nodes, parts, values) > 0)
+      if fits(values, @layout.sizes) {
+        @layout.accepts(result, values) == ((old @layout).accepting(parts, values) > 0)
       }
     }
   }
@@ -180,13 +165,13 @@ fn Builder.any_of(edit self, parts: [Size]) -> Size {
 }
 
 fn Builder.at_most(edit self, limit: Size, parts: [Size]) -> Size {
-  proved require every part in parts { part < @nodes.size }
+  proved require every part in parts { part < @layout.nodes.size }
   claim @extends(old self)
-  claim if succeeds { result < @nodes.size }
+  claim if succeeds { result < @layout.nodes.size }
   claim if succeeds {
     every values: List<Size> {
-      if fits(values, @sizes) {
-        accepts(@nodes, result, values) == (accepting(old @nodes, parts, values) <= limit)
+      if fits(values, @layout.sizes) {
+        @layout.accepts(result, values) == ((old @layout).accepting(parts, values) <= limit)
       }
     }
   }
@@ -197,11 +182,11 @@ fn Builder.at_most(edit self, limit: Size, parts: [Size]) -> Size {
   var within = List.filled(limit + 1, accepted)
   for at, part in parts {
     invariant @extends(old self) and within.size == limit + 1
-    invariant every id in within { id < @nodes.size }
+    invariant every id in within { id < @layout.nodes.size }
     invariant every values: List<Size> {
       every n in 0..within.size {
-        if fits(values, @sizes) {
-          accepts(@nodes, within[n], values) == (accepting(old @nodes, parts[..at], values) <= n)
+        if fits(values, @layout.sizes) {
+          @layout.accepts(within[n], values) == ((old @layout).accepting(parts[..at], values) <= n)
         }
       }
     }
@@ -214,18 +199,11 @@ fn Builder.at_most(edit self, limit: Size, parts: [Size]) -> Size {
 
 // Where `condition` accepts, each node is replaced by the one before it, and the first is rejected.
 fn Builder.shift_where(edit self, condition: Size, ids: [Size]) -> List<Size> {
-  proved require condition < @nodes.size and every id in ids { id < @nodes.size }
+  proved require condition < @layout.nodes.size and every id in ids { id < @layout.nodes.size }
   claim @extends(old self)
   claim if succeeds {
     result.size == ids.size and every n in 0..ids.size {
-      is_choice(
-        @nodes,
-        @sizes,
-        result[n],
-        condition,
-        if n == 0 { rejected } else { ids[n - 1] },
-        ids[n],
-      )
+      @layout.is_choice(result[n], condition, if n == 0 { rejected } else { ids[n - 1] }, ids[n])
     }
   }
 
@@ -233,14 +211,7 @@ fn Builder.shift_where(edit self, condition: Size, ids: [Size]) -> List<Size> {
   for at, id in ids {
     invariant @extends(old self) and shifted.size == at
     invariant every n in 0..at {
-      is_choice(
-        @nodes,
-        @sizes,
-        shifted[n],
-        condition,
-        if n == 0 { rejected } else { ids[n - 1] },
-        ids[n],
-      )
+      @layout.is_choice(shifted[n], condition, if n == 0 { rejected } else { ids[n - 1] }, ids[n])
     }
 
     shifted.push(@choose(condition, if at == 0 { rejected } else { ids[at - 1] }, id))
@@ -252,10 +223,12 @@ fn Builder.shift_where(edit self, condition: Size, ids: [Size]) -> List<Size> {
 // Returns a node that acts as `yes` where `condition` accepts, and elsewhere as `no`.
 // allow(may-not-terminate): each level is for a later option
 fn Builder.choose(edit self, condition: Size, yes: Size, no: Size) -> Size {
-  proved require condition < @nodes.size and yes < @nodes.size and no < @nodes.size
+  proved require condition < @layout.nodes.size
+    and yes < @layout.nodes.size
+    and no < @layout.nodes.size
   claim @extends(old self)
-  claim if succeeds { is_choice(@nodes, @sizes, result, condition, yes, no) }
-  claim if succeeds { is_within(@nodes, @levels, result, condition, yes, no) }
+  claim if succeeds { @layout.is_choice(result, condition, yes, no) }
+  claim if succeeds { @layout.is_within(result, condition, yes, no) }
 
   if condition == accepted or yes == no { return yes }
   if condition == rejected { return no }
@@ -263,8 +236,9 @@ fn Builder.choose(edit self, condition: Size, yes: Size, no: Size) -> Size {
   if @choices.get((condition, yes, no)) is some(known) { return known }
   if @choices.size >= @budget { fail OverBudget {} }
 
-  level = min(@level(condition), min(@level(yes), @level(no)))
-  id = if max(@end(condition), max(@end(yes), @end(no))) <= @spans[level].end {
+  level = min(@layout.level(condition), min(@layout.level(yes), @layout.level(no)))
+  extent = max(@layout.extent(condition), max(@layout.extent(yes), @layout.extent(no)))
+  id = if extent <= @layout.spans[level].end {
     @choose_by_value(level, condition, yes, no)
   } else {
     if no != rejected {
@@ -287,54 +261,54 @@ inline fn Builder.choose_by_value(
   yes: Size,
   no: Size,
 ) -> Size {
-  proved require level < @spans.size
-  proved require every id in [condition, yes, no] { @is_inside(id, level) }
+  proved require level < @layout.spans.size
+  proved require every id in [condition, yes, no] { @layout.is_inside(id, level) }
   claim @extends(old self)
   claim if succeeds {
-    is_choice(@nodes, @sizes, result, condition, yes, no) and @is_inside(result, level)
+    @layout.is_choice(result, condition, yes, no) and @layout.is_inside(result, level)
   }
 
-  option = @order[level]
+  option = @layout.order[level]
   var children = List<Size>()
-  for value in 0..@sizes[option] {
+  for value in 0..@layout.sizes[option] {
     invariant @extends(old self) and children.size == value
     invariant every child in children {
-      child < @nodes.size
-        and level < node_level(@nodes, @levels, child)
-        and node_end(@nodes, child) <= @spans[level].end
+      child < @layout.nodes.size
+        and level < @layout.node_level(child)
+        and @layout.node_extent(child) <= @layout.spans[level].end
     }
 
     invariant every values: List<Size> {
-      if fits(values, @sizes) and values[option] < value {
-        accepts(@nodes, children[values[option]], values)
-          == chosen(old @nodes, condition, yes, no, values)
+      if fits(values, @layout.sizes) and values[option] < value {
+        @layout.accepts(children[values[option]], values)
+          == (old @layout).chosen(condition, yes, no, values)
       }
     }
 
     children.push(
       @choose(
-        follow(@nodes, condition, option, value),
-        follow(@nodes, yes, option, value),
-        follow(@nodes, no, option, value),
+        @layout.follow(condition, option, value),
+        @layout.follow(yes, option, value),
+        @layout.follow(no, option, value),
       )
     )
   }
 
-  @ask(option, children)
+  @ask(level, children)
 }
 
 // Returns a node that accepts where both of these do. What's inside a level's span is worked out
 // apart from what's past it, so neither is repeated for each state of the other.
 // allow(may-not-terminate): one part is inside the span, and the other is for a later option
 fn Builder.both_by_span(edit self, level: Size, a: Size, b: Size) -> Size {
-  proved require level < @spans.size and a < @nodes.size and b < @nodes.size
-  proved require level <= node_level(@nodes, @levels, a) and level <= node_level(@nodes, @levels, b)
+  proved require level < @layout.spans.size and a < @layout.nodes.size and b < @layout.nodes.size
+  proved require level <= @layout.node_level(a) and level <= @layout.node_level(b)
   claim @extends(old self)
-  claim if succeeds { is_choice(@nodes, @sizes, result, a, b, rejected) }
+  claim if succeeds { @layout.is_choice(result, a, b, rejected) }
   claim if succeeds {
-    level <= node_level(@nodes, @levels, result)
-      and node_end(@nodes, result)
-        <= max(@spans[level].end, max(node_end(@nodes, a), node_end(@nodes, b)))
+    level <= @layout.node_level(result)
+      and @layout.node_extent(result)
+        <= max(@layout.spans[level].end, max(@layout.node_extent(a), @layout.node_extent(b)))
   }
 
   (a_inside, a_past) = @split(a, level)
@@ -347,134 +321,118 @@ fn Builder.both_by_span(edit self, level: Size, a: Size, b: Size) -> Size {
 // Cuts a chain into the part that's inside a level's span, and the part that's past it.
 // allow(may-not-terminate): the next node asks about a later option
 fn Builder.split(edit self, id: Size, level: Size) -> (Size, Size) {
-  proved require level < @spans.size
-    and id < @nodes.size
-    and level <= node_level(@nodes, @levels, id)
-  claim @extends(old self) and is_choice(@nodes, @sizes, id, result.0, result.1, rejected)
-  claim @is_inside(result.0, level) and (result.0 == rejected) == (id == rejected)
-  claim node_level(@nodes, @levels, result.0) >= node_level(@nodes, @levels, id)
-  claim node_level(@nodes, @levels, result.1) >= @spans[level].end
-  claim node_end(@nodes, result.1) <= node_end(@nodes, id)
+  proved require level < @layout.spans.size
+    and id < @layout.nodes.size
+    and level <= @layout.node_level(id)
+  claim @extends(old self) and @layout.is_choice(id, result.0, result.1, rejected)
+  claim @layout.is_inside(result.0, level) and (result.0 == rejected) == (id == rejected)
+  claim @layout.node_level(result.0) >= @layout.node_level(id)
+  claim @layout.node_level(result.1) >= @layout.spans[level].end
+  claim @layout.node_extent(result.1) <= @layout.node_extent(id)
 
-  if @end(id) <= @spans[level].end { return (id, accepted) }
-  if @level(id) >= @spans[level].end { return (accepted, id) }
-  (inside, past) = @split(@nodes[id].next, level)
+  if @layout.extent(id) <= @layout.spans[level].end { return (id, accepted) }
+  if @layout.level(id) >= @layout.spans[level].end { return (accepted, id) }
+  (inside, past) = @split(@layout.nodes[id].next, level)
   (@with_next(id, inside), past)
 }
 
 // Puts one chain after another.
 // allow(may-not-terminate): the next node asks about a later option
 fn Builder.chain(edit self, first: Size, second: Size) -> Size {
-  proved require first < @nodes.size and second < @nodes.size
-  proved require node_end(@nodes, first) <= node_level(@nodes, @levels, second)
-  claim @extends(old self) and is_choice(@nodes, @sizes, result, first, second, rejected)
-  claim is_within(@nodes, @levels, result, first, second, rejected)
+  proved require first < @layout.nodes.size and second < @layout.nodes.size
+  proved require @layout.node_extent(first) <= @layout.node_level(second)
+  claim @extends(old self) and @layout.is_choice(result, first, second, rejected)
+  claim @layout.is_within(result, first, second, rejected)
   claim (result == rejected) == (first == rejected or second == rejected)
 
   if first == rejected or second == rejected { return rejected }
   if first == accepted { return second }
-  rest = @chain(@nodes[first].next, second)
+  rest = @chain(@layout.nodes[first].next, second)
   @with_next(first, rest)
 }
 
 // Returns a node with the same option and children as this one, and another chain after it.
 fn Builder.with_next(edit self, id: Size, next: Size) -> Size {
-  spec level = node_level(old @nodes, old @levels, id)
-  proved require accepted < id < @nodes.size and accepted <= next < @nodes.size
-  proved require end_of(@spans, level) <= node_level(@nodes, @levels, next)
-  claim @extends(old self) and accepted < result < @nodes.size
-  claim node_level(@nodes, @levels, result) == level
-  claim node_end(@nodes, result) == max(end_of(@spans, level), node_end(old @nodes, next))
+  spec level = (old @layout).node_level(id)
+  proved require accepted < id < @layout.nodes.size and accepted <= next < @layout.nodes.size
+  proved require end_of(@layout.spans, level) <= @layout.node_level(next)
+  claim @extends(old self) and accepted < result < @layout.nodes.size
+  claim @layout.node_level(result) == level
+  claim @layout.node_extent(result)
+    == max(end_of(@layout.spans, level), (old @layout).node_extent(next))
   claim every values: List<Size> {
-    if fits(values, @sizes) {
-      accepts(@nodes, result, values)
-        == (child_accepts(old @nodes, (old @nodes)[id], values)
-          and accepts(old @nodes, next, values))
+    if fits(values, @layout.sizes) {
+      @layout.accepts(result, values)
+        == ((old @layout).child_accepts((old @layout).nodes[id], values)
+          and (old @layout).accepts(next, values))
     }
   }
 
-  @add(Node { ..@nodes[id], next, end: max(@spans[@level(id)].end, @end(next)) })
+  @add(Node {
+    ..@layout.nodes[id],
+    next,
+    extent: max(@layout.spans[@layout.level(id)].end, @layout.extent(next)),
+  })
 }
 
-fn Builder.level(self, id: Size) -> Size {
-  if id <= accepted { return @levels.size }
-  @levels[@nodes[id].option] else panic("the order has every option that the formula mentions")
-}
-
-fn Builder.end(self, id: Size) -> Size {
-  if id <= accepted { 0 } else { @nodes[id].end }
-}
-
-// Returns a node that asks about an option, unless the answer makes no difference.
-fn Builder.ask(edit self, option: Size, take children: List<Size>) -> Size {
-  spec level = level_of(old @levels, option)
-  proved require level < @spans.size and children.size == @sizes[option]
+// Returns a node that asks about a level's option, unless the answer makes no difference.
+fn Builder.ask(edit self, level: Size, take children: List<Size>) -> Size {
+  spec option = (old @layout).order[level]
+  proved require level < @layout.spans.size and children.size == @layout.sizes[option]
   proved require every child in children {
-    @is_inside(child, level) and level < node_level(@nodes, @levels, child)
+    @layout.is_inside(child, level) and level < @layout.node_level(child)
   }
 
-  claim @extends(old self) and @is_inside(result, level)
+  claim @extends(old self) and @layout.is_inside(result, level)
   claim every values: List<Size> {
-    if fits(values, @sizes) {
-      accepts(@nodes, result, values) == accepts(old @nodes, (old children)[values[option]], values)
+    if fits(values, @layout.sizes) {
+      @layout.accepts(result, values)
+        == (old @layout).accepts((old children)[values[option]], values)
     }
   }
 
   if children.all(child => child == children[0]) { return children[0] }
-  own = @levels[option] else panic("the order has every option that the formula mentions")
-  @add(Node { option, children, next: accepted, end: @spans[own].end })
+  @add(Node {
+    option: @layout.order[level],
+    children,
+    next: accepted,
+    extent: @layout.spans[level].end,
+  })
 }
 
 // Adds a node, unless it's already there.
 fn Builder.add(edit self, take node: Node) -> Size {
-  proved require is_well_formed(node, @nodes.size, @sizes)
-  proved require keeps_to_span(node, @nodes, @levels, @spans)
-  claim @extends(old self) and accepted < result < @nodes.size and @nodes[result] == old node
+  proved require is_well_formed(node, @layout.nodes.size, @layout.sizes)
+  proved require keeps_to_span(node, @layout.nodes, @layout.levels, @layout.spans)
+  claim @extends(old self)
+    and accepted < result < @layout.nodes.size
+    and @layout.nodes[result] == old node
   claim every values: List<Size> {
-    if fits(values, @sizes) {
-      accepts(@nodes, result, values)
-        == (child_accepts(old @nodes, old node, values)
-          and accepts(old @nodes, (old node).next, values))
+    if fits(values, @layout.sizes) {
+      @layout.accepts(result, values)
+        == ((old @layout).child_accepts(old node, values)
+          and (old @layout).accepts((old node).next, values))
     }
   }
 
   if @ids.get(node) is some(id) { return id }
-  @ids[node] = @nodes.size
-  @nodes.push(node)
+  @ids[node] = @layout.nodes.size
+  @layout.nodes.push(node)
   prove every values: List<Size> {
-    every id in 0..old @nodes.size {
-      accepts(@nodes, id, values) == accepts(old @nodes, id, values)
+    every id in 0..old @layout.nodes.size {
+      @layout.accepts(id, values) == (old @layout).accepts(id, values)
     }
   }
 
-  @nodes.size - 1
+  @layout.nodes.size - 1
 }
 
 // The claims above are written in terms of these definitions, which are never compiled.
 
-spec fn is_well_formed(node: Node, id: Int, sizes: [Size]) -> Bool {
-  node.option < sizes.size
-    and node.children.size == sizes[node.option]
-    and accepted <= node.next < id
-    and every child in node.children { child < id }
-}
-
-// Whether the child for a configuration's value accepts it.
-spec fn child_accepts(nodes: [Node], node: Node, configuration: [Size]) -> Bool {
-  configuration.get(node.option) is some(value)
-    and node.children.get(value) is some(child)
-    and accepts(nodes, child, configuration)
-}
-
-// Whether a node only asks about a level's span.
-spec fn Builder.is_inside(self, id: Size, level: Int) -> Bool {
-  id < @nodes.size
-    and level <= node_level(@nodes, @levels, id)
-    and node_end(@nodes, id) <= end_of(@spans, level)
-}
-
 // Whether the builder has only gained nodes, and the earlier ones mean what they did.
-spec fn Builder.extends(self, before: Builder) -> Bool {
+spec fn Builder.extends(self, before: Builder) -> Bool { @layout.extends(before.layout) }
+
+spec fn Layout.extends(self, before: Layout) -> Bool {
   @sizes == before.sizes
     and @order == before.order
     and @levels == before.levels
@@ -482,45 +440,32 @@ spec fn Builder.extends(self, before: Builder) -> Bool {
     and @nodes.size >= before.nodes.size
     and (every id in 0..before.nodes.size { @nodes[id] == before.nodes[id] })
     and every values: List<Size> {
-      every id in 0..before.nodes.size {
-        accepts(@nodes, id, values) == accepts(before.nodes, id, values)
-      }
+      every id in 0..before.nodes.size { @accepts(id, values) == before.accepts(id, values) }
     }
 }
 
-// Whether a node starts no higher than the highest of three others, and ends no later than the
-// last.
-spec fn is_within(nodes: [Node], levels: [Size?], id: Size, a: Size, b: Size, c: Size) -> Bool {
-  node_level(nodes, levels, id) >= min(
-    node_level(nodes, levels, a),
-    min(node_level(nodes, levels, b), node_level(nodes, levels, c)),
-  ) and node_end(nodes, id) <= max(node_end(nodes, a), max(node_end(nodes, b), node_end(nodes, c)))
+// Whether a node starts no higher than the highest of three others, and extends no further than the
+// furthest.
+spec fn Layout.is_within(self, id: Size, a: Size, b: Size, c: Size) -> Bool {
+  @node_level(id) >= min(@node_level(a), min(@node_level(b), @node_level(c)))
+    and @node_extent(id) <= max(@node_extent(a), max(@node_extent(b), @node_extent(c)))
 }
 
 // How many of these nodes accept a configuration.
-spec fn accepting(nodes: [Node], ids: [Size], configuration: [Size]) -> Int {
-  ids.count(id => accepts(nodes, id, configuration))
+spec fn Layout.accepting(self, ids: [Size], configuration: [Size]) -> Int {
+  ids.count(id => @accepts(id, configuration))
 }
 
-spec fn chosen(nodes: [Node], condition: Size, yes: Size, no: Size, configuration: [Size]) -> Bool {
-  if accepts(nodes, condition, configuration) {
-    accepts(nodes, yes, configuration)
+spec fn Layout.chosen(self, condition: Size, yes: Size, no: Size, configuration: [Size]) -> Bool {
+  if @accepts(condition, configuration) {
+    @accepts(yes, configuration)
   } else {
-    accepts(nodes, no, configuration)
+    @accepts(no, configuration)
   }
 }
 
-spec fn is_choice(
-  nodes: [Node],
-  sizes: [Size],
-  id: Size,
-  condition: Size,
-  yes: Size,
-  no: Size,
-) -> Bool {
-  max(max(id, condition), max(yes, no)) < nodes.size and every values: List<Size> {
-    if fits(values, sizes) {
-      accepts(nodes, id, values) == chosen(nodes, condition, yes, no, values)
-    }
+spec fn Layout.is_choice(self, id: Size, condition: Size, yes: Size, no: Size) -> Bool {
+  max(max(id, condition), max(yes, no)) < @nodes.size and every values: List<Size> {
+    if fits(values, @sizes) { @accepts(id, values) == @chosen(condition, yes, no, values) }
   }
 }

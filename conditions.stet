@@ -85,7 +85,7 @@ fn conditions_of(
   edit names: TermCache,
 ) -> List<Condition> {
   proved require names.options == space.catalog.options
-  proved require every region in regions { region.fits(space.diagram.sizes) }
+  proved require every region in regions { region.fits(space.diagram.sizes()) }
   proved require every values: List<Size> {
     if space.is_valid(values) {
       tree.ends_in(leaves, values) == any region in regions { region.has(values) }
@@ -110,7 +110,7 @@ fn conditions_of(
     terms = names.terms_for(region)
     example = space.diagram.find(region) else panic("a region holds the run that it grew from")
     sample = tree.outcome_of(example) else panic("all of a region has been explored")
-    prove every values in all_configurations(space.diagram.sizes) {
+    prove every values in all_configurations(space.diagram.sizes()) {
       (space.is_valid(values) and all_hold(terms, space.catalog.options, values))
         == (space.diagram.is_valid(values) and region.has(values))
     }
@@ -125,8 +125,8 @@ fn conditions_of(
 
 // Widens each run that the earlier ones don't cover, and then drops what later ones made needless.
 fn condense(goal: Goal, leaves: [Size]) -> List<Region> {
-  proved require goal.tree.sizes == goal.diagram.sizes
-    and every size in goal.diagram.sizes { size > 0 }
+  proved require goal.tree.sizes == goal.diagram.sizes()
+    and every size in goal.diagram.sizes() { size > 0 }
   proved require every leaf in leaves { goal.chosen.get(leaf) == true }
   claim every region in result { goal.permits(region) }
   claim every values: List<Size> {
@@ -148,7 +148,7 @@ fn condense(goal: Goal, leaves: [Size]) -> List<Region> {
     }
 
     path = goal.tree.path_to(leaf)
-    if cover.covers(Region.of_settings(path, goal.diagram.sizes.size), goal.diagram) { continue }
+    if cover.covers(Region.of_settings(path, goal.diagram.sizes().size), goal.diagram) { continue }
     cover.add(goal.widen(path), path.map(setting => setting.option))
   }
 
@@ -240,7 +240,8 @@ internal spec fn Condition.covers(self, configuration: [Size], space: Space) -> 
 }
 
 internal spec fn Condition.is_counted(self, space: Space) -> Bool {
-  @count.value() == all_configurations(space.diagram.sizes).count(values => @covers(values, space))
+  @count.value()
+    == all_configurations(space.diagram.sizes()).count(values => @covers(values, space))
 }
 
 // Whether each option has a value that's listed by every term that names the option.

@@ -63,22 +63,22 @@ internal fn Cover.covers(self, region: Region, diagram: Diagram) -> Bool {
 // allow(may-not-terminate): a piece is outside its holder, so each level has one region fewer to try
 fn Cover.terms_needed(self, region: Region, diagram: Diagram) -> List<Bool>? {
   proved require @is_for(diagram)
-  require region.allowed.size == diagram.sizes.size
+  require region.allowed.size == diagram.sizes().size
   claim if result is some(needed) {
-    needed.size == diagram.sizes.size and every values: List<Size> {
+    needed.size == diagram.sizes().size and every values: List<Size> {
       if diagram.is_valid(values) and meets_terms(values, region, needed) { @has(values) }
     }
   }
 
-  configuration = diagram.find(region) else return List.filled(diagram.sizes.size, true)
+  configuration = diagram.find(region) else return List.filled(diagram.sizes().size, true)
   id = try @find_holder(0, configuration)
   holder = @regions[id] else panic("a holder hasn't been removed")
 
   // The pieces are cut in the order of the holder's reads. If one option decides which other is
   // read, cutting by that other first would leave the same work to do in both halves.
-  var rest = copy region, needed = List.filled(diagram.sizes.size, false)
+  var rest = copy region, needed = List.filled(diagram.sizes().size, false)
   for done, option in @terms[id] {
-    invariant needed.size == diagram.sizes.size and rest.allowed.size == region.allowed.size
+    invariant needed.size == diagram.sizes().size and rest.allowed.size == region.allowed.size
     invariant every each, flag in needed {
       flag or rest.allowed.get(each) == region.allowed.get(each)
     }
@@ -90,7 +90,7 @@ fn Cover.terms_needed(self, region: Region, diagram: Diagram) -> List<Bool>? {
     }
 
     invariant every earlier in @terms[id][..done] {
-      every value in 0..diagram.sizes[earlier] {
+      every value in 0..diagram.sizes()[earlier] {
         if rest.allowed[earlier].has(value) { holder.allowed[earlier].has(value) }
       }
     }
@@ -99,7 +99,7 @@ fn Cover.terms_needed(self, region: Region, diagram: Diagram) -> List<Bool>? {
     held = holder.allowed[option]
     if allowed is :only(one) and held.has(one) { continue }
 
-    size = diagram.sizes[option]
+    size = diagram.sizes()[option]
     outside =
       Allowed.select(size, value => allowed.has(value) and not held.has(value)) else continue
     rest.allowed[option] = outside
@@ -175,7 +175,7 @@ internal spec fn Cover.has(self, configuration: [Size]) -> Bool {
 
 spec fn Cover.is_for(self, diagram: Diagram) -> Bool {
   every kept in @regions {
-    if kept is some(region) { region.allowed.size == diagram.sizes.size }
+    if kept is some(region) { region.allowed.size == diagram.sizes().size }
   }
 }
 

@@ -17,6 +17,21 @@ fn is_quick(formula: Formula, order: [Size], steps_each: Int) -> Bool {
 
 fn on(option: Size) -> Formula { :equals(option, 1) }
 
+test "the example in layout.stet is laid out as it says" {
+  formula = Formula.all_of([:at_most(1, [on(0), on(1)]), :at_most(1, [on(0), on(2)])])
+  diagram = Diagram(formula, [2, 2, 2])
+  Layout { order, spans, nodes, .. } = diagram.layout
+  expect order == [0, 1, 2] and spans.map(span => span.end) == [3, 2, 3]
+
+  b = nodes[diagram.root].children[1]
+  c = nodes[b].next
+  expect nodes[diagram.root]
+    == Node { option: 0, children: [accepted, b], next: accepted, extent: 3 }
+  expect nodes[b] == Node { option: 1, children: [accepted, rejected], next: c, extent: 3 }
+  expect nodes[c] == Node { option: 2, children: [accepted, rejected], next: accepted, extent: 3 }
+  expect diagram.count(Region.everything(3)).to_u64() == 5
+}
+
 // 600 switches, of which the first two and the last are master switches.
 const in_turn: List<Size> = List.filled_by(600, option => option)
 

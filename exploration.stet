@@ -26,7 +26,7 @@ pub type Exploration {
   // What each run read and returned. Only claims use it, so it isn't stored.
   internal readonly history: ProofOnly<List<Run>> = proof_only([]),
 }
-  claim @counts.total == @space.total and @tree.sizes == @space.diagram.sizes
+  claim @counts.total == @space.total and @tree.sizes == @space.diagram.sizes()
   claim @runs == @history.size and every run in @history { @space.is_valid(run.configuration) }
   // Each valid configuration has one run that stands for it and that run's outcome, or else it has
   // none and is waiting for one.
@@ -77,7 +77,7 @@ pub fn Exploration.new(take space: Space) -> Exploration {
     total: space.total,
   }
 
-  tree = Tree(space.diagram.sizes)
+  tree = Tree(space.diagram.sizes())
   Exploration { space: Frozen.of(space), tree, runs: 0, counts }
 }
 
@@ -102,7 +102,7 @@ pub fn Exploration.is_complete(self) -> Bool {
   }
 
   prove if @tree.next_unexplored() is none {
-    every values in all_configurations(@space.diagram.sizes) {
+    every values in all_configurations(@space.diagram.sizes()) {
       not (@space.is_valid(values) and verdict_in(@history, values) is none)
     }
   }
@@ -160,7 +160,7 @@ fn Exploration.record(edit self, leaf: Size, run: Run, edit region: Region) {
   claim identical(@lines, old @lines) and @runs == old @runs + 1
 
   @tree.record(leaf, run, @space.diagram, edit region)
-  prove every values in all_configurations(@space.diagram.sizes) {
+  prove every values in all_configurations(@space.diagram.sizes()) {
     if @space.is_valid(values) and region.has(values) { verdict_in(@history, values) is none }
   }
 
@@ -217,12 +217,12 @@ internal spec fn verdict_in(history: [Run], configuration: [Size]) -> Verdict? {
 }
 
 spec fn known_count(space: Space, history: [Run], verdict: Verdict) -> Int {
-  all_configurations(space.diagram.sizes)
+  all_configurations(space.diagram.sizes())
     .count(values => space.is_valid(values) and verdict_in(history, values) == verdict)
 }
 
 spec fn unknown_count(space: Space, history: [Run]) -> Int {
-  all_configurations(space.diagram.sizes)
+  all_configurations(space.diagram.sizes())
     .count(values => space.is_valid(values) and verdict_in(history, values) is none)
 }
 

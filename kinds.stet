@@ -46,7 +46,7 @@ internal fn kinds_of(
       == (space.is_valid(values) and tree.verdict_for(values) == :failing)
   }
 
-  proved require failing.value() == all_configurations(space.diagram.sizes)
+  proved require failing.value() == all_configurations(space.diagram.sizes())
     .count(values => space.is_valid(values) and tree.verdict_for(values) == :failing)
   claim are_kinds_of(result, tree, space, name_of)
 
@@ -117,7 +117,7 @@ fn count_at(leaves: [Size], tree: Tree, space: Space) -> Nat {
     invariant count.value() == size_of(leaves[..done], tree, space)
 
     region = Region.of_settings(tree.path_to(leaf), tree.sizes.size)
-    prove every values in all_configurations(space.diagram.sizes) {
+    prove every values in all_configurations(space.diagram.sizes()) {
       Int(space.is_valid(values) and tree.ends_in(leaves[..done + 1], values))
         == Int(space.is_valid(values) and tree.ends_in(leaves[..done], values))
           + Int(space.diagram.is_valid(values) and region.has(values))
@@ -186,7 +186,7 @@ spec fn Kind.is_right(self, tree: Tree, space: Space, name_of: fn(Str) -> Text) 
       == (space.is_valid(values) and fails_as(tree.state_for(values), @name, name_of))
   })
     and @count.value()
-      == all_configurations(space.diagram.sizes).count(values => @covers(values, space))
+      == all_configurations(space.diagram.sizes()).count(values => @covers(values, space))
     and every condition in @conditions { condition.is_counted(space) }
 }
 
@@ -218,6 +218,6 @@ spec fn are_grouped(
 }
 
 spec fn size_of(leaves: [Size], tree: Tree, space: Space) -> Int {
-  all_configurations(space.diagram.sizes)
+  all_configurations(space.diagram.sizes())
     .count(values => space.is_valid(values) and tree.ends_in(leaves, values))
 }

@@ -10,30 +10,30 @@ internal fn Diagram.narrowed(self, region: Region) -> Region? {
 
   if not @overlaps(region) { return none }
 
-  dead_ends = @dead_ends_in(region)
+  dead_ends = @layout.dead_ends_in(@root, region)
   var narrow = copy region
-  for level, ids in @reach(region, dead_ends) {
+  for level, ids in @layout.reach(@root, region, dead_ends) {
     invariant every values: List<Size> {
       if region.has(values) and @is_valid(values) { narrow.has(values) }
     }
 
-    option = @order[level]
+    option = @layout.order[level]
     allowed = region.allowed[option]
     if allowed is :only(_) { continue }
-    narrow.allowed[option] = try Allowed.select(@sizes[option], value => {
-      allowed.has(value) and ids.any(id => not dead_ends.has(follow(@nodes, id, option, value)))
+    narrow.allowed[option] = try Allowed.select(@layout.sizes[option], value => {
+      allowed.has(value) and ids.any(id => not dead_ends.has(@layout.follow(id, option, value)))
     })
   }
 
   narrow
 }
 
-// Of the nodes that a region reaches, those that accept none of its configurations.
-fn Diagram.dead_ends_in(self, region: Region) -> Set<Size> {
-  claim every end in result { is_dead_end(@nodes, end, region) }
+// Of the nodes that a region reaches from `root`, those that accept none of its configurations.
+fn Layout.dead_ends_in(self, root: Size, region: Region) -> Set<Size> {
+  claim every dead in result { @is_dead_end(dead, region) }
 
   var dead_ends = Set.of([rejected])
-  for level, ids in reverse @reach(region, dead_ends: Set()) {
+  for level, ids in reverse @reach(root, region) {
     for id in ids {
       if id <= accepted or @nodes[id].option != @order[level] { continue }
       Node { option, children, next, .. } = @nodes[id]
@@ -50,10 +50,10 @@ fn Diagram.dead_ends_in(self, region: Region) -> Set<Size> {
 }
 
 // Roughly what a search costs, in steps from one node to another.
-internal fn Diagram.search_steps(self) -> Int { @order.size }
+internal fn Diagram.search_steps(self) -> Int { @layout.order.size }
 
 // The same for `narrowed`, which makes four passes, or none if there are no constraints to narrow
 // by.
 internal fn Diagram.narrowing_steps(self) -> Int? {
-  if @order.is_empty() { none } else { 4 * @pass_steps + @sizes.size }
+  if @layout.order.is_empty() { none } else { 4 * @pass_steps + @layout.sizes.size }
 }

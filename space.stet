@@ -13,10 +13,10 @@ pub type Space {
   // How many configurations are valid.
   pub readonly total: Nat,
 }
-  claim @diagram.sizes == @catalog.options.map(option => option.values.size)
-  claim every size in @diagram.sizes { size > 0 }
+  claim @diagram.sizes() == @catalog.options.map(option => option.values.size)
+  claim every size in @diagram.sizes() { size > 0 }
   claim every values: List<Size> { @diagram.is_valid(values) == @is_valid(values) }
-  claim @total.value() == all_configurations(@diagram.sizes).count(values => @is_valid(values))
+  claim @total.value() == all_configurations(@diagram.sizes()).count(values => @is_valid(values))
 
 // Whether a configuration gives each option one of its values, and meets every constraint.
 internal spec fn Space.is_valid(self, configuration: [Size]) -> Bool {
@@ -50,9 +50,9 @@ pub fn Space.new(options: [Option], constraints: [Rule] = []) -> Space
   diagram = Diagram.new(formula, catalog.sizes())
   total = diagram.count(Region.everything(options.size))
   prove every values: List<Size> {
-    if diagram.is_valid(values) { all_configurations(diagram.sizes).has(values) }
+    if diagram.is_valid(values) { all_configurations(diagram.sizes()).has(values) }
   } by {
-    each_is_listed_once(values, diagram.sizes)
+    each_is_listed_once(values, diagram.sizes())
   }
 
   if total.is_zero() { fail Contradiction {} }

@@ -3,6 +3,7 @@
 //
 // Spans nest like the branches of a tree. Once the options of the spans around them have values,
 // two that are side by side are independent, so the diagram needn't remember one during the other.
+// layout.stet has an example.
 import ./rules { Formula }
 
 internal data Span {

@@ -28,7 +28,7 @@ internal data Run { configuration: List<Size>, consulted: Set<Size>, outcome: Ou
 
 // The region has to have a valid configuration.
 internal fn Setup.new(space: Frozen<Space>, region: Region) -> Setup {
-  proved require region.fits(space.diagram.sizes)
+  proved require region.fits(space.diagram.sizes())
   claim identical(result.space, space) and region.has(result.configuration)
 
   configuration = space.diagram.find(region) else panic("a run starts in a region that's possible")

@@ -96,7 +96,7 @@ internal fn Tree.path_to(self, leaf: Size) -> List<Setting> {
 // Records a run that reached an unexplored leaf. Each read that isn't on the way there becomes a
 // branch. `region` comes in as the leaf's, and is narrowed to the run's.
 internal fn Tree.record(edit self, leaf: Size, run: Run, diagram: Diagram, edit region: Region) {
-  proved require @sizes == diagram.sizes and is_open_leaf(@nodes, @sizes, leaf, region)
+  proved require @sizes == diagram.sizes() and is_open_leaf(@nodes, @sizes, leaf, region)
   proved require fits(run.configuration, @sizes) and run.has_read_terms_of(region)
   claim @sizes == old @sizes and region.fits(@sizes)
   claim every values: List<Size> {
@@ -149,12 +149,12 @@ fn split(
   diagram: Diagram,
   edit region: Region,
 ) -> Size {
-  proved require are_linked(nodes, diagram.sizes)
-    and is_open_leaf(nodes, diagram.sizes, leaf, region)
-  proved require setting.fits(diagram.sizes) and region.allowed[setting.option] is :anything
-  claim are_linked(nodes, diagram.sizes) and is_open_leaf(nodes, diagram.sizes, result, region)
+  proved require are_linked(nodes, diagram.sizes())
+    and is_open_leaf(nodes, diagram.sizes(), leaf, region)
+  proved require setting.fits(diagram.sizes()) and region.allowed[setting.option] is :anything
+  claim are_linked(nodes, diagram.sizes()) and is_open_leaf(nodes, diagram.sizes(), result, region)
   claim region == (old region).with_allowed(setting.option, :only(setting.value))
-  claim is_split(old nodes, nodes, leaf, setting.option, diagram.sizes[setting.option])
+  claim is_split(old nodes, nodes, leaf, setting.option, diagram.sizes()[setting.option])
 
   // No valid configuration is written off as impossible.
   claim every values: List<Size> {
@@ -163,7 +163,7 @@ fn split(
 
   first_child = nodes.size
   nodes[leaf].state = :branch(Branch { option: setting.option, first_child })
-  for value in 0..diagram.sizes[setting.option] {
+  for value in 0..diagram.sizes()[setting.option] {
     invariant is_split(old nodes, nodes, leaf, setting.option, value)
     invariant region.allowed.size == old region.allowed.size
       and every option in 0..region.allowed.size {
@@ -184,7 +184,7 @@ fn split(
   }
 
   prove every values: List<Size> {
-    if fits(values, diagram.sizes) {
+    if fits(values, diagram.sizes()) {
       leaf_for(nodes, values)
         == if leaf_for(old nodes, values) == leaf {
           first_child + values[setting.option]
@@ -193,7 +193,7 @@ fn split(
         }
     }
   } by {
-    splitting_moves_one_leaf(old nodes, nodes, diagram.sizes, leaf, setting.option, root, values)
+    splitting_moves_one_leaf(old nodes, nodes, diagram.sizes(), leaf, setting.option, root, values)
   }
 
   region.allowed[setting.option] = :only(setting.value)
@@ -251,7 +251,7 @@ fn Tree.walk(
 
       allowed = replace(edit region.allowed[option], :anything)
       var all_agree = true
-      for value in 0..diagram.sizes[option] {
+      for value in 0..diagram.sizes()[option] {
         invariant every values: List<Size> {
           if (old region).has(values) and diagram.is_valid(values) and values[option] < value {
             @leads_to(id, values, chosen)
@@ -410,7 +410,7 @@ internal spec fn is_open_leaf(nodes: [Node], sizes: [Size], leaf: Size, region: 
 
 // Whether the tree is of this diagram's options, and has no valid configuration down as impossible.
 internal spec fn Tree.is_for(self, diagram: Diagram) -> Bool {
-  @sizes == diagram.sizes and every values: List<Size> {
+  @sizes == diagram.sizes() and every values: List<Size> {
     if diagram.is_valid(values) { @state_for(values) is not :impossible }
   }
 }

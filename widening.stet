@@ -9,13 +9,13 @@ internal data Goal { tree: read Tree, diagram: read Diagram, chosen: [Bool] }
 
 // Whether every valid configuration in a region leads to a chosen leaf.
 internal spec fn Goal.permits(self, region: Region) -> Bool {
-  region.fits(@diagram.sizes) and @tree.all_lead_to(root, region, @chosen, @diagram)
+  region.fits(@diagram.sizes()) and @tree.all_lead_to(root, region, @chosen, @diagram)
 }
 
 // Whether the same is true of those that have these settings.
 internal spec fn Goal.permits_path(self, path: [Setting]) -> Bool {
-  (every size in @diagram.sizes { size > 0 })
-    and (every setting in path { setting.fits(@diagram.sizes) })
+  (every size in @diagram.sizes() { size > 0 })
+    and (every setting in path { setting.fits(@diagram.sizes()) })
     and every values: List<Size> {
       if @diagram.is_valid(values) and has_all(values, path) {
         @tree.leads_to(root, values, @chosen)
@@ -28,12 +28,12 @@ internal spec fn Goal.permits_path(self, path: [Setting]) -> Bool {
 internal fn Goal.widen(self, path: [Setting]) -> Region {
   claim if @permits_path(path) { @permits(result) }
   claim every values: List<Size> {
-    if fits(values, @diagram.sizes) and has_all(values, path) { result.has(values) }
+    if fits(values, @diagram.sizes()) and has_all(values, path) { result.has(values) }
   }
 
   claim result.only_restricts(path.map(setting => setting.option))
 
-  var start = Region.of_settings(path, @diagram.sizes.size)
+  var start = Region.of_settings(path, @diagram.sizes().size)
   options = path.map(setting => setting.option)
 
   // A term that can't be dropped by itself never can be, and that's quickest to find out now.
@@ -61,7 +61,7 @@ fn Goal.is_better(self, region: Region, than: Region) -> Bool {
 
 fn Goal.without_needless_terms(self, start: Region, options: [Size]) -> Region {
   claim if @permits(start) { @permits(result) }
-  claim start.is_within(result, @diagram.sizes)
+  claim start.is_within(result, @diagram.sizes())
 
   var region = copy start
   for option in options {
@@ -76,7 +76,7 @@ fn Goal.can_drop(self, edit region: Region, option: Size) -> Bool {
   claim region == old region
   claim if result and @permits(region) { @permits(region.with_allowed(option, :anything)) }
 
-  for value in 0..@diagram.sizes[option] {
+  for value in 0..@diagram.sizes()[option] {
     invariant if @permits(region) {
       every earlier in 0..value { @permits(region.with_allowed(option, :only(earlier))) }
     }
@@ -102,9 +102,9 @@ fn Goal.can_drop(self, edit region: Region, option: Size) -> Bool {
 
 // Whether the region would keep to the chosen leaves with one more value. It's left as it was.
 fn Goal.can_add(self, edit region: Region, option: Size, value: Size) -> Bool {
-  require option < @diagram.sizes.size
+  require option < @diagram.sizes().size
   claim region == old region
-  claim if result and @permits(region) and value < @diagram.sizes[option] {
+  claim if result and @permits(region) and value < @diagram.sizes()[option] {
     @permits(region.with_allowed(option, :only(value)))
   }
 
@@ -117,12 +117,12 @@ fn Goal.can_add(self, edit region: Region, option: Size, value: Size) -> Bool {
 // Adds values to the terms that remain, and returns whether it added any.
 fn Goal.add_values(self, edit region: Region, options: [Size]) -> Bool {
   claim if @permits(old region) { @permits(region) }
-  claim (old region).is_within(region, @diagram.sizes)
+  claim (old region).is_within(region, @diagram.sizes())
 
   var has_grown = false
   for option in options {
     // To add a switch's other value is to drop its term, and that has been tried.
-    size = @diagram.sizes[option]
+    size = @diagram.sizes()[option]
     if size <= 2 or region.allowed[option] is :anything { continue }
 
     var flags = List.filled_by(size, value => region.allowed[option].has(value))

@@ -5,7 +5,7 @@ part of diagram
 
 // In how many ways the options from a level up to `end` can have allowed values that a node's chain
 // accepts that far.
-spec fn Diagram.completions(self, region: Region, id: Size, level: Int, end: Int) -> Int {
+spec fn Layout.completions(self, region: Region, id: Size, level: Int, end: Int) -> Int {
   decreases @order.size - level
   claim if id == rejected { result == 0 }
 
@@ -22,7 +22,7 @@ spec fn Diagram.completions(self, region: Region, id: Size, level: Int, end: Int
 }
 
 // The completions of just a level's span, in which the level's option has a value below `bound`.
-spec fn Diagram.completions_below(self, region: Region, id: Size, level: Int, bound: Int) -> Int {
+spec fn Layout.completions_below(self, region: Region, id: Size, level: Int, bound: Int) -> Int {
   option = @order.get(level) else return 0
   range_list(0, bound).sum(value => if allows(region, option, value) {
     @completions(region, child_of(@nodes, id, option, value), level + 1, @spans[level].end)
@@ -32,7 +32,7 @@ spec fn Diagram.completions_below(self, region: Region, id: Size, level: Int, bo
 }
 
 // Whether each count that's there is right.
-spec fn Diagram.are_counts(self, counts: [Map<Size, Nat>], region: Region) -> Bool {
+spec fn Layout.are_counts(self, counts: [Map<Size, Nat>], region: Region) -> Bool {
   counts.size == @spans.size and every level, table in counts {
     every id, count in table {
       count.value() == @completions(region, id, level, @spans[level].limit)
@@ -40,18 +40,18 @@ spec fn Diagram.are_counts(self, counts: [Map<Size, Nat>], region: Region) -> Bo
   }
 }
 
-// In how many ways the options below `end` that have no level can have allowed values.
-spec fn Diagram.free_choices(self, region: Region, end: Int) -> Int {
-  decreases end
+// In how many ways the options below `bound` that have no level can have allowed values.
+spec fn Layout.free_choices(self, region: Region, bound: Int) -> Int {
+  decreases bound
 
-  if end <= 0 or end > @levels.size { return 1 }
-  factor = if @levels[end - 1] is none {
-    choice_count(region, end - 1, size_of(@sizes, end - 1))
+  if bound <= 0 or bound > @levels.size { return 1 }
+  factor = if @levels[bound - 1] is none {
+    choice_count(region, bound - 1, size_of(@sizes, bound - 1))
   } else {
     1
   }
 
-  @free_choices(region, end - 1) * factor
+  @free_choices(region, bound - 1) * factor
 }
 
 // In how many ways all of the options can have allowed values.
@@ -86,12 +86,12 @@ spec fn allows_all(region: Region, start: [Size]) -> Bool {
 }
 
 // Whether the nodes of a chain that are above a level accept a configuration.
-spec fn Diagram.accepts_above(self, end: Int, id: Size, configuration: [Size]) -> Bool {
+spec fn Layout.accepts_above(self, end: Int, id: Size, configuration: [Size]) -> Bool {
   decreases id
 
   if id <= accepted or id >= @nodes.size { return id == accepted }
-  node_level(@nodes, @levels, id) >= end
-    or (child_accepts(@nodes, @nodes[id], configuration)
+  @node_level(id) >= end
+    or (@child_accepts(@nodes[id], configuration)
       and @accepts_above(end, @nodes[id].next, configuration))
 }
 
@@ -99,22 +99,22 @@ spec fn Diagram.accepts_above(self, end: Int, id: Size, configuration: [Size]) -
 spec data Frame { id: Size, end: Int }
 
 // Whether the frames divide up all of the levels from this one on, as their spans do.
-spec fn Diagram.is_stack(self, frames: [Frame], level: Int) -> Bool {
+spec fn Layout.is_stack(self, frames: [Frame], level: Int) -> Bool {
   decreases frames.size
 
   top = frames.last() else return level == @order.size
   0 <= level <= top.end <= @order.size
     and (level == top.end or @spans[level].limit == top.end)
     and top.id < @nodes.size
-    and node_level(@nodes, @levels, top.id) >= level
+    and @node_level(top.id) >= level
     and @is_stack(frames[..frames.size - 1], top.end)
 }
 
-spec fn Diagram.stack_accepts(self, frames: [Frame], configuration: [Size]) -> Bool {
+spec fn Layout.stack_accepts(self, frames: [Frame], configuration: [Size]) -> Bool {
   every frame in frames { @accepts_above(frame.end, frame.id, configuration) }
 }
 
-spec fn Diagram.stack_completions(self, region: Region, frames: [Frame], level: Int) -> Int {
+spec fn Layout.stack_completions(self, region: Region, frames: [Frame], level: Int) -> Int {
   decreases frames.size
 
   top = frames.last() else return @free_choices(region, @sizes.size)
@@ -123,12 +123,12 @@ spec fn Diagram.stack_completions(self, region: Region, frames: [Frame], level: 
 }
 
 // How many of a region's configurations a stack accepts.
-spec fn Diagram.accepted_count(self, frames: [Frame], region: Region) -> Int {
+spec fn Layout.accepted_count(self, frames: [Frame], region: Region) -> Int {
   all_configurations(@sizes).count(values => region.has(values) and @stack_accepts(frames, values))
 }
 
 // Whether `part` is the region, with one value chosen for each option above a level.
-spec fn Diagram.is_chosen_above(self, part: Region, region: Region, level: Int) -> Bool {
+spec fn Layout.is_chosen_above(self, part: Region, region: Region, level: Int) -> Bool {
   part.allowed.size == @sizes.size
     and region.allowed.size == @sizes.size
     and every option in 0..@sizes.size {
@@ -179,24 +179,28 @@ proof fn choices_multiply(region: Region, sizes: [Size]) {
   }
 }
 
-proof fn Diagram.only_free_choices_remain(self, part: Region, region: Region, end: Size) {
-  require end <= @sizes.size and @is_chosen_above(part, region, @order.size)
-  decreases end
-  claim all_choices(part, @sizes[..end]) == @free_choices(region, end)
+proof fn Layout.only_free_choices_remain(self, part: Region, region: Region, bound: Size) {
+  require bound <= @sizes.size and @is_chosen_above(part, region, @order.size)
+  decreases bound
+  claim all_choices(part, @sizes[..bound]) == @free_choices(region, bound)
 
-  if end > 0 {
-    @only_free_choices_remain(part, region, end - 1)
-    if part.allowed[end - 1] is :only(_) and @levels[end - 1] is not none {
-      choices_are_counted(part, end - 1, @sizes[end - 1])
+  if bound > 0 {
+    @only_free_choices_remain(part, region, bound - 1)
+    if part.allowed[bound - 1] is :only(_) and @levels[bound - 1] is not none {
+      choices_are_counted(part, bound - 1, @sizes[bound - 1])
     }
 
-    prove choice_count(part, end - 1, @sizes[end - 1])
-      == if @levels[end - 1] is none { choice_count(region, end - 1, @sizes[end - 1]) } else { 1 }
+    prove choice_count(part, bound - 1, @sizes[bound - 1])
+      == if @levels[bound - 1] is none {
+        choice_count(region, bound - 1, @sizes[bound - 1])
+      } else {
+        1
+      }
   }
 }
 
 // Counts those of a stack's configurations in which an option has this value.
-spec fn Diagram.count_with_value(
+spec fn Layout.count_with_value(
   self,
   frames: [Frame],
   region: Region,
@@ -211,28 +215,28 @@ spec fn Diagram.count_with_value(
   )
 }
 
-proof fn Diagram.count_by_value(self, frames: [Frame], region: Region, option: Size, end: Size) {
-  decreases end
-  claim range_list(0, end).sum(value => @count_with_value(frames, region, option, value))
+proof fn Layout.count_by_value(self, frames: [Frame], region: Region, option: Size, bound: Size) {
+  decreases bound
+  claim range_list(0, bound).sum(value => @count_with_value(frames, region, option, value))
     == all_configurations(@sizes).count(
       values => region.has(values)
         and @stack_accepts(frames, values)
         and option < values.size
-        and values[option] < end
+        and values[option] < bound
     )
 
-  if end > 0 { @count_by_value(frames, region, option, end - 1) }
+  if bound > 0 { @count_by_value(frames, region, option, bound - 1) }
 }
 
-proof fn Diagram.whole_chain_is_above(self, end: Int, id: Size, values: [Size]) {
-  require id < @nodes.size and node_end(@nodes, id) <= end
+proof fn Layout.whole_chain_is_above(self, end: Int, id: Size, values: [Size]) {
+  require id < @nodes.size and @node_extent(id) <= end
   decreases id
-  claim @accepts_above(end, id, values) == accepts(@nodes, id, values)
+  claim @accepts_above(end, id, values) == @accepts(id, values)
 
   if id > accepted { @whole_chain_is_above(end, @nodes[id].next, values) }
 }
 
-proof fn Diagram.chain_splits(self, middle: Int, end: Int, id: Size, values: [Size]) {
+proof fn Layout.chain_splits(self, middle: Int, end: Int, id: Size, values: [Size]) {
   require id < @nodes.size and middle <= end
   decreases id
   claim @accepts_above(end, id, values)
@@ -241,9 +245,9 @@ proof fn Diagram.chain_splits(self, middle: Int, end: Int, id: Size, values: [Si
   if id > accepted { @chain_splits(middle, end, @nodes[id].next, values) }
 }
 
-proof fn Diagram.value_leads_on(self, level: Size, end: Int, id: Size, values: [Size]) {
+proof fn Layout.value_leads_on(self, level: Size, end: Int, id: Size, values: [Size]) {
   require level < @order.size and @spans[level].end <= end and fits(values, @sizes)
-  require id < @nodes.size and node_level(@nodes, @levels, id) >= level
+  require id < @nodes.size and @node_level(id) >= level
 
   spec span_end = @spans[level].end
   spec child = child_of(@nodes, id, @order[level], values[@order[level]])
@@ -253,10 +257,10 @@ proof fn Diagram.value_leads_on(self, level: Size, end: Int, id: Size, values: [
 
   // This is why the count is a product: the span and what's past it are met separately.
   @chain_splits(span_end, end, id, values)
-  if node_level(@nodes, @levels, id) == level { @whole_chain_is_above(span_end, child, values) }
+  if @node_level(id) == level { @whole_chain_is_above(span_end, child, values) }
 }
 
-proof fn Diagram.factor_comes_out(
+proof fn Layout.factor_comes_out(
   self,
   part: Region,
   region: Region,
@@ -291,26 +295,24 @@ proof fn Diagram.factor_comes_out(
 }
 
 proof fn Diagram.root_is_counted(self, region: Region) {
-  require region.fits(@sizes)
-  claim @valid_count(region)
-    == @completions(region, @root, 0, @order.size) * @free_choices(region, @sizes.size)
+  spec level_count = @layout.order.size
 
-  frames = [Frame { id: @root, end: @order.size }]
-  @stack_is_counted(region, region, frames, 0)
-  prove every values in all_configurations(@sizes) {
-    @stack_accepts(frames, values) == accepts(@nodes, @root, values)
+  require region.fits(@sizes())
+
+  claim @valid_count(region)
+    == @layout.completions(region, @root, 0, level_count)
+      * @layout.free_choices(region, @sizes().size)
+
+  frames = [Frame { id: @root, end: level_count }]
+  @layout.stack_is_counted(region, region, frames, 0)
+  prove every values in all_configurations(@sizes()) {
+    @layout.stack_accepts(frames, values) == @layout.accepts(@root, values)
   } by {
-    @whole_chain_is_above(@order.size, @root, values)
+    @layout.whole_chain_is_above(level_count, @root, values)
   }
 }
 
-proof fn Diagram.stack_is_counted(
-  self,
-  part: Region,
-  region: Region,
-  frames: [Frame],
-  level: Size,
-) {
+proof fn Layout.stack_is_counted(self, part: Region, region: Region, frames: [Frame], level: Size) {
   require @is_stack(frames, level) and @is_chosen_above(part, region, level)
   decreases 2 * (@order.size - level) + frames.size
   claim @accepted_count(frames, part) == @stack_completions(region, frames, level)

@@ -2,7 +2,7 @@
 part of exploration
 
 proof fn run_settles_its_region(space: Space, history: [Run], run: Run, region: Region) {
-  require every values in all_configurations(space.diagram.sizes) {
+  require every values in all_configurations(space.diagram.sizes()) {
     if space.is_valid(values) {
       region.has(values) == run.stands_for(values)
         and (not region.has(values) or verdict_in(history, values) is none)
@@ -16,7 +16,7 @@ proof fn run_settles_its_region(space: Space, history: [Run], run: Run, region: 
     == known_count(space, history, :failing) + if run.outcome is :passed { 0 } else { size }
   claim unknown_count(space, history + [run]) == unknown_count(space, history) - size
 
-  prove every values in all_configurations(space.diagram.sizes) {
+  prove every values in all_configurations(space.diagram.sizes()) {
     space.diagram.is_valid(values) == space.is_valid(values)
       and verdict_in(history + [run], values)
         == if verdict_in(history, values) is none and run.stands_for(values) {

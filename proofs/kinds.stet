@@ -51,7 +51,7 @@ proof fn order_is_ignored(
 
 internal proof fn counts_add_up(kinds: [Kind], tree: Tree, space: Space, name_of: fn(Str) -> Text) {
   require are_kinds_of(kinds, tree, space, name_of)
-  claim kinds.sum(kind => kind.count.value()) == all_configurations(space.diagram.sizes)
+  claim kinds.sum(kind => kind.count.value()) == all_configurations(space.diagram.sizes())
     .count(values => space.is_valid(values) and tree.verdict_for(values) == :failing)
 
   prove every later in 0..kinds.size {
@@ -61,7 +61,7 @@ internal proof fn counts_add_up(kinds: [Kind], tree: Tree, space: Space, name_of
   }
 
   disjoint_counts_add(kinds, space)
-  prove every values in all_configurations(space.diagram.sizes) {
+  prove every values in all_configurations(space.diagram.sizes()) {
     any_covers(kinds, values, space)
       == (space.is_valid(values) and tree.verdict_for(values) == :failing)
   }
@@ -79,7 +79,7 @@ spec fn any_covers(kinds: [Kind], configuration: [Size], space: Space) -> Bool {
 }
 
 proof fn disjoint_counts_add(kinds: [Kind], space: Space) {
-  spec all = all_configurations(space.diagram.sizes)
+  spec all = all_configurations(space.diagram.sizes())
 
   require every kind in kinds {
     kind.count.value() == all.count(values => kind.covers(values, space))

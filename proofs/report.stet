@@ -41,10 +41,10 @@ proof fn full_count_is_everything(exploration: Exploration) {
 
   prove every values: List<Size> {
     if exploration.space.is_valid(values) {
-      all_configurations(exploration.space.diagram.sizes).has(values)
+      all_configurations(exploration.space.diagram.sizes()).has(values)
     }
   } by {
-    each_is_listed_once(values, exploration.space.diagram.sizes)
+    each_is_listed_once(values, exploration.space.diagram.sizes())
   }
 }
 
