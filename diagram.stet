@@ -19,7 +19,7 @@ internal type Diagram {
   layout: Layout,
   root: Size,
   // How many steps a pass over all of it takes. Many of the nodes were only needed to build it.
-  pass_steps: Int,
+  internal readonly pass_steps: Int,
 }
   claim @root < @layout.nodes.size
 
@@ -57,6 +57,9 @@ fn Diagram.of(take layout: Layout, root: Size) -> Diagram {
 
 // How many values each option has.
 internal fn Diagram.sizes(self) -> [Size] { @layout.sizes }
+
+// How many options the constraints mention.
+internal fn Diagram.level_count(self) -> Size { @layout.order.size }
 
 // Whether any constraint mentions an option.
 internal fn Diagram.constrains(self, option: Size) -> Bool { @layout.levels[option] is not none }

@@ -48,12 +48,3 @@ fn Layout.dead_ends_in(self, root: Size, region: Region) -> Set<Size> {
 
   dead_ends
 }
-
-// Roughly what a search costs, in steps from one node to another.
-internal fn Diagram.search_steps(self) -> Int { @layout.order.size }
-
-// The same for `narrowed`, which makes four passes, or none if there are no constraints to narrow
-// by.
-internal fn Diagram.narrowing_steps(self) -> Int? {
-  if @layout.order.is_empty() { none } else { 4 * @pass_steps + @layout.sizes.size }
-}

@@ -200,76 +200,6 @@ fn split(
   first_child + setting.value
 }
 
-// Whether every valid configuration in a region leads to a leaf that's flagged in `chosen`. The
-// region is left as it was.
-internal fn Tree.agrees(self, edit region: Region, chosen: [Bool], diagram: Diagram) -> Bool {
-  claim region == old region
-  claim if result { @all_lead_to(root, region, chosen, diagram) }
-
-  var steps_left = diagram.narrowing_steps() else Int.max_value()
-  if @walk(root, edit region, chosen, diagram, edit steps_left) { return true }
-  if steps_left >= 0 { return false }
-
-  // The region may leave an early read open, though its term for a late one decides it. The walk
-  // then tries branches that no configuration takes. Finding those first would slow a short walk,
-  // so it's only done once the walk has cost as much.
-  var narrow = diagram.narrowed(region) else return true
-  steps_left = Int.max_value()
-  @walk(root, edit narrow, chosen, diagram, edit steps_left)
-}
-
-// The same from any node, but it gives up and returns false if `steps_left` goes below zero. The
-// region is narrowed on the way down, and is put back afterward.
-// allow(may-not-terminate): a path reads each option once at most
-fn Tree.walk(
-  self,
-  id: Size,
-  edit region: Region,
-  chosen: [Bool],
-  diagram: Diagram,
-  edit steps_left: Int,
-) -> Bool {
-  require id < @nodes.size
-  claim region == old region
-  claim if result { @all_lead_to(id, region, chosen, diagram) }
-
-  steps_left -= 1
-  if steps_left < 0 { return false }
-
-  match @nodes[id].state {
-    :impossible => true
-    :finished(_) if chosen[id] => true
-    :unexplored | :finished(_) => {
-      if diagram.overlaps(region) { return false }
-      steps_left -= diagram.search_steps()
-      true
-    }
-    :branch(Branch { option, first_child }) => {
-      if region.allowed[option] is :only(value) {
-        return @walk(first_child + value, edit region, chosen, diagram, edit steps_left)
-      }
-
-      allowed = replace(edit region.allowed[option], :anything)
-      var all_agree = true
-      for value in 0..diagram.sizes()[option] {
-        invariant every values: List<Size> {
-          if (old region).has(values) and diagram.is_valid(values) and values[option] < value {
-            @leads_to(id, values, chosen)
-          }
-        }
-
-        if not allowed.has(value) { continue }
-        region.allowed[option] = :only(value)
-        all_agree = @walk(first_child + value, edit region, chosen, diagram, edit steps_left)
-        if not all_agree { break }
-      }
-
-      region.allowed[option] = allowed
-      all_agree
-    }
-  }
-}
-
 // The leaves of the runs that had this verdict.
 internal fn Tree.leaves_with(self, verdict: Verdict) -> List<Size> {
   claim every leaf in result {
@@ -420,19 +350,6 @@ internal spec fn Tree.is_for(self, diagram: Diagram) -> Bool {
 internal spec fn Tree.leads_to(self, id: Int, configuration: [Size], chosen: [Bool]) -> Bool {
   state_from(@nodes, id, configuration) is :impossible
     or chosen.get(leaf_from(@nodes, id, configuration)) == true
-}
-
-// Whether every valid configuration in a region does.
-internal spec fn Tree.all_lead_to(
-  self,
-  id: Int,
-  region: Region,
-  chosen: [Bool],
-  diagram: Diagram,
-) -> Bool {
-  every values: List<Size> {
-    if region.has(values) and diagram.is_valid(values) { @leads_to(id, values, chosen) }
-  }
 }
 
 // Whether a run ended at each of these nodes.

@@ -1,15 +1,17 @@
 // Grows the region of one run into a short condition, without leaving the runs that were chosen.
+part walk
+
 import ./configurations { fits }
 import ./diagram { Diagram }
 import ./region { Allowed, Region, Setting, has_all }
-import ./tree { Tree, root }
+import ./tree { Branch, Tree, root }
 
 // What's known, and a flag for each node, which is set for the leaves that a region may lead to.
 internal data Goal { tree: read Tree, diagram: read Diagram, chosen: [Bool] }
 
 // Whether every valid configuration in a region leads to a chosen leaf.
 internal spec fn Goal.permits(self, region: Region) -> Bool {
-  region.fits(@diagram.sizes()) and @tree.all_lead_to(root, region, @chosen, @diagram)
+  region.fits(@diagram.sizes()) and @all_lead_from(root, region)
 }
 
 // Whether the same is true of those that have these settings.
@@ -109,7 +111,7 @@ fn Goal.can_add(self, edit region: Region, option: Size, value: Size) -> Bool {
   }
 
   allowed = replace(edit region.allowed[option], :only(value))
-  agrees = @tree.agrees(edit region, @chosen, @diagram)
+  agrees = @agrees(edit region)
   region.allowed[option] = allowed
   agrees
 }

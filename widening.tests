@@ -56,3 +56,22 @@ test "a region doesn't grow into what's unexplored" {
   expect widened([], [0, 0, 0], max_runs: 2, is_broken: (_, _, _) => true)
     == [:anything, :only(0), :only(0)]
 }
+
+test "a walk that gives up isn't taken for one that disagrees" {
+  var exploration = Exploration(Space([Option.switch("a")]))
+  for _ in 0..2 {
+    _ = exploration.run_next((edit tracker) => :failed(tracker.get("a")))
+  }
+
+  // The nodes are the root, and the leaves for off and on.
+  (chosen, steps, expected) = each(
+    ([false, true, true], 3, Finding.agrees),
+    ([false, true, true], 2, Finding.gave_up),
+    ([false, true, false], 3, Finding.disagrees),
+    ([false, true, false], 2, Finding.gave_up),
+  )
+
+  goal = Goal { tree: exploration.tree, diagram: exploration.space.diagram, chosen }
+  var region = Region.everything(1), budget = Budget.steps(steps)
+  expect goal.walk(root, edit region, edit budget) == expected and region == Region.everything(1)
+}
