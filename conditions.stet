@@ -152,7 +152,7 @@ fn condense(goal: Goal, leaves: [Size]) -> List<Region> {
     cover.add(goal.widen(path), path.map(setting => setting.option))
   }
 
-  cover.into_needed(goal.diagram)
+  cover.without_spares(goal.diagram)
 }
 
 // Makes each term once, since a million conditions may have the same few.

@@ -4,18 +4,24 @@ import ./region { Allowed, Region }
 
 // A node of a trie of the regions' terms, in the order that they were read. A test can have a
 // condition for each of a million runs, which is too many to search one by one.
-type Step { option: Size, allowed: Allowed, next: List<Size> = [], ends: List<Size> = [] }
+type Step {
+  option: Size,
+  allowed: Allowed,
+  next: List<Size> = [],
+  // The regions whose last term this is.
+  region_ids: List<Size> = [],
+}
 
 internal type Cover {
   // A region that has been removed leaves none.
   internal readonly regions: List<Region?> = [],
   // The options that each region restricts, in the order that its run read them.
-  terms: List<List<Size>> = [],
+  options: List<List<Size>> = [],
   // The first step is the trie's root, and has no term.
   steps: List<Step> = [Step { option: 0, allowed: :anything }],
 }
-  claim @terms.size == @regions.size and every id, kept in @regions {
-    if kept is some(region) { region.only_restricts(@terms[id]) }
+  claim @options.size == @regions.size and every id, kept in @regions {
+    if kept is some(region) { region.only_restricts(@options[id]) }
   }
 
 internal fn Cover.new() -> Cover { Cover {} }
@@ -25,9 +31,9 @@ internal fn Cover.add(edit self, take region: Region, reads: [Size]) {
   proved require region.only_restricts(reads)
   claim @regions == old @regions + [some(old region)]
 
-  terms = reads.filter(option => region.allowed[option] is not :anything)
+  options = reads.filter(option => region.allowed[option] is not :anything)
   var at = 0
-  for option in terms {
+  for option in options {
     allowed = region.allowed[option]
     if @steps[at].next.first_where(
       id => @steps[id].option == option and @steps[id].allowed == allowed
@@ -41,9 +47,9 @@ internal fn Cover.add(edit self, take region: Region, reads: [Size]) {
     }
   }
 
-  @steps[at].ends.push(@regions.size)
+  @steps[at].region_ids.push(@regions.size)
   @regions.push(region)
-  @terms.push(terms)
+  @options.push(options)
 }
 
 // Whether every valid configuration in a region is in one of these.
@@ -55,69 +61,80 @@ internal fn Cover.covers(self, region: Region, diagram: Diagram) -> Bool {
     }
   }
 
-  @terms_needed(region, diagram) is not none
+  @reason_for(region, diagram) is not none
 }
 
-// If a region is covered, this flags the options whose terms it took to show that. It takes one
-// configuration, finds a region that holds it, and then asks about each piece that's outside that.
+// Why a region is covered, if it is. This takes one of its configurations, finds a region that
+// holds that one, and then asks about what's outside that holder.
 // allow(may-not-terminate): a piece is outside its holder, so each level has one region fewer to try
-fn Cover.terms_needed(self, region: Region, diagram: Diagram) -> List<Bool>? {
+fn Cover.reason_for(self, region: Region, diagram: Diagram) -> Reason? {
   proved require @is_for(diagram)
   require region.allowed.size == diagram.sizes().size
-  claim if result is some(needed) {
-    needed.size == diagram.sizes().size and every values: List<Size> {
-      if diagram.is_valid(values) and meets_terms(values, region, needed) { @has(values) }
-    }
-  }
+  claim if result is some(reason) { @is_reason(reason, region, diagram) }
 
-  configuration = diagram.find(region) else return List.filled(diagram.sizes().size, true)
-  id = try @find_holder(0, configuration)
+  // A region with no valid configuration has nothing to cover. But the search doesn't say which of
+  // its terms the constraints rule out, and dropping any might let a configuration in.
+  configuration = diagram.find(region) else return Reason.all_terms(diagram.sizes().size)
+  @reason_around(try @find_holder(0, configuration), region, diagram)
+}
+
+// The same, given a holder that overlaps the region. Each of the holder's terms cuts off a piece
+// that other regions have to cover, and what's left after the last cut is inside the holder.
+//
+// The cuts are in the order of the holder's reads. If one option decides which other is read,
+// cutting by that other first would leave the same work to do in both halves. It's inlined so that
+// the recursion takes one frame for each holder.
+// allow(may-not-terminate): each piece is outside this holder
+inline fn Cover.reason_around(self, id: Size, region: Region, diagram: Diagram) -> Reason? {
+  proved require @is_for(diagram) and region.allowed.size == diagram.sizes().size
+  claim if result is some(reason) { @is_reason(reason, region, diagram) }
+
   holder = @regions[id] else panic("a holder hasn't been removed")
-
-  // The pieces are cut in the order of the holder's reads. If one option decides which other is
-  // read, cutting by that other first would leave the same work to do in both halves.
-  var rest = copy region, needed = List.filled(diagram.sizes().size, false)
-  for done, option in @terms[id] {
-    invariant needed.size == diagram.sizes().size and rest.allowed.size == region.allowed.size
-    invariant every each, flag in needed {
-      flag or rest.allowed.get(each) == region.allowed.get(each)
-    }
-
-    invariant every values: List<Size> {
-      if diagram.is_valid(values) and meets_terms(values, region, needed) and not @has(values) {
-        meets_terms(values, rest, needed)
-      }
-    }
-
-    invariant every earlier in @terms[id][..done] {
-      every value in 0..diagram.sizes()[earlier] {
-        if rest.allowed[earlier].has(value) { holder.allowed[earlier].has(value) }
-      }
-    }
-
-    allowed = copy rest.allowed[option]
-    held = holder.allowed[option]
-    if allowed is :only(one) and held.has(one) { continue }
+  var rest = copy region, reason = Reason.no_terms(diagram.sizes().size)
+  for done, option in @options[id] {
+    invariant @leaves_only(rest, reason, region, diagram)
+    invariant keeps_inside(rest, holder, @options[id][..done], diagram.sizes())
 
     size = diagram.sizes()[option]
-    outside =
-      Allowed.select(size, value => allowed.has(value) and not held.has(value)) else continue
-    rest.allowed[option] = outside
-    for_piece = try @terms_needed(rest, diagram)
-    needed = List.filled_by(needed.size, each => needed[each] or for_piece[each])
+    outside = rest.allowed[option].without(holder.allowed[option], size) else continue
+    uncut = replace(edit rest.allowed[option], outside)
+    for_piece = try @reason_for(rest, diagram)
+    reason.add(for_piece)
 
     // If the cut made no difference, what covers this piece covers all of those that are left.
-    if not for_piece[option] { return needed }
-    rest.allowed[option] = Allowed.select(size, value => allowed.has(value) and held.has(value))
+    if not for_piece.relies_on[option] { return reason }
+    rest.allowed[option] = uncut.shared_with(holder.allowed[option], size)
       else panic("both regions hold the configuration")
   }
 
-  List.filled_by(needed.size, each => needed[each] or holder.allowed[each] is not :anything)
+  reason.add_terms_of(holder)
+  reason
 }
 
-// allow(may-not-terminate): each step is for a later option
+// Which of a region's terms it took to show that it's covered, as a flag for each option. It would
+// still be covered without its other terms.
+type Reason { relies_on: List<Bool> }
+
+fn Reason.no_terms(option_count: Size) -> Reason {
+  Reason { relies_on: List.filled(option_count, false) }
+}
+
+fn Reason.all_terms(option_count: Size) -> Reason {
+  Reason { relies_on: List.filled(option_count, true) }
+}
+
+fn Reason.add(edit self, other: Reason) {
+  for at, edit flag in @relies_on { flag = flag or other.relies_on[at] }
+}
+
+fn Reason.add_terms_of(edit self, region: Region) {
+  for at, edit flag in @relies_on { flag = flag or region.allowed[at] is not :anything }
+}
+
+// One of the regions that has a configuration, among those at or below a step.
+// allow(may-not-terminate): a step's next steps were added after it
 fn Cover.find_holder(self, at: Size, configuration: [Size]) -> Size? {
-  for id in @steps[at].ends {
+  for id in @steps[at].region_ids {
     if @regions[id] is not none { return id }
   }
 
@@ -131,7 +148,7 @@ fn Cover.find_holder(self, at: Size, configuration: [Size]) -> Size? {
 
 // Returns enough of the regions to cover as much as all of them do, with none to spare. Those with
 // the most terms are the first to go.
-internal fn Cover.into_needed(take self, diagram: Diagram) -> List<Region> {
+internal fn Cover.without_spares(take self, diagram: Diagram) -> List<Region> {
   proved require @is_for(diagram)
   claim every region in result { (old @regions).has(some(region)) }
   claim every values: List<Size> {
@@ -153,17 +170,17 @@ internal fn Cover.into_needed(take self, diagram: Diagram) -> List<Region> {
     if not cover.covers(region, diagram) { cover.regions[id] = region }
   }
 
-  var needed = List<Region>()
+  var remaining = List<Region>()
   spec left = cover.regions
   for at, region in take cover.regions {
     invariant every earlier in left[..at] {
-      if earlier is some(kept) { needed.has(kept) }
+      if earlier is some(kept) { remaining.has(kept) }
     }
 
-    if take region is some(kept) { needed.push(kept) }
+    if take region is some(kept) { remaining.push(kept) }
   }
 
-  needed
+  remaining
 }
 
 // The claims above are written in terms of these definitions, which are never compiled.
@@ -179,10 +196,48 @@ spec fn Cover.is_for(self, diagram: Diagram) -> Bool {
   }
 }
 
-// Whether a configuration has a value that the region allows for each option that's flagged.
-spec fn meets_terms(configuration: [Size], region: Region, flags: [Bool]) -> Bool {
+// Whether every valid configuration is covered that meets the region's terms which are relied on.
+spec fn Cover.is_reason(self, reason: Reason, region: Region, diagram: Diagram) -> Bool {
+  reason.relies_on.size == diagram.sizes().size and every values: List<Size> {
+    if diagram.is_valid(values) and meets_terms(values, region, reason) { @has(values) }
+  }
+}
+
+// Whether the same is true, apart from those that are in the rest of the region. That only differs
+// from the region in terms that are relied on.
+spec fn Cover.leaves_only(
+  self,
+  rest: Region,
+  reason: Reason,
+  region: Region,
+  diagram: Diagram,
+) -> Bool {
+  reason.relies_on.size == diagram.sizes().size
+    and rest.allowed.size == region.allowed.size
+    and (every option, flag in reason.relies_on {
+      flag or rest.allowed.get(option) == region.allowed.get(option)
+    })
+    and every values: List<Size> {
+      if diagram.is_valid(values) and meets_terms(values, region, reason) and not @has(values) {
+        meets_terms(values, rest, reason)
+      }
+    }
+}
+
+// Whether the holder allows every value of these options that the region does.
+spec fn keeps_inside(region: Region, holder: Region, options: [Size], sizes: [Size]) -> Bool {
+  every option in options {
+    option < min(sizes.size, min(region.allowed.size, holder.allowed.size))
+      and every value in 0..sizes[option] {
+        if region.allowed[option].has(value) { holder.allowed[option].has(value) }
+      }
+  }
+}
+
+// Whether a configuration has a value that the region allows for each option that's relied on.
+spec fn meets_terms(configuration: [Size], region: Region, reason: Reason) -> Bool {
   every option, allowed in region.allowed {
-    if flags.get(option) == true {
+    if reason.relies_on.get(option) == true {
       configuration.get(option) is some(value) and allowed.has(value)
     }
   }

@@ -30,13 +30,22 @@ test "only valid configurations have to be covered" {
   expect not cover_of(["-1-"]).covers(region("1--"), unconstrained())
 }
 
+test "a reason leaves out a term that no holder has, unless nothing is valid" {
+  cover = cover_of(["11-", "10-"])
+  expect cover.reason_for(region("1-0"), unconstrained())?.relies_on == [true, true, false]
+  expect cover.reason_for(region("0-0"), unconstrained()) is none
+
+  first_is_on = Diagram(:equals(0, 1), [2, 2, 2])
+  expect cover.reason_for(region("0-0"), first_is_on)?.relies_on == [true, true, true]
+}
+
 test "a region that the others cover is dropped" {
-  expect cover_of(["-11", "11-", "0-1"]).into_needed(unconstrained())
+  expect cover_of(["-11", "11-", "0-1"]).without_spares(unconstrained())
     == [region("11-"), region("0-1")]
 }
 
 test "one of two equal regions is kept" {
-  expect cover_of(["1--", "1--"]).into_needed(unconstrained()) == [region("1--")]
+  expect cover_of(["1--", "1--"]).without_spares(unconstrained()) == [region("1--")]
 }
 
 test "regions that are no help don't each double the work" {

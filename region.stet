@@ -117,6 +117,18 @@ internal fn Allowed.select(size: Size, keep: fn(Size) -> Bool) -> Allowed? {
   Allowed.of_flags(List.filled_by(size, value => keep(value)))
 }
 
+// Of an option's `size` values, those that this allows and the other doesn't, if there are any.
+internal fn Allowed.without(self, other: Allowed, size: Size) -> Allowed? {
+  // This is the usual case, and needs no list of flags.
+  if self is :only(one) and other.has(one) { return none }
+  Allowed.select(size, value => @has(value) and not other.has(value))
+}
+
+// The same for those that both allow.
+internal fn Allowed.shared_with(self, other: Allowed, size: Size) -> Allowed? {
+  Allowed.select(size, value => @has(value) and other.has(value))
+}
+
 internal fn Allowed.of_flags(take flags: List<Bool>) -> Allowed? {
   claim if result is some(allowed) { allowed.fits((old flags).size) }
   claim every value, flag in old flags { flag == (result is some(allowed) and allowed.has(value)) }
