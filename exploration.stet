@@ -4,7 +4,7 @@ part proofs/exploration
 import big { Nat }
 import ./configurations { all_configurations }
 import ./decisions { Decision, decision_at }
-import ./optiontrace { whole_message }
+import ./kinds { whole_message }
 import ./region { Region }
 import ./replay { LineError, is_setup_for, setups_for }
 import ./report { Report, report_on }

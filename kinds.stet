@@ -28,6 +28,9 @@ pub data Example {
   line: Text,
 }
 
+// The usual naming, under which each different message is a kind of its own.
+pub fn whole_message(message: Str) -> Text { message }
+
 // `fails_when` and `failing` are the conditions and the count for all of the failures together, and
 // `line_runs` has the configuration at each leaf that a line's run ended at. The kind with the most
 // configurations is first, and a tie goes to the earlier example.

@@ -2,7 +2,8 @@
 // quotes, backslashes or braces, so a line survives a log, and can be pasted into a string literal.
 part proofs/lines
 
-import ./replay { ReplayError }
+// A part of a line that can't be read as option=value.
+internal data Malformed { part: Text }
 
 internal fn write_line(pairs: [(Text, Text)]) -> Text {
   claim result == line_for(pairs)
@@ -18,7 +19,7 @@ internal fn write_line(pairs: [(Text, Text)]) -> Text {
 
 fn write_pair(pair: (Text, Text)) -> Text { "{pair.0.percent_encode()}={pair.1.percent_encode()}" }
 
-internal fn read_line(line: Str) -> List<(Text, Text)> fails ReplayError {
+internal fn read_line(line: Str) -> List<(Text, Text)> fails Malformed {
   // Any line that was written reads back as its pairs.
   claim every written: List<(Text, Text)> {
     if line == line_for(written) { succeeds and result == written }
@@ -41,7 +42,7 @@ internal fn read_line(line: Str) -> List<(Text, Text)> fails ReplayError {
       }
     }
 
-    pairs.push(read_pair(part) else fail :malformed_line(part.trim()))
+    pairs.push(read_pair(part) else fail Malformed { part: part.trim() })
   }
 
   pairs

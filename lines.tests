@@ -31,5 +31,5 @@ test "a line that's typed by hand needs little encoding" {
 
 test "a malformed line's error has the part that's wrong" {
   part = each("http2", "", "a=on b=on", "a==on", "a=50%", "%zz=on", "a=%FF")
-  expect read_line("tls=on, {part}") fails :malformed_line(wrong) and wrong == part
+  expect read_line("tls=on, {part}") fails Malformed { part: wrong } and wrong == part
 }

@@ -9,7 +9,6 @@ import ./conditions
 import ./decisions
 import ./exploration
 import ./kinds
-import ./lines { read_line }
 import ./options
 import ./replay as replaying
 import ./report
@@ -133,7 +132,7 @@ pub fn explore_from_lines<E>(
 }
 
 // Names a failure by its whole message. A report does this unless you give it another naming.
-pub fn whole_message(message: Str) -> Text { message }
+pub fn whole_message(message: Str) -> Text { kinds.whole_message(message) }
 
 // Runs a test once, under these pairs of option and value. The other options get their first values
 // where the constraints allow it. If the test itself fails, then so does this call.
@@ -153,7 +152,7 @@ pub fn replay_line<E>(
   line: Str,
   test: fn(edit Tracker) -> Outcome fails E,
 ) -> Replay fails E | ReplayError {
-  replay(configurations, read_line(line), test)
+  replay(configurations, replaying.pairs_in(line), test)
 }
 
 // Lets code read options without being passed the tracker.

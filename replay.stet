@@ -1,5 +1,5 @@
 // Runs a test once, under values that the caller chooses.
-import ./lines { read_line }
+import ./lines { Malformed, read_line }
 import ./options { Catalog }
 import ./region { Region }
 import ./space { Space }
@@ -58,6 +58,11 @@ internal fn run_once<E>(
   }
 }
 
+// The pairs of option and value in a replay line.
+internal fn pairs_in(line: Str) -> List<(Text, Text)> fails ReplayError {
+  read_line(line) catch Malformed { part } { fail :malformed_line(part) }
+}
+
 // What a replay of each line would give its test.
 internal fn setups_for(lines: [Str], space: Frozen<Space>) -> List<Setup> fails LineError {
   claim if succeeds {
@@ -69,7 +74,7 @@ internal fn setups_for(lines: [Str], space: Frozen<Space>) -> List<Setup> fails 
     invariant setups.size == at
       and every done in 0..at { is_setup_for(setups[done], lines[done], space) }
 
-    setup = setup_for(read_line(line), space) catch reason {
+    setup = setup_for(pairs_in(line), space) catch reason {
       fail LineError { number: at + 1, line, reason }
     }
 
@@ -116,7 +121,7 @@ fn region_for(pairs: [(Text, Text)], catalog: Catalog) -> Region fails ReplayErr
 
 // Whether a replay accepts this line, and gives its test this setup.
 internal spec fn is_setup_for(setup: Setup, line: Str, space: Frozen<Space>) -> Bool {
-  replayed = setup_for(read_line(line), space) catch _ { return false }
+  replayed = setup_for(pairs_in(line), space) catch _ { return false }
   identical(setup, replayed) and identical(setup.space, space)
 }
 
