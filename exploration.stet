@@ -5,9 +5,9 @@ import big { Nat }
 import ./configurations { all_configurations }
 import ./decisions { Decision, decision_at }
 import ./kinds { whole_message }
-import ./region { Region }
-import ./replay { LineError, is_setup_for, setups_for }
+import ./region { Region, Setting }
 import ./report { Report, report_on }
+import ./saved { LineError, SavedLines }
 import ./space { Space }
 import ./tracker { Run, Setup, Tracker }
 import ./tree { Outcome, Tree, Verdict, is_open_leaf, root }
@@ -17,12 +17,7 @@ pub type Exploration {
   internal readonly tree: Tree,
   pub readonly runs: Int,
   pub readonly counts: Counts,
-  // The replay lines to try first, and how many of them have been run or skipped.
-  internal readonly lines: List<Setup> = [],
-  internal readonly lines_done: Size = 0,
-  // The configuration of each line that was run, by the leaf where it ended. The tree only has what
-  // was read, and a line may have set other options too.
-  internal readonly line_runs: Map<Size, List<Size>> = Map(),
+  internal readonly saved: SavedLines,
   // What each run read and returned. Only claims use it, so it isn't stored.
   internal readonly history: ProofOnly<List<Run>> = proof_only([]),
 }
@@ -38,14 +33,9 @@ pub type Exploration {
   claim @counts.unexplored.value() == unknown_count(@space, @history)
   // Each run takes care of at least one line, while there are any. A line is only done once some
   // run stands for it, and none stands for the next.
-  claim every line in @lines { identical(line.space, @space) }
-  claim min(@runs, @lines.size) <= @lines_done <= @lines.size
-  claim every at, line in @lines {
-    if at < @lines_done { @tree.state_for(line.configuration) is :finished(_) }
-  }
-  claim if @lines.get(@lines_done) is some(next) {
-    @tree.state_for(next.configuration) is :unexplored
-  }
+  claim every setup in @saved.setups { identical(setup.space, @space) }
+  claim min(@runs, @saved.setups.size) <= @saved.done and @saved.are_settled_in(@tree)
+  claim if @saved.waiting() is some(setup) { @tree.state_for(setup.configuration) is :unexplored }
 
 // How many valid configurations are known to pass, known to fail, and neither.
 pub type Counts {
@@ -78,7 +68,7 @@ pub fn Exploration.new(take space: Space) -> Exploration {
   }
 
   tree = Tree(space.diagram.sizes())
-  Exploration { space: Frozen.of(space), tree, runs: 0, counts }
+  Exploration { space: Frozen.of(space), tree, runs: 0, counts, saved: SavedLines.empty() }
 }
 
 // An exploration that starts with these replay lines, in order. A line is skipped if an earlier run
@@ -91,15 +81,13 @@ pub fn Exploration.from_lines(take space: Space, lines: [Str]) -> Exploration fa
   }
 
   var exploration = Exploration(space)
-  exploration.lines = setups_for(lines, exploration.space)
+  exploration.saved = SavedLines(lines, exploration.space)
   exploration
 }
 
 // Whether every valid configuration's outcome is known.
 pub fn Exploration.is_complete(self) -> Bool {
-  claim if result {
-    @counts.unexplored.value() == 0 and @lines_done == @lines.size
-  }
+  claim if result { @counts.unexplored.value() == 0 and @saved.are_all_done() }
 
   prove if @tree.next_unexplored() is none {
     every values in all_configurations(@space.diagram.sizes()) {
@@ -114,7 +102,7 @@ pub fn Exploration.is_complete(self) -> Bool {
 // itself fails, that's passed on and nothing is recorded, so the same combination is tried next.
 pub fn Exploration.run_next<E>(edit self, test: fn(edit Tracker) -> Outcome fails E) -> Outcome?
     fails E | Inconsistent {
-  claim identical(@space, old @space) and identical(@lines, old @lines)
+  claim identical(@space, old @space) and identical(@saved.setups, old @saved.setups)
   claim if fails or result is none { identical(self, old self) }
   claim if succeeds { (result is none) == (old self).is_complete() }
   claim @runs <= old @runs + 1
@@ -128,36 +116,47 @@ pub fn Exploration.run_next<E>(edit self, test: fn(edit Tracker) -> Outcome fail
 
   // If a line is waiting, the run has its configuration.
   claim before Setup.run(setup, _) {
-    if (old @lines).get(old @lines_done) is some(line) { identical(setup, line) }
+    if (old @saved).waiting() is some(line) { identical(setup, line) }
   }
 
-  oldest = try @tree.next_unexplored()
-  line: read Setup? = @lines.get(@lines_done)
-  leaf = if line is some(setup) { @tree.leaf_of(setup.configuration) } else { oldest }
-  path = @tree.path_to(leaf)
-  var region = Region.of_settings(path, @space.catalog.options.size)
-  run = if line is some(setup) { setup.run(test) } else { Setup(@space, region).run(test) }
+  var turn = try @next_turn()
+  run = turn.setup.run(test)
 
   // The order of the reads isn't compared, since a test's tasks may take turns differently.
-  if path.first_where(earlier => not run.consulted.has(earlier.option)) is some(earlier) {
+  if turn.path.first_where(earlier => not run.consulted.has(earlier.option)) is some(earlier) {
     fail Inconsistent { skipped: @space.catalog.options[earlier.option].name }
   }
 
-  @record(leaf, run, edit region)
+  @record(turn.leaf, run, edit turn.region)
   if @is_complete() != @counts.unexplored.is_zero() { panic("the counts agree with the tree") }
   run.outcome
+}
+
+// A run that's about to be made, with the unexplored leaf that it will reach, the reads that lead
+// there, and the configurations that have those values.
+type Turn { setup: Setup, leaf: Size, path: List<Setting>, region: Region }
+
+// A line that's waiting comes before the oldest unexplored leaf.
+fn Exploration.next_turn(self) -> Turn? {
+  if @saved.waiting() is some(setup) {
+    leaf = @tree.leaf_of(setup.configuration)
+    path = @tree.path_to(leaf)
+    return Turn { setup, leaf, path, region: Region.of_settings(path, @tree.sizes.size) }
+  }
+
+  leaf = try @tree.next_unexplored()
+  path = @tree.path_to(leaf)
+  region = Region.of_settings(path, @tree.sizes.size)
+  Turn { setup: Setup(@space, region), leaf, path, region }
 }
 
 // `region` comes in as the leaf's, and is narrowed to the run's.
 fn Exploration.record(edit self, leaf: Size, run: Run, edit region: Region) {
   proved require is_open_leaf(@tree.nodes, @tree.sizes, leaf, region)
   proved require @space.is_valid(run.configuration) and run.has_read_terms_of(region)
-  proved require if @lines.get(@lines_done) is some(line) {
-    run.configuration == line.configuration
-  }
-
+  proved require if @saved.waiting() is some(line) { run.configuration == line.configuration }
   claim identical(@space, old @space) and identical(@history, old @history + [run])
-  claim identical(@lines, old @lines) and @runs == old @runs + 1
+  claim identical(@saved.setups, old @saved.setups) and @runs == old @runs + 1
 
   @tree.record(leaf, run, @space.diagram, edit region)
   prove every values in all_configurations(@space.diagram.sizes()) {
@@ -168,18 +167,10 @@ fn Exploration.record(edit self, leaf: Size, run: Run, edit region: Region) {
   @counts.settle(@space.diagram.count(region), run.outcome)
   @runs += 1
   @history = proof_only(@history + [run])
-  if @lines_done < @lines.size {
-    @line_runs[@tree.leaf_of(run.configuration)] = run.configuration
-  }
-
-  // This passes the run's own line, if it had one, and any after it that would only repeat a run.
-  while @lines.get(@lines_done) is some(line) and @tree.outcome_of(line.configuration) is not none {
-    invariant old @lines_done <= @lines_done <= @lines.size
-    invariant every at, done in @lines {
-      if at < @lines_done { @tree.state_for(done.configuration) is :finished(_) }
-    }
-
-    @lines_done += 1
+  if @saved.waiting() is not none {
+    // The line may have set options that the run didn't read.
+    @tree.keep_configuration(run.configuration)
+    @saved.skip_settled(@tree)
   }
 }
 
@@ -207,7 +198,7 @@ fn Counts.settle(edit self, size: Nat, outcome: Outcome) {
 
 // Whether its lines are these, as a replay would read them and fill them in.
 internal spec fn Exploration.starts_with(self, lines: [Str]) -> Bool {
-  @lines.size == lines.size and every at, line in lines { is_setup_for(@lines[at], line, @space) }
+  @saved.are_read_from(lines, @space)
 }
 
 // How the first run that stands for a configuration ended, if there is one.

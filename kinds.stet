@@ -31,14 +31,12 @@ pub data Example {
 // The usual naming, under which each different message is a kind of its own.
 pub fn whole_message(message: Str) -> Text { message }
 
-// `fails_when` and `failing` are the conditions and the count for all of the failures together, and
-// `line_runs` has the configuration at each leaf that a line's run ended at. The kind with the most
-// configurations is first, and a tie goes to the earlier example.
+// `fails_when` and `failing` are the conditions and the count for all of the failures together. The
+// kind with the most configurations is first, and a tie goes to the earlier example.
 internal fn kinds_of(
   edit condenser: Condenser,
   fails_when: [Condition],
   failing: Nat,
-  line_runs: Map<Size, List<Size>>,
   name_of: pure fn(Str) -> Text,
 ) -> List<Kind> {
   spec tree = (old condenser).tree
@@ -68,7 +66,7 @@ internal fn kinds_of(
       }
     }
 
-    example = example_at(leaves[0], line_runs, condenser.tree, condenser.space)
+    example = example_at(leaves[0], condenser.tree, condenser.space)
     kind = if groups.size == 1 {
       // Its conditions are the overall ones, and can take most of a report's time to work out.
       proof only_group_has_every_failure(groups, name, tree, space, name_of)
@@ -132,19 +130,13 @@ fn count_at(leaves: [Size], tree: Tree, space: Space) -> Nat {
   count
 }
 
-fn example_at(leaf: Size, line_runs: Map<Size, List<Size>>, tree: Tree, space: Space) -> Example {
+fn example_at(leaf: Size, tree: Tree, space: Space) -> Example {
   proved require tree.is_for(space.diagram)
 
   :finished(:failed(message)) = tree.nodes[leaf].state else panic("an example is of a failure")
-
-  // Unless it was a line's, the run had the first valid configuration of a region that holds this
-  // one, so it's found again.
-  found = line_runs.get(leaf)
-    else space.diagram.find(Region.of_settings(tree.path_to(leaf), tree.sizes.size))
-    else panic("the run had a valid configuration")
   Example {
     message,
-    configuration: space.catalog.pairs_for(found),
+    configuration: space.catalog.pairs_for(tree.configuration_at(leaf, space.diagram)),
     line: write_line(reads_at(leaf, tree, space)),
   }
 }

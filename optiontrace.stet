@@ -13,6 +13,7 @@ import ./options
 import ./replay as replaying
 import ./report
 import ./rules
+import ./saved
 import ./space
 import ./tracker as tracking
 import ./tree
@@ -50,7 +51,7 @@ pub type OptionError = options.OptionError
 pub type Contradiction = space.Contradiction
 pub type Inconsistent = exploration.Inconsistent
 pub type ReplayError = replaying.ReplayError
-pub type LineError = replaying.LineError
+pub type LineError = saved.LineError
 
 // Runs a test under every combination of values that it can read, or until it has been run
 // `max_runs` times. To stop for another reason, or to go on later, use an Exploration.
@@ -125,7 +126,7 @@ pub fn explore_from_lines<E>(
     _ = search.run_next(test)
   }
 
-  prove search.runs == max_runs or search.lines_done == lines.size
+  prove search.runs == max_runs or search.saved.are_all_done()
   found = search.report(name_of)
   proof report.done_lines_are_reported(found, search, name_of)
   found

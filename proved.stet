@@ -1,5 +1,5 @@
 // Laws that are about more than one function. Nothing here is compiled into a program.
-import ./exploration { Exploration, Inconsistent, verdict_in }
+import ./exploration { Exploration, Inconsistent, last_run_is_first, verdict_in }
 import ./options { Option, OptionError }
 import ./optiontrace {
   LineError, Replay, ReplayError, Report, Tracked, Tracker, explore, explore_from_lines, replay,
@@ -137,6 +137,7 @@ pub fn run_that_reads(edit exploration: Exploration, names: [Text], outcome: Out
     stands_for_what_was_seen(run, space, names, seen, values)
   }
 
+  proof last_run_is_first(exploration, (old exploration).history, run)
   seen
 }
 

@@ -36,13 +36,6 @@ ReplayError is Shown {
   }
 }
 
-// A line in a list was refused, for the reason that a replay would give. The first is number 1.
-pub data LineError { number: Int, line: Text, reason: ReplayError }
-
-LineError is Shown {
-  fn text(self) -> Text { "can't use line {@number}, \"{@line}\": {@reason}" }
-}
-
 internal fn run_once<E>(
   space: Frozen<Space>,
   pairs: [(Text, Text)],
@@ -63,28 +56,8 @@ internal fn pairs_in(line: Str) -> List<(Text, Text)> fails ReplayError {
   read_line(line) catch Malformed { part } { fail :malformed_line(part) }
 }
 
-// What a replay of each line would give its test.
-internal fn setups_for(lines: [Str], space: Frozen<Space>) -> List<Setup> fails LineError {
-  claim if succeeds {
-    result.size == lines.size and every at, line in lines { is_setup_for(result[at], line, space) }
-  }
-
-  var setups = List<Setup>()
-  for at, line in lines {
-    invariant setups.size == at
-      and every done in 0..at { is_setup_for(setups[done], lines[done], space) }
-
-    setup = setup_for(pairs_in(line), space) catch reason {
-      fail LineError { number: at + 1, line, reason }
-    }
-
-    setups.push(setup)
-  }
-
-  setups
-}
-
-fn setup_for(pairs: [(Text, Text)], space: Frozen<Space>) -> Setup fails ReplayError {
+// What a replay of these pairs gives its test.
+internal fn setup_for(pairs: [(Text, Text)], space: Frozen<Space>) -> Setup fails ReplayError {
   claim if succeeds {
     identical(result.space, space) and space.catalog.gives_all(result.configuration, pairs)
   }
@@ -118,12 +91,6 @@ fn region_for(pairs: [(Text, Text)], catalog: Catalog) -> Region fails ReplayErr
 }
 
 // The claims above are written in terms of these definitions, which are never compiled.
-
-// Whether a replay accepts this line, and gives its test this setup.
-internal spec fn is_setup_for(setup: Setup, line: Str, space: Frozen<Space>) -> Bool {
-  replayed = setup_for(pairs_in(line), space) catch _ { return false }
-  identical(setup, replayed) and identical(setup.space, space)
-}
 
 // Whether its configuration is a valid one that has all of these pairs.
 internal spec fn Replay.is_valid_for(self, pairs: [(Text, Text)], space: Space) -> Bool {

@@ -46,8 +46,7 @@ internal fn report_on(exploration: Exploration, name_of: pure fn(Str) -> Text) -
   passes_when = condenser.conditions_for(exploration.tree.leaves_with(:passing))
   prove describe(fails_when, :failing, exploration)
   prove describe(passes_when, :passing, exploration)
-  kinds =
-    kinds_of(edit condenser, fails_when, exploration.counts.failing, exploration.line_runs, name_of)
+  kinds = kinds_of(edit condenser, fails_when, exploration.counts.failing, name_of)
   names = exploration.space.catalog.options.map(option => option.name)
 
   var consulted = Set<Text>()
@@ -205,7 +204,7 @@ internal spec fn Report.has_lines_of(
   exploration: Exploration,
   name_of: fn(Str) -> Text,
 ) -> Bool {
-  every line in exploration.lines {
+  every line in exploration.saved.setups {
     (any run in exploration.history { run.stands_for(line.configuration) })
       and every run in exploration.history {
         if run.stands_for(line.configuration) and run.outcome is :failed(message) {

@@ -32,6 +32,8 @@ internal type Tree {
   internal readonly nodes: List<Node>,
   // The leaf where each run ended, in the order of the runs.
   internal readonly ends: List<Size> = [],
+  // By their leaves, the configurations that `configuration_at` couldn't find again.
+  kept: Map<Size, List<Size>> = Map(),
   // The first node that's unexplored, or the number of nodes if none is.
   frontier: Size,
 }
@@ -198,6 +200,20 @@ fn split(
 
   region.allowed[setting.option] = :only(setting.value)
   first_child + setting.value
+}
+
+// Keeps a recorded run's whole configuration. There's no need if it was the first valid one for its
+// leaf, and keeping them all would take a value for each option in every run.
+internal fn Tree.keep_configuration(edit self, configuration: [Size]) {
+  @kept[@leaf_of(configuration)] = configuration
+}
+
+// The whole configuration of the run that ended at a leaf.
+internal fn Tree.configuration_at(self, leaf: Size, diagram: Diagram) -> List<Size> {
+  // The first valid configuration of a region is also the first of any part that holds it.
+  @kept.get(leaf)
+    else diagram.find(Region.of_settings(@path_to(leaf), @sizes.size))
+    else panic("the run had a valid configuration")
 }
 
 // The leaves of the runs that had this verdict.

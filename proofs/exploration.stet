@@ -26,3 +26,13 @@ proof fn run_settles_its_region(space: Space, history: [Run], run: Run, region: 
         }
   }
 }
+
+// No earlier run stands for any of the configurations that the latest one does.
+internal proof fn last_run_is_first(exploration: Exploration, earlier: [Run], run: Run) {
+  require identical(exploration.history, earlier + [run])
+  claim every values: List<Size> {
+    if exploration.space.is_valid(values) and run.stands_for(values) {
+      verdict_in(earlier, values) is none
+    }
+  }
+}

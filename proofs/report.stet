@@ -54,13 +54,11 @@ internal proof fn done_lines_are_reported(
   name_of: fn(Str) -> Text,
 ) {
   require are_kinds_of(report.kinds, exploration.tree, exploration.space, name_of)
-  claim if exploration.lines_done == exploration.lines.size {
-    report.has_lines_of(exploration, name_of)
-  }
+  claim if exploration.saved.are_all_done() { report.has_lines_of(exploration, name_of) }
 
-  prove every line in exploration.lines { exploration.space.is_valid(line.configuration) }
+  prove every line in exploration.saved.setups { exploration.space.is_valid(line.configuration) }
 
-  prove every line in exploration.lines {
+  prove every line in exploration.saved.setups {
     if exploration.tree.state_for(line.configuration) is :finished(:failed(message)) {
       any kind in report.kinds { kind.name == name_of(message) }
     }
