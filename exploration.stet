@@ -132,6 +132,24 @@ pub fn Exploration.run_next<E>(edit self, test: fn(edit Tracker) -> Outcome fail
   run.outcome
 }
 
+// Makes runs until there are none left, or there have been `max_runs` in all.
+internal fn Exploration.run_up_to<E>(
+  edit self,
+  max_runs: Size?,
+  test: fn(edit Tracker) -> Outcome fails E,
+) fails E | Inconsistent {
+  claim identical(@space, old @space) and identical(@saved.setups, old @saved.setups)
+  claim if max_runs is some(limit) and old @runs <= limit { @runs <= limit }
+  claim if succeeds { @is_complete() or @runs == max_runs }
+
+  while not @is_complete() and @runs != max_runs {
+    // Without this the proof is found only by a long search.
+    invariant if max_runs is some(limit) and old @runs <= limit { @runs <= limit }
+
+    _ = @run_next(test)
+  }
+}
+
 // A run that's about to be made, with the unexplored leaf that it will reach, the reads that lead
 // there, and the configurations that have those values.
 type Turn { setup: Setup, leaf: Size, path: List<Setting>, region: Region }

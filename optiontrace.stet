@@ -66,27 +66,14 @@ pub fn explore<E>(
   test: fn(edit Tracker) -> Outcome fails E,
   name_of: pure fn(Str) -> Text = whole_message,
 ) -> Report fails E | Inconsistent {
-  // It only stops early when it's told to, and the report is true of the runs that it made.
-  claim if succeeds {
-    result.counts.unexplored.value() == 0 or result.runs == max_runs
-  }
-
-  claim if succeeds and max_runs is some(limit) { result.runs <= limit }
-
   claim if succeeds {
     any Exploration.report(search, _) returned _ {
-      identical(search.space.value, old configurations) and result.is_true_of(search, name_of)
+      is_result_of(result, search, old configurations, max_runs, name_of)
     }
   }
 
   var search = Exploration(configurations)
-  while not search.is_complete() and search.runs != max_runs {
-    // Without this the proof is found only by a long search.
-    invariant if max_runs is some(limit) { search.runs <= limit }
-
-    _ = search.run_next(test)
-  }
-
+  search.run_up_to(max_runs, test)
   search.report(name_of)
 }
 
@@ -100,14 +87,8 @@ pub fn explore_from_lines<E>(
   name_of: pure fn(Str) -> Text = whole_message,
 ) -> Report fails E | Inconsistent | LineError {
   claim if succeeds {
-    result.counts.unexplored.value() == 0 or result.runs == max_runs
-  }
-
-  claim if succeeds and max_runs is some(limit) { result.runs <= limit }
-
-  claim if succeeds {
     any Exploration.report(search, _) returned _ {
-      identical(search.space.value, old configurations) and result.is_true_of(search, name_of)
+      is_result_of(result, search, old configurations, max_runs, name_of)
     }
   }
 
@@ -119,14 +100,7 @@ pub fn explore_from_lines<E>(
   }
 
   var search = Exploration.from_lines(configurations, lines)
-  while not search.is_complete() and search.runs != max_runs {
-    // Without this the proof is found only by a long search.
-    invariant if max_runs is some(limit) { search.runs <= limit }
-
-    _ = search.run_next(test)
-  }
-
-  prove search.runs == max_runs or search.saved.are_all_done()
+  search.run_up_to(max_runs, test)
   found = search.report(name_of)
   proof report.done_lines_are_reported(found, search, name_of)
   found
@@ -229,4 +203,20 @@ fn take_back(edit tracker: Tracker, take lent: SharedTracker, key: tasks.Notify)
   }
 
   tracker.merge(take lent.notes)
+}
+
+// What `explore` and `explore_from_lines` both promise. They keep to the limit, only stop early
+// when they've reached it, and return a report that's true of the runs that they made in this
+// space.
+spec fn is_result_of(
+  found: Report,
+  search: Exploration,
+  configurations: Space,
+  max_runs: Size?,
+  name_of: fn(Str) -> Text,
+) -> Bool {
+  not (max_runs is some(limit) and found.runs > limit)
+    and (found.counts.unexplored.value() == 0 or found.runs == max_runs)
+    and identical(search.space.value, configurations)
+    and found.is_true_of(search, name_of)
 }
