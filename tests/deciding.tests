@@ -48,10 +48,7 @@ test "each valid configuration leads through its own reads to its own outcome" (
         expect_tree(exploration.decisions(), valid, 0, subject, made)
       }
 
-      _ = exploration.run_next((edit tracker) => {
-        made.push(subject.run(name => tracker.get(name)))
-        made[made.size - 1].outcome
-      })
+      _ = exploration.run_next((edit tracker) => subject.run_and_note(edit tracker, edit made))
     }
 
     expect valid.all(configuration => made.has(subject.run_under(configuration)))

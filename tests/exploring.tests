@@ -1,10 +1,10 @@
 import optiontrace {
-  Exploration, Inconsistent, Option, OptionError, Outcome, Report, Rule, Space, Tracker, explore,
+  Exploration, Inconsistent, OptionError, Outcome, Report, Rule, Space, Tracker, explore,
   explore_from_lines,
 }
 import random
 import ./model { Run, count, random_solvable_problem, random_subject, switches }
-import ./samples { a_and_b, fails_with_both }
+import ./samples { NoDatabase, a_and_b, fails_with_both }
 
 test "each run is one that a valid configuration gives, and is counted for all that do" (
   seed: u64,
@@ -21,10 +21,8 @@ test "each run is one that a valid configuration gives, and is counted for all t
     while not unexplored.is_empty() {
       expect not exploration.is_complete()
       var seen = List<Run>()
-      outcome = exploration.run_next((edit tracker) => {
-        seen.push(subject.run(name => tracker.get(name)))
-        seen[0].outcome
-      })
+      outcome =
+        exploration.run_next((edit tracker) => subject.run_and_note(edit tracker, edit seen))
 
       expect seen.size == 1 and outcome == seen[0].outcome
 
@@ -70,19 +68,29 @@ test "a value that only a chain of unread options rules out is skipped" {
   expect exploration.runs == 3 and exploration.counts.failing.is_zero()
 }
 
-test "single changes are tried before pairs" {
-  var exploration = Exploration(Space(switches(3))), seen = List<Text>()
-  while not exploration.is_complete() {
-    _ = exploration.run_next((edit tracker) => {
+// The values that each run gets, for a test that reads all of three switches.
+fn runs_of(take exploration: Exploration) -> List<Text> {
+  var search = exploration, seen = List<Text>()
+  while not search.is_complete() {
+    _ = search.run_next((edit tracker) => {
       seen.push(["s0", "s1", "s2"].map(name => "{Int(tracker.is_on(name))}").join(""))
       :passed
     })
   }
 
-  expect seen == ["000", "100", "010", "001", "110", "101", "011", "111"]
+  seen
 }
 
-data NoDatabase {}
+test "single changes are tried before pairs" {
+  space = Space(switches(3))
+  exploration = each(Exploration(space), Exploration.from_lines(space, []))
+  expect runs_of(exploration) == ["000", "100", "010", "001", "110", "101", "011", "111"]
+}
+
+test "after any lines, the oldest read that's left is changed" {
+  expect runs_of(Exploration.from_lines(Space(switches(3)), ["s0=on, s1=on, s2=on", "s1=on"]))
+    == ["111", "010", "100", "110", "000", "011", "101", "001"]
+}
 
 test "a run that breaks off records nothing, and can be tried again" {
   var exploration = Exploration(Space(switches(20)))

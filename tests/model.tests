@@ -1,5 +1,5 @@
 // A slow, plain model that lists every configuration, and random small problems to compare on.
-import optiontrace { Count, Option, Outcome, Rule }
+import optiontrace { Count, Option, Outcome, Rule, Tracker }
 import random { Rng }
 
 pub type Configuration = Map<Text, Text>
@@ -135,6 +135,15 @@ pub fn Subject.run<E>(self, get: fn(Str) -> Text fails E) -> Run fails E {
   }
 
   Run { reads, outcome: :passed }
+}
+
+// Runs it as a test that reads its options through a tracker.
+pub fn Subject.run_through(self, edit tracker: Tracker) -> Run { @run(name => tracker.get(name)) }
+
+// The same, but it adds the run to a list, and returns just its outcome.
+pub fn Subject.run_and_note(self, edit tracker: Tracker, edit runs: List<Run>) -> Outcome {
+  runs.push(@run_through(edit tracker))
+  runs[runs.size - 1].outcome
 }
 
 // What the test does when it's simply given a whole configuration.

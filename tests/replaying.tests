@@ -1,27 +1,9 @@
 import optiontrace {
-  Option, OptionError, Outcome, Replay, ReplayError, Rule, Space, Tracked, Tracker, replay,
-  replay_line, share,
+  OptionError, Outcome, Replay, ReplayError, Space, Tracker, replay, replay_line,
 }
 import random
 import ./model { has_values, pairs_in, random_solvable_problem, random_subject, with_value }
-
-fn web_options() -> Space {
-  Space(["tls", "http2", "verbose"].map(name => Option.switch(name)), [
-    Rule.on("http2").requires(Rule.on("tls")),
-  ])
-}
-
-fn resets(edit tracker: Tracker) -> Outcome {
-  if tracker.is_on("http2") { :failed("reset") } else { :passed }
-}
-
-fn resets_through_port(edit tracker: Tracker) -> Outcome {
-  share(edit tracker, (edit lent) => with Tracked = edit lent {
-    if Tracked.is_on("http2") { Outcome.failed("reset") } else { :passed }
-  })
-}
-
-fn never_called(edit _tracker: Tracker) -> Outcome { panic("the replay should have been refused") }
+import ./samples { never_called, resets, resets_through_port, web_options }
 
 const reset = Replay {
   outcome: :failed("reset"),
@@ -103,10 +85,7 @@ test "a replay runs a valid configuration with the chosen values, if there is on
     }
 
     var runs = List<model.Run>()
-    replayed = replay(space, pairs, (edit tracker) => {
-      runs.push(subject.run(name => tracker.get(name)))
-      runs[0].outcome
-    })
+    replayed = replay(space, pairs, (edit tracker) => subject.run_and_note(edit tracker, edit runs))
 
     used = fitting.first_where(each => pairs_in(each) == replayed.configuration)
       else panic("the configuration is forbidden, or lacks a chosen value")

@@ -36,15 +36,6 @@ data Trial {
   report: Report,
 }
 
-fn run_and_note(
-  subject: model.Subject,
-  edit tracker: Tracker,
-  edit runs: List<model.Run>,
-) -> Outcome {
-  runs.push(subject.run(name => tracker.get(name)))
-  runs[runs.size - 1].outcome
-}
-
 // Explores a random problem, and sometimes stops early.
 fn random_trial(edit rng: random.Rng, has_lines: Bool) -> Trial {
   problem = random_solvable_problem(edit rng)
@@ -59,14 +50,14 @@ fn random_trial(edit rng: random.Rng, has_lines: Bool) -> Trial {
       space,
       random_lines(edit rng, problem),
       max_runs,
-      (edit tracker) => run_and_note(subject, edit tracker, edit runs),
+      (edit tracker) => subject.run_and_note(edit tracker, edit runs),
       name_of: message => naming.apply(message),
     )
   } else {
     explore(
       space,
       max_runs,
-      (edit tracker) => run_and_note(subject, edit tracker, edit runs),
+      (edit tracker) => subject.run_and_note(edit tracker, edit runs),
       name_of: message => naming.apply(message),
     )
   }
@@ -199,9 +190,11 @@ test "a kind's example is its earliest run, and its line replays that run" (seed
       consulted = example.configuration.filter(((name, _)) => run.reads.has(name))
       expect example.line == consulted.map(((name, value)) => "{name}={value}").join(", ")
 
-      replayed = replay_line(space, example.line, (edit tracker) => {
-        subject.run(name => tracker.get(name)).outcome
-      })
+      replayed = replay_line(
+        space,
+        example.line,
+        (edit tracker) => subject.run_through(edit tracker).outcome,
+      )
 
       expect replayed.outcome == run.outcome and replayed.reads == run.reads.keys()
 

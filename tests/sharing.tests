@@ -181,7 +181,7 @@ test "it makes no difference which reads go through the port" (seed: u64) {
     problem = random_solvable_problem(edit rng)
     subject = random_subject(edit rng, problem.options)
     space = Space(problem.options, problem.constraints)
-    direct = explore(space, test: (edit tracker) => subject.run(name => tracker.get(name)).outcome)
+    direct = explore(space, test: (edit tracker) => subject.run_through(edit tracker).outcome)
     mixed = explore(
       space,
       test: (edit tracker) => subject.run(name => {
@@ -205,7 +205,7 @@ test "nor does it if the first few reads are direct, and one provider takes the 
     while not direct.is_complete() {
       var names = List<Text>()
       _ = direct.run_next((edit tracker) => {
-        run = subject.run(name => tracker.get(name))
+        run = subject.run_through(edit tracker)
         names = run.reads.keys()
         run.outcome
       })

@@ -1,9 +1,9 @@
 // Examples of sorting failures into kinds. reporting.tests compares kinds with the model.
 import optiontrace {
-  Example, Exploration, Option, Outcome, Report, Rule, Space, Tracked, Tracker, explore,
-  replay_line, share,
+  Example, Exploration, Option, Outcome, Report, Space, Tracker, explore, replay_line,
 }
 import ./model { count, switches }
+import ./samples { loses_data, resets, resets_through_port, store_options, web_options }
 
 // Each kind's name and count, its conditions with theirs, and its replay line.
 fn summaries(report: Report) -> List<Text> {
@@ -11,17 +11,6 @@ fn summaries(report: Report) -> List<Text> {
     conditions = kind.conditions.map(condition => "{condition} ({condition.count})")
     "{kind.name} ({kind.count}): {conditions.join(" or ")}; {kind.example.line}"
   })
-}
-
-fn store_options() -> Space {
-  Space(["cache", "batch", "fsync"].map(name => Option.switch(name)))
-}
-
-fn loses_data(edit tracker: Tracker) -> Outcome {
-  if not tracker.is_on("cache") { return :passed }
-  :failed(
-    if tracker.is_on("batch") and tracker.is_on("fsync") { "data lost" } else { "stale read" }
-  )
 }
 
 const stale_read =
@@ -101,18 +90,8 @@ test "a tie goes to the earlier run, even if a later one ends nearer the root" {
 
 test "an example has its whole configuration, and its line only what was read" {
   uses_port = each(false, true)
-  space = Space(["tls", "http2", "verbose"].map(name => Option.switch(name)), [
-    Rule.on("http2").requires(Rule.on("tls")),
-  ])
-
-  report = explore(space, test: (edit tracker) => {
-    is_on = if uses_port {
-      share(edit tracker, (edit lent) => with Tracked = edit lent { Tracked.is_on("http2") })
-    } else {
-      tracker.is_on("http2")
-    }
-
-    if is_on { Outcome.failed("reset") } else { :passed }
+  report = explore(web_options(), test: (edit tracker) => {
+    if uses_port { resets_through_port(edit tracker) } else { resets(edit tracker) }
   })
 
   expect summaries(report) == ["reset (2): http2=on (2); http2=on"]

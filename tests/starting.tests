@@ -1,33 +1,19 @@
 // Explorations that start with saved replay lines.
 import optiontrace {
-  Counts, Example, Exploration, Inconsistent, LineError, Option, Outcome, Replay, ReplayError, Rule,
-  Space, Tracked, Tracker, explore, explore_from_lines, replay, replay_line, share,
+  Counts, Example, Exploration, Inconsistent, LineError, Option, Outcome, Replay, ReplayError,
+  Space, Tracker, explore, explore_from_lines, replay, replay_line,
 }
 import random
 import ./model {
   Problem, Run, Subject, count, has_values, pairs_in, random_lines, random_solvable_problem,
   random_subject, switches,
 }
-import ./samples { a_and_b, fails_with_both }
-
-fn store_options() -> Space {
-  Space(["cache", "batch", "fsync"].map(name => Option.switch(name)))
-}
-
-fn loses_data(edit tracker: Tracker) -> Outcome {
-  if not tracker.is_on("cache") { return :passed }
-  :failed(
-    if tracker.is_on("batch") and tracker.is_on("fsync") { "data lost" } else { "stale read" }
-  )
+import ./samples {
+  NoDatabase, a_and_b, fails_with_both, loses_data, never_called, resets, resets_through_port,
+  store_options, web_options,
 }
 
 const all_on = "cache=on, batch=on, fsync=on"
-
-fn web_options() -> Space {
-  Space(["tls", "http2", "verbose"].map(name => Option.switch(name)), [
-    Rule.on("http2").requires(Rule.on("tls")),
-  ])
-}
 
 fn summary(counts: Counts) -> Text {
   "{counts.passing} passing, {counts.failing} failing, {counts.unexplored} unexplored"
@@ -52,25 +38,6 @@ test "the lines are run in order, and filled in as in a replay" {
   stale_read = exploration.report().kinds[0]
   expect stale_read.name == "stale read"
     and stale_read.example.line == "cache=on, batch=on, fsync=off"
-}
-
-// The values that each run gets, for a test that reads all of three switches.
-fn runs_from(lines: [Str]) -> List<Text> {
-  var exploration = Exploration.from_lines(Space(switches(3)), lines), seen = List<Text>()
-  while not exploration.is_complete() {
-    _ = exploration.run_next((edit tracker) => {
-      seen.push(["s0", "s1", "s2"].map(name => "{Int(tracker.is_on(name))}").join(""))
-      :passed
-    })
-  }
-
-  seen
-}
-
-test "after the lines, the oldest read that's left is changed" {
-  expect runs_from([]) == ["000", "100", "010", "001", "110", "101", "011", "111"]
-  expect runs_from(["s0=on, s1=on, s2=on", "s1=on"])
-    == ["111", "010", "100", "110", "000", "011", "101", "001"]
 }
 
 test "a line that an earlier run stands for is skipped" {
@@ -100,8 +67,6 @@ test "a copy goes on by itself, and has the lines that are left" {
   while original.run_next(fails_with_both) is not none {}
   expect original.report() == other.report() and original.decisions() == other.decisions()
 }
-
-data NoDatabase {}
 
 test "a line whose run breaks off is tried next" {
   var exploration = Exploration.from_lines(store_options(), [all_on])
@@ -217,13 +182,7 @@ test "a line finds a failure that a hundred runs miss" {
 test "an example has its line's values, even those that weren't read" {
   uses_port = each(false, true)
   report = explore_from_lines(web_options(), ["http2=on, verbose=on"], 1, (edit tracker) => {
-    is_on = if uses_port {
-      share(edit tracker, (edit lent) => with Tracked = edit lent { Tracked.is_on("http2") })
-    } else {
-      tracker.is_on("http2")
-    }
-
-    if is_on { Outcome.failed("reset") } else { :passed }
+    if uses_port { resets_through_port(edit tracker) } else { resets(edit tracker) }
   })
 
   expect summary(report.counts) == "0 passing, 2 failing, 4 unexplored"
@@ -244,8 +203,6 @@ test "an example has no values from a skipped line, or from another run's" {
   expect report.kinds.map(kind => kind.example.configuration.map(pair => pair.1).join(" "))
     == ["off on off", "on off off"]
 }
-
-fn never_called(edit _tracker: Tracker) -> Outcome { panic("the lines should have been refused") }
 
 test "a bad line beyond the limit is refused before the test is called" {
   limit: Size = each(0, 1)
@@ -332,10 +289,12 @@ test "the runs and examples are those of replaying the lines, and then their cha
     limit = rng.below(12)
 
     var runs = List<Run>()
-    report = explore_from_lines(space, lines, limit, (edit tracker) => {
-      runs.push(subject.run(name => tracker.get(name)))
-      runs[runs.size - 1].outcome
-    })
+    report = explore_from_lines(
+      space,
+      lines,
+      limit,
+      (edit tracker) => subject.run_and_note(edit tracker, edit runs),
+    )
 
     planned = plan(problem, subject, lines, limit)
     expect runs == planned.map(each => each.run) and report.runs == runs.size
@@ -355,13 +314,16 @@ test "a line that fails in a replay fails in the report, with just a run for eac
     subject = random_subject(edit rng, problem.options)
     space = Space(problem.options, problem.constraints)
     lines = random_lines(edit rng, problem)
-    report = explore_from_lines(space, lines, lines.size, (edit tracker) => {
-      subject.run(name => tracker.get(name)).outcome
-    })
+    report = explore_from_lines(
+      space,
+      lines,
+      lines.size,
+      (edit tracker) => subject.run_through(edit tracker).outcome,
+    )
 
     for line in lines {
       replayed =
-        replay_line(space, line, (edit tracker) => subject.run(name => tracker.get(name)).outcome)
+        replay_line(space, line, (edit tracker) => subject.run_through(edit tracker).outcome)
       if replayed.outcome is :failed(message) {
         expect report.kinds.any(kind => kind.name == message)
       }
@@ -379,6 +341,6 @@ test "no lines give the same report as an ordinary exploration" (seed: u64) {
     space,
     [],
     limit,
-    (edit tracker) => subject.run(name => tracker.get(name)).outcome,
-  ) == explore(space, limit, (edit tracker) => subject.run(name => tracker.get(name)).outcome)
+    (edit tracker) => subject.run_through(edit tracker).outcome,
+  ) == explore(space, limit, (edit tracker) => subject.run_through(edit tracker).outcome)
 }
