@@ -1,3 +1,4 @@
+// How many configurations are valid, and which options and constraints are refused.
 import optiontrace { Contradiction, Count, Option, Rule, Space }
 import random
 import tasks

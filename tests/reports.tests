@@ -1,3 +1,4 @@
+// A report's conditions, kinds and lists of options, compared with the model and in examples.
 import optiontrace {
   Condition, Exploration, Option, Outcome, Report, Rule, Space, Term, Tracker, explore,
   explore_from_lines, replay_line,
@@ -198,7 +199,7 @@ test "a kind's example is its earliest run, and its line replays that run" (seed
 
       expect replayed.outcome == run.outcome and replayed.reads == run.reads.keys()
 
-      // A saved line may also set options that weren't read. starting.tests covers that.
+      // A saved line may also set options that weren't read. saved_lines.tests covers that.
       expect has_lines or replayed.configuration == example.configuration
     }
   }

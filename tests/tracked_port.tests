@@ -1,3 +1,4 @@
+// Reads through the Tracked port, from the provider that `share` lends.
 import optiontrace { Decision, Exploration, Outcome, Report, Rule, Space, Tracked, explore, share }
 import random
 import runtime

@@ -1,3 +1,4 @@
+// Single runs under chosen pairs or a replay line.
 import optiontrace {
   OptionError, Outcome, Replay, ReplayError, Space, Tracker, replay, replay_line,
 }

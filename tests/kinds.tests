@@ -1,4 +1,4 @@
-// Examples of sorting failures into kinds. reporting.tests compares kinds with the model.
+// Examples of sorting failures into kinds. reports.tests compares kinds with the model.
 import optiontrace {
   Example, Exploration, Option, Outcome, Report, Space, Tracker, explore, replay_line,
 }

@@ -1,3 +1,4 @@
+// Which runs an exploration makes, in what order, and how it counts them.
 import optiontrace {
   Exploration, Inconsistent, OptionError, Outcome, Report, Rule, Space, Tracker, explore,
   explore_from_lines,

@@ -1,3 +1,4 @@
+// The decision tree that an exploration returns, as data and as text.
 import json
 import optiontrace { Decision, Exploration, Option, Rule, Space }
 import random
