@@ -94,6 +94,8 @@ report = explore_from_lines(space, lines, max_runs: 100, test: login_test)
 ```
 To keep them in a file, save `lines.join("\n")`, and pass that text's `lines()` later. To go one run at a time, begin with `Exploration.from_lines(space, lines)`.
 
+**Saved lines push back the single changes from the defaults, so a short exploration can miss a new failure** that it would have found without them. That's because the next runs change the first line's reads, and not the defaults. It helps to put the empty line first, which is a run of the defaults: their single changes then come straight after your lines.
+
 - The lines are tried in order, each read and filled in as in a replay. They're ordinary runs, which count toward `max_runs` and show in the report and the decision tree. If `max_runs` is at least the number of lines, the report has the kind of each line that fails.
 - A line is skipped, and uses up no run, if it has all the values that an earlier run read. Your test would only do the same again.
 - After the lines, the exploration goes on as usual, by changing one read of an earlier run, oldest first. The reads after that one are filled in afresh, and don't keep a line's values.

@@ -179,6 +179,23 @@ test "a line finds a failure that a hundred runs miss" {
     == List.filled_by(30, at => ("s{at}", copy if at is 10 | 20 | 27 { "on" } else { "off" }))
 }
 
+// It still has the old failure, and has a new one that's a single change from the defaults.
+fn booms_or_leaks(edit tracker: Tracker) -> Outcome {
+  outcome = booms(edit tracker)
+  if tracker.is_on("s29") and not tracker.is_on("s10") { :failed("leak") } else { outcome }
+}
+
+fn kinds_in_32_runs(lines: [Str]) -> List<Text> {
+  explore_from_lines(Space(switches(30)), lines, 32, booms_or_leaks).kinds.map(kind => kind.name)
+}
+
+test "a line pushes back the single changes from the defaults, unless the empty line is first" {
+  line = "s10=on, s20=on, s27=on"
+  expect kinds_in_32_runs([]) == ["leak"]
+  expect kinds_in_32_runs([line]) == ["boom"]
+  expect kinds_in_32_runs(["", line]) == ["boom", "leak"]
+}
+
 test "an example has its line's values, even those that weren't read" {
   uses_port = each(false, true)
   report = explore_from_lines(web_options(), ["http2=on, verbose=on"], 1, (edit tracker) => {
