@@ -1,8 +1,10 @@
 # optiontrace
-Reruns a test only under the option combinations that it actually reads, and condenses the outcomes into short conditions for passing and failing. Twenty switches allow a million configurations, but a test that reads three of them needs eight runs at most.
+This Stet package finds out which settings make a test fail. It reruns your test only under the combinations of options that the test actually reads, and condenses the outcomes into short conditions for passing and failing. Twenty switches allow a million configurations, but a test that reads three of them needs eight runs at most.
 
-Add it to a Stet program with `stet add PATH/TO/THIS/FOLDER local/optiontrace`.
+## Exploring a test
+Add the package to your program with `stet add PATH/TO/THIS/FOLDER local/optiontrace`. Then declare your options and the constraints on them, write a test that reads its options from a `Tracker`, and pass both to `explore`. A *configuration* gives every option a value, and it's *valid* if it meets the constraints.
 
+Save this as src/main.stet, and run it with `stet run src/main.stet`:
 ```stet
 import local/optiontrace { Option, Outcome, Rule, Space, Tracker, explore }
 
@@ -26,6 +28,7 @@ fn main() {
   Console.print("{explore(space, test: login_test)}")
 }
 ```
+It prints this report:
 ```text
 8 runs for 18 configurations: 10 passing, 8 failing, 0 unexplored
 Fails in 8 configurations: no certificate
@@ -39,7 +42,7 @@ Never read: http2
 ```
 The first run gives each option its first value, where the constraints allow it. Each later run changes one read of an earlier run, oldest first, keeps the reads before it, and fills in the other options as a replay does. So single changes from the defaults are tried before pairs.
 
-demo/main.stet is a longer example, which finds two bugs among 786,432 configurations in 36 runs.
+demo/main.stet is a longer example, which finds two bugs among 786,432 configurations in 36 runs. You can run it from this folder with `stet run demo/main.stet`.
 
 ## The calls
 | To | Write |
@@ -57,11 +60,11 @@ demo/main.stet is a longer example, which finds two bugs among 786,432 configura
 | See the decision tree | `exploration.decisions()`, which you can match on or print |
 
 A `Report` prints as above, and has these parts:
-- `runs`, and `counts.passing`, `.failing`, `.unexplored` and `.total`. A count is a `big.Nat`, so it can't overflow.
-- `fails_when` and `passes_when`, which are lists of conditions. Each has its `terms`, the `count` of valid configurations that it covers and a `sample` outcome. Conditions can overlap, so their counts needn't add up to the total. They never include what's unexplored. No term or condition can be left out, though a shorter list may exist.
-- `kinds`, which sorts the failures by name, with the largest kind first. Each has its `name`, its exact `count`, its own `conditions` and an `example` from its earliest run, with that run's `message`, whole `configuration` and replay `line`. If there are more than ten, `fails_when` is printed with just the first ten, but `kinds` has them all.
-- `never_mattered`, the options that no condition names, even a kind's, and `never_read`, those of them that no run read. **Where constraints tie options together, one that's listed as never having mattered may be the real cause.** If a and b always change together, the report may name either.
-- `always_passes()`, which is the thing to assert. An empty `fails_when` may only mean that you stopped early.
+- `runs` is the number of runs, and `counts` has the `passing`, `failing`, `unexplored` and `total` numbers of configurations. A count is a `big.Nat`, so it can't overflow.
+- `fails_when` and `passes_when` are lists of conditions. Each has its `terms`, the `count` of valid configurations that it covers and a `sample` outcome. Conditions can overlap, so their counts needn't add up to the total. They never include what's unexplored. No term or condition can be left out, though a shorter list may exist.
+- `kinds` sorts the failures by name, with the largest kind first. Each has its `name`, its exact `count`, its own `conditions` and an `example` from its earliest run, with that run's `message`, whole `configuration` and replay `line`. If there are more than ten, `fails_when` is printed with just the first ten, but `kinds` has them all.
+- `never_mattered` lists the options that no condition names, even a kind's, and `never_read` lists those of them that no run read. **Where constraints tie options together, one that's listed as never having mattered may be the real cause.** If a and b always change together, the report may name either.
+- `always_passes()` is the thing to assert. An empty `fails_when` may only mean that you stopped early.
 
 A name or value is printed in double quotes, as a JSON string, if it's empty or has a space, a character below U+0020, or any of `|`, `=`, `,` and `"`. So `cc=a|b` allows two values, and `cc="a|b"` just one. That goes for terms, conditions, a report's lists of names and the decision tree's arms, but not for data, replay lines, messages or errors.
 
@@ -165,12 +168,30 @@ Chains, trees and groups of constraints are quick with thousands of options, alo
 | A tree of 127 groups, where ten switches stand in for each option with ten values | 30 s and 1.4 GB for `Space.new` |
 | One mode that always fails, and 325 that each fail for one setting of three of 65 switches | 10 s for the report |
 
-Declaring related options next to each other helps a tangle. Give `any_of` and `all_of` a whole list, since a rule that's wrapped once for each of 3,000 options takes seconds.
+The last of those is slow because a report never keeps a needless condition. Declaring related options next to each other helps a tangle. Give `any_of` and `all_of` a whole list, since a rule that's wrapped once for each of 3,000 options takes seconds.
 
 ## What's proved, checked and tested
-A run *stands for* the configurations that have all the values that it read. The package believes that your test would end the same way in each of them, and nothing can check that.
+It's proved that your test is never given a combination that your constraints forbid, and that an option keeps one value throughout a run. It's also proved that a report is true of the runs that were made. Its counts are exact and add up to the total, its failure conditions cover all of the known failures and nothing else, and each known failure is in exactly one kind.
 
-**Proved,** for any options, constraints and naming, and a test that makes any series of reads:
+It's only tested that the conditions have nothing to spare, that a kind's replay line brings its failure back, that good input is accepted and bad input gets the right error, and that an exploration ends. The order of the runs, the printed report and the speed are only tested too. So is the whole way from a read to its recorded run, unless you use `tracker.get` with `run_next`, though each step of it is proved.
+
+All of this assumes that your test is repeatable. A run *stands for* the configurations that have all the values that it read. The package believes that your test would end the same way in each of them, and nothing can check that.
+
+### Where the checks are
+`stet prove --thorough` checks the proofs, and `stet test --thorough --scripts` runs all of the tests but those in slow/.
+
+| Sort of check | Where it is |
+|-|-|
+| Claims and their proofs | Each claim is beside its code. proved.stet has those that span several calls, and proofs/ has the lemmas. |
+| Tests of one module | They're beside it, as cover.tests is beside cover.stet. |
+| Examples, and comparisons with a model on random small problems | tests/ has a file for each subject, such as reports, kinds, replays and saved lines. The model is in tests/model.tests, and the shared examples are in tests/samples.tests. |
+| Tests that what's printed reads back | They're in tests/printing_round_trips.tests. |
+| Tests that awkward shapes stay quick | They're in diagram.tests, and in constraint_trees.tests, one_of_many_parts.tests and tied_options.tests under tests/. |
+| Large inputs, and misuses that mustn't compile | They're the scripts in test/. |
+| The slowest inputs, with their times | Build them with `stet build slow/large.stet -o tmp/large`. Then `tmp/large` takes about seven minutes, or you can name one case, as in `tmp/large parity`. |
+
+### In detail
+**These are proved,** for any options, constraints and naming, and a test that makes any series of reads:
 - The valid configurations are just those that meet your rules, including the ones made by `requires`, `excludes`, `negated`, `one_of` and `exactly_one`. `Contradiction` means that there are none.
 - Each run is given one valid configuration, and every read answers from it, through the tracker or through `Tracked`.
 - Each successful read is remembered as a read of that option and no other. None is forgotten, and reads inside `share` count whether its body returns or fails.
@@ -186,7 +207,7 @@ A run *stands for* the configurations that have all the values that it read. The
 - If `explore_from_lines` may make at least as many runs as there are lines, some run stands for each line's configuration. If that run failed, the report has a kind with its message's name.
 - A replay line that the package writes is one line of printable ASCII, and reads back as the same options and values.
 
-**Where the proofs stop:**
+**The proofs have these limits:**
 - They cover the calls that return. They don't show that a call ends or doesn't panic, or that good options, good lines and a repeatable test are never refused.
 - The whole way from a test's read to the recorded run is proved for `tracker.get` in `run_next` (proved.stet). For `equals`, `is_on`, `Tracked`, `explore` and `explore_from_lines`, each step is proved, but it's only tested that the steps fit together.
 - It's only tested that a replay runs your test under the configuration that it returns, that `replay_line` uses all of its line's values, and that an exploration gives a line the same configuration as a replay. So it's also only tested that a kind's line gives its example's message again.
@@ -194,15 +215,15 @@ A run *stands for* the configurations that have all the values that it read. The
 - If `max_runs` is less than the number of lines, it's only tested that `explore_from_lines` checks your lines and runs them first.
 - The proofs rely on the claims of `big` and the standard library.
 
-**Refused by the compiler** (test/misuse.sh): swapping a tracker with another run's, and copying a tracker or the provider that `share` lends.
+**The compiler refuses** to swap a tracker with another run's, or to copy a tracker or the provider that `share` lends. test/misuse.sh tries each of those.
 
-**Checked as it runs,** with a panic and not a wrong answer:
+**These are checked as it runs,** with a panic and not a wrong answer:
 - `share` checks that the provider which it gets back is the one that it lent.
 - Each combination that's waiting for a run has a valid configuration, and the unexplored count is zero just when none is waiting.
 - The order that the diagram is built in has each constrained option once, and the stretches of it that are counted apart nest properly and share no constraint. The proof of the counts relies on those checks.
 - Each run's configuration is checked against the constraints again when it's chosen.
 
-**Only tested,** mostly on random small problems, against a model that lists every configuration (tests/model.tests):
+**These are only tested,** mostly on random small problems, against a model that lists every configuration:
 - `Option.switch`, `Option.choice`, `Rule.on` and `Rule.off` make what their names say.
 - Reads are recorded in the order that they were first made.
 - Chains, trees and groups of constraints take few steps to count (diagram.tests). Picking one of many parts, reading tied options far apart, and trees of options with many values stay within limits on time or memory.
@@ -212,4 +233,4 @@ A run *stands for* the configurations that have all the values that it read. The
 - A replay accepts good input, refuses bad input with the right error before the test is called, fills in first values, and returns the test's outcome and reads.
 - An exploration accepts good lines, and refuses the first bad one with its number and a replay's reason before the test is called.
 - Two different conditions or decision trees never print alike, and a condition is one line. The tests read them back into data, with awkward names, values and messages.
-- `never_read`, the tree that `decisions()` returns, the order of runs after any lines, the order of conditions and kinds, and all else that's printed.
+- `never_read`, the tree that `decisions()` returns, the order of runs after any lines, the order of conditions and kinds, and all else that's printed are as described above and in NOTES.md.
