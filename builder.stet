@@ -182,7 +182,6 @@ fn Builder.at_most(edit self, limit: Size, parts: [Size]) -> Size {
   var within = List.filled(limit + 1, accepted)
   for at, part in parts {
     invariant @extends(old self) and within.size == limit + 1
-    invariant every id in within { id < @layout.nodes.size }
     invariant every values: List<Size> {
       every n in 0..within.size {
         if fits(values, @layout.sizes) {

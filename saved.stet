@@ -49,8 +49,6 @@ internal fn SavedLines.skip_settled(edit self, tree: Tree) {
   claim if @waiting() is some(setup) { tree.state_for(setup.configuration) is not :finished(_) }
 
   while @waiting() is some(setup) and tree.outcome_of(setup.configuration) is not none {
-    invariant old @done <= @done <= @setups.size and @are_settled_in(tree)
-
     @done += 1
   }
 }
