@@ -3,7 +3,7 @@ part proofs/report
 
 import big { Nat }
 import ./configurations { all_configurations, each_is_listed_once }
-import ./conditions { Condenser, Condition }
+import ./conditions { Condenser, Condition, describe_leaves }
 import ./exploration { Counts, Exploration, verdict_in }
 import ./kinds { Kind, are_kinds_of, counts_add_up, kinds_of }
 import ./options { Option }
@@ -35,17 +35,12 @@ pub fn Report.always_passes(self) -> Bool { @counts.passing == @counts.total }
 internal fn report_on(exploration: Exploration, name_of: pure fn(Str) -> Text) -> Report {
   claim result.is_true_of(exploration, name_of)
 
-  prove every values: List<Size> {
-    if exploration.space.is_valid(values) {
-      exploration.tree.verdict_for(values) == verdict_in(exploration.history, values)
-    }
-  }
-
   var condenser = Condenser(exploration.tree, exploration.space)
   fails_when = condenser.conditions_for(exploration.tree.leaves_with(:failing))
   passes_when = condenser.conditions_for(exploration.tree.leaves_with(:passing))
-  prove describe(fails_when, :failing, exploration)
-  prove describe(passes_when, :passing, exploration)
+  proof leaves_give_verdict(fails_when, :failing, exploration)
+  proof leaves_give_verdict(passes_when, :passing, exploration)
+  proof tree_agrees_with_history(exploration)
   kinds = kinds_of(edit condenser, fails_when, exploration.counts.failing, name_of)
   names = exploration.space.catalog.options.map(option => option.name)
 

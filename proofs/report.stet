@@ -1,6 +1,24 @@
 // What follows from conditions and counts that are exact.
 part of report
 
+proof fn tree_agrees_with_history(exploration: Exploration) {
+  claim every values: List<Size> {
+    if exploration.space.is_valid(values) {
+      exploration.tree.verdict_for(values) == verdict_in(exploration.history, values)
+    }
+  }
+}
+
+proof fn leaves_give_verdict(conditions: [Condition], verdict: Verdict, exploration: Exploration) {
+  spec leaves = exploration.tree.leaves_with(verdict)
+
+  require describe_leaves(conditions, leaves, exploration.tree, exploration.space)
+
+  claim describe(conditions, verdict, exploration)
+
+  tree_agrees_with_history(exploration)
+}
+
 proof fn unnamed_options_make_no_difference(
   fails_when: [Condition],
   passes_when: [Condition],
